@@ -1,0 +1,33 @@
+test "each of a publisher's commands is read" {
+  expect parse_publisher_line("quote ACME 9.99 10") == :publish("ACME", :quote(9.99, 10))
+  expect parse_publisher_line("trade BRK.B 10.5 300") == :publish("BRK.B", :trade(10.5, 300))
+  expect parse_publisher_line("halt ACME") == :publish("ACME", :halt)
+  expect parse_publisher_line(" resume  ACME ") == :publish("ACME", :resume)
+  expect parse_publisher_line("sync") == :sync
+}
+
+test "a line that isn't a command is refused" {
+  line = each("", "buy ACME", "halt", "trade ACME 10", "quote ACME 1 2 3", "sync 1", "credit 1")
+  expect parse_publisher_line(line) fails :unknown_command
+  expect parse_publisher_line([0xff]) fails :unknown_command
+}
+
+test "a symbol is up to 32 printable characters" {
+  expect parse_symbol("X".repeat(32)).size == 32
+  expect parse_symbol("X".repeat(33)) fails :bad_symbol
+  expect parse_symbol(each("É", "A\x1b", "A\x7f")) fails :bad_symbol
+}
+
+test "a price is read exactly, or refused" {
+  expect parse_price("-37.63") == -37.63
+  expect parse_price("0.00000001").units == 1
+  expect parse_price("92233720368.54775807").units == Int.max_value()
+  expect parse_price(
+    each("0.000000001", "92233720368.54775808", "ten", "NaN", "-", "1,000")
+  ) fails :bad_price
+}
+
+test "a volume is a positive whole number" {
+  expect parse_volume("9223372036854775807") == Int.max_value()
+  expect parse_volume(each("0", "-1", "1.5", "9223372036854775808")) fails :bad_volume
+}
