@@ -1,4 +1,4 @@
-// ticker --publishers HOST:PORT
+// ticker --publishers HOST:PORT --readers HOST:PORT
 //
 // A price feed that gives fast readers every tick, and slow readers merged updates.
 
@@ -6,21 +6,43 @@ import cli
 import net
 import tasks
 import server/listener
+import ./feed { Feed }
 import ./publishing
+import ./reading
 
 data Options is cli.Cli {
   publishers: net.Address,  // where publishers connect
+  readers: net.Address,     // where readers connect
+}
+
+const listener_options: listener.Options = listener.Options {
+  shutdown_timeout: 4s,
+  files_per_connection: 0,
+  read_timeout: 60s,  // This still applies to half a line once the idle timeout is lifted.
 }
 
 // The exit code is 2 for a bad option, and 1 for any other failure.
 fn main() {
-  Options { publishers: address } = cli.read<Options>("ticker")
+  Options { publishers, readers } = cli.read<Options>("ticker")
+  with Feed = feed.new() {
+    _ = tasks.all(
+      () => listen("readers", readers, reading.handle_connection),
+      () => listen("publishers", publishers, publishing.handle_connection),
+    )
+  }
+}
+
+fn listen(
+  clients: Literal,
+  address: net.Address,
+  handle: concurrent fn(edit listener.Connection) fails listener.EndReason,
+) {
   has_listened = listener.serve(
     address.host,
     address.port,
-    publishing.options,
-    port => Console.line("listening for publishers on {address.line_with_port(port)}"),
-    publishing.handle_connection,
+    listener_options,
+    port => Console.line("listening for {clients} on {address.line_with_port(port)}"),
+    handle,
     send_goodbye,
   )
   if not has_listened { tasks.quit(1) }

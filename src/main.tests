@@ -1,10 +1,12 @@
 // These tests run the real main on a simulated network and clock.
-import server/scenarios { wait, write_bytes }
+import tasks
+import server/scenarios { checkpoint, close, connect_to, send_sigterm, wait, write_bytes }
 
 with scenarios
 
 fn with_server(scenario: fn()) {
-  scenarios.run(main, settings: ["--publishers", "127.0.0.1:8090"], scenario)
+  settings = ["--publishers", "127.0.0.1:8090", "--readers", "127.0.0.1:9001"]
+  scenarios.run(main, settings: settings, scenario)
 }
 
 // Sends text on the named connection, which stays open, and returns what arrives within a second.
@@ -17,6 +19,31 @@ fn last_words(connection: Str, text: Str) -> Text {
   reply = scenarios.write_bytes_until(connection, text, 10s, _ => false)
   expect reply.is_closed()
   reply.bytes().utf8_lossy()
+}
+
+fn join(reader: Str, credit: Int) {
+  connect_to(reader, 9001)
+  expect send(reader, "credit {credit}\n") == "ready\n"
+}
+
+fn receive(reader: Str) -> Text { send(reader, "") }
+
+// Publishes the lines, and expects the server to take them at once.
+fn publish(lines: Str, publisher: Str = "publisher") {
+  expect send(publisher, "{lines}sync\n").starts_with("accepted ")
+}
+
+// Adds up the volumes in a reader's trades and summaries.
+fn volume_in(received: Str) -> Int {
+  received.lines().sum(line => {
+    volume = match line.words().list() {
+      ["trade", _, _, word] => word
+      ["summary", _, field, ..] => field.trim_prefix("volume=")
+      else => "0"
+    }
+
+    volume.to_int() else panic("a volume is a number")
+  })
 }
 
 test "sync counts the ticks that were accepted from that publisher" {
@@ -40,5 +67,107 @@ test "a publisher may be quiet for hours, but not in the middle of a line" {
     wait(2h)
     expect send("quiet", "sync\n") == "accepted 1\n"
     expect last_words("stalled", "") == "error timed out\n"
+  })
+}
+
+test "a fast reader gets every tick, and a slow one gets summaries in turn" {
+  with_server(() => {
+    join("fast", 100)
+    join("slow", 1)
+    ticks = """
+      trade ACME 10 100
+      trade ACME 12.5 50
+      quote ACME 9 9.5
+      trade ACME 9.25 25
+      halt ACME
+      resume ACME
+      trade ACME 11 5
+      trade TINY 0.01 7
+
+      """
+    publish(ticks)
+    expect receive("fast") == ticks
+    expect receive("slow") == "trade ACME 10 100\n"
+    expect send("slow", "credit 1\n")
+      == "summary ACME volume=75 last=9.25 high=12.5 low=9.25"
+        + " bid_last=9 bid_high=9 bid_low=9 ask_last=9.5 ask_high=9.5 ask_low=9.5\n"
+    expect send("slow", "credit 1\ncredit 1\n") == "trade TINY 0.01 7\nhalt ACME\n"
+    expect send("slow", "credit 9\n") == "resume ACME\ntrade ACME 11 5\n"
+  })
+}
+
+test "a reader that stops reading holds nobody up, and catches up exactly" {
+  with_server(() => {
+    join("stuck", 1_000_000_000)
+    join("fast", 1_000_000_000)
+    burst = "trade A 1 3\n".repeat(4000)
+    for _ in 0..10 {
+      publish(burst)
+      expect receive("fast") == burst
+    }
+
+    received = receive("stuck")
+    expect received.count("summary") == 1
+    expect volume_in(received) == 10 * 4000 * 3
+  })
+}
+
+test "volumes add up when publishers and readers all act at once" {
+  with_server(() => {
+    for i in 0..2 { join("reader-{i}", i) }
+    received = simulate(only: [], () => tasks.map_index(4, i => {
+      if i < 2 { return send("reader-{i}", "credit 1\ncredit 1\n") }
+      publish("trade A 5 1\ntrade B 5 10\nhalt A\ntrade A 5 100\n", "publisher-{i}")
+      ""
+    }))
+
+    for i in 0..2 {
+      everything = received[i] + send("reader-{i}", "credit 100\n")
+      expect volume_in(everything) == 222
+      expect everything.count("halt A\n") == 2
+    }
+  })
+}
+
+test "a reader gets updates while half of its line has arrived" {
+  with_server(() => {
+    join("reader", 1)
+    expect send("reader", "cred") == ""
+    publish("trade A 1 1\ntrade A 2 2\n")
+    expect receive("reader") == "trade A 1 1\n"
+    expect send("reader", "it 1\r\n") == "trade A 2 2\n"
+  })
+}
+
+test "the feed carries on when clients leave, and a tick that was cut off isn't published" {
+  with_server(() => {
+    join("leaves", 10)
+    join("stays", 10)
+    close("leaves")
+    expect send("publisher", "trade A 1 1\ntrade A 1 10") == ""
+    close("publisher")
+    publish("trade A 2 2\n")
+    expect receive("stays") == "trade A 1 1\ntrade A 2 2\n"
+  })
+}
+
+test "a reader can't publish, or overflow its credit" {
+  with_server(() => {
+    join("watcher", Int.max_value())
+    join("forger", 0)
+    expect last_words("forger", "halt A\n") == "error unknown command\n"
+    expect last_words("watcher", "credit 1\n") == "error too much credit\n"
+  })
+}
+
+test "a shutdown tells idle clients, and doesn't wait for them" {
+  with_server(() => {
+    join("reader", 0)
+    publish("trade A 1 1\n")
+    since = checkpoint()
+    send_sigterm()
+    expect since.exit_codes() == [0]
+    expect checkpoint().at - since.at < 1000
+    for client in ["reader", "publisher"] { expect receive(client) == "error shutting down\n" }
   })
 }

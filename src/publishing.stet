@@ -1,12 +1,7 @@
 // Handles a publisher's connection.
 import server/listener
+import ./feed { Feed }
 import ./wire
-
-pub const options: listener.Options = listener.Options {
-  shutdown_timeout: 4s,
-  files_per_connection: 0,
-  read_timeout: 60s,  // This still applies to half a line once the idle timeout is lifted.
-}
 
 pub fn handle_connection(edit connection: listener.Connection) {
   var accepted = 0
@@ -21,7 +16,10 @@ pub fn handle_connection(edit connection: listener.Connection) {
 
     connection.idle_timeout = forever  // A market can be quiet for hours.
     match command {
-      :publish(_, _) => accepted += 1
+      :publish(symbol, tick) => {
+        Feed.publish(symbol, tick)
+        accepted += 1
+      }
       :sync => connection.send("accepted {accepted}\n")
     }
   }

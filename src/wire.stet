@@ -1,5 +1,7 @@
 // The protocol's lines, which README.md describes.
+import ./reader { Credit }
 import ./tick { Price, Symbol, Tick, Volume }
+import ./update { Message, Range, Summary }
 
 pub const max_line_size = 256
 
@@ -11,6 +13,7 @@ pub table BadLine | reason: Str {
   bad_symbol      | "bad symbol"
   bad_price       | "bad price"
   bad_volume      | "bad volume"
+  bad_credit      | "bad credit"
 }
 
 pub fn parse_publisher_line(line: [u8]) -> PublisherCommand fails BadLine {
@@ -26,6 +29,12 @@ pub fn parse_publisher_line(line: [u8]) -> PublisherCommand fails BadLine {
   }
 }
 
+pub fn parse_reader_line(line: [u8]) -> Credit fails BadLine {
+  ["credit", word] = words_of(line) else fail BadLine.unknown_command
+  number = word.parse_digits(10) else fail BadLine.bad_credit
+  Credit.of(number) else fail BadLine.bad_credit
+}
+
 fn words_of(line: [u8]) -> List<Str> {
   text = line.utf8() else fail BadLine.unknown_command
   text.words().list()
@@ -39,3 +48,36 @@ fn parse_volume(word: Str) -> Volume {
   number = word.parse_digits(10) else fail BadLine.bad_volume
   Volume.of(number) else fail BadLine.bad_volume
 }
+
+// Returns a line for each message.
+pub fn format_messages(messages: [Message]) -> Text {
+  var out = ""
+  for message in messages {
+    symbol = message.symbol
+    match message.update {
+      :single(:quote(bid, ask)) => out.add("quote {symbol} {price_text(bid)} {price_text(ask)}\n")
+      :single(:trade(price, volume)) => out.add("trade {symbol} {price_text(price)} {volume}\n")
+      :single(:halt) => out.add("halt {symbol}\n")
+      :single(:resume) => out.add("resume {symbol}\n")
+      :merged(summary) => add_summary(edit out, symbol, summary)
+    }
+  }
+
+  out
+}
+
+fn add_summary(edit out: Text, symbol: Str, summary: Summary) {
+  out.add("summary {symbol} volume={summary.volume}")
+  if summary.trades is some(range) { add_range(edit out, "", range) }
+  if summary.bids is some(range) { add_range(edit out, "bid_", range) }
+  if summary.asks is some(range) { add_range(edit out, "ask_", range) }
+  out.add("\n")
+}
+
+fn add_range(edit out: Text, prefix: Str, range: Range) {
+  out.add(" {prefix}last={price_text(range.last)}")
+  out.add(" {prefix}high={price_text(range.high)}")
+  out.add(" {prefix}low={price_text(range.low)}")
+}
+
+fn price_text(price: Price) -> Text { price.text().without_trailing_zeros() }

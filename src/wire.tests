@@ -31,3 +31,26 @@ test "a volume is a positive whole number" {
   expect parse_volume("9223372036854775807") == Int.max_value()
   expect parse_volume(each("0", "-1", "1.5", "9223372036854775808")) fails :bad_volume
 }
+
+test "a reader may only grant credit" {
+  expect parse_reader_line("credit 0") == 0
+  expect parse_reader_line("credit 9223372036854775807") == Int.max_value()
+  expect parse_reader_line(each("credit -1", "credit 9223372036854775808")) fails :bad_credit
+  expect parse_reader_line(each("", "credit", "credit 1 2", "halt A")) fails :unknown_command
+}
+
+test "a single tick goes out in the form that it came in" (symbol: Symbol, tick: Tick) {
+  line = format_messages([Message { symbol, update: :single(tick) }])
+  expect line.ends_with("\n")
+  expect parse_publisher_line(line.trim_suffix("\n")) == :publish(symbol, tick)
+}
+
+test "a summary leaves out the prices that it doesn't have" {
+  range = Range { last: 0, high: 100, low: -0.5 }
+  trades = Message { symbol: "A", update: :merged(Summary { volume: 10, trades: range }) }
+  quotes = Message { symbol: "B", update: :merged(Summary { bids: range, asks: range }) }
+  expect format_messages([trades, quotes]).lines() == [
+    "summary A volume=10 last=0 high=100 low=-0.5",
+    "summary B volume=0 bid_last=0 bid_high=100 bid_low=-0.5 ask_last=0 ask_high=100 ask_low=-0.5",
+  ]
+}

@@ -1,0 +1,39 @@
+// Handles a reader's connection. Only this task writes to the reader's socket, so nobody else waits
+// for it.
+import server/listener
+import ./feed { Feed, ReaderId }
+import ./reader { TooMuchCredit }
+import ./wire { BadLine }
+
+unique type Membership { id: ReaderId } cleanup Feed.leave(id)
+
+pub fn handle_connection(edit connection: listener.Connection) {
+  serve(edit connection) catch e {
+    match e {
+      BadLine(bad) => connection.send("error {bad.reason}\n")
+      TooMuchCredit(_) => connection.send("error too much credit\n")
+      listener.EndReason(reason) => fail reason
+    }
+  }
+}
+
+fn serve(edit connection: listener.Connection) {
+  // A client only joins at its first grant, so a silent one costs the feed nothing.
+  connection.mark_idle()
+  first_credit = wire.parse_reader_line(connection.read_line(wire.max_line_size))
+  membership = Membership { id: Feed.join() }
+  Feed.grant(membership.id, first_credit)
+  connection.send("ready\n")
+  connection.idle_timeout = forever  // A reader with credit to spare has nothing to say.
+  loop {
+    connection.send(wire.format_messages(Feed.take_output(membership.id)))
+    connection.mark_idle()
+    line = connection.read_line_or(
+      wire.max_line_size,
+      feed.output_signal(membership.id),
+      () => Feed.has_output(membership.id),
+    ) else continue
+
+    Feed.grant(membership.id, wire.parse_reader_line(line))
+  }
+}
