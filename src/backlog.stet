@@ -3,8 +3,11 @@
 import ./tick { Symbol, Tick }
 import ./update { Message, Update, merge }
 
+// A symbol's waiting updates. Only the newest can still merge, and it's usually the only one.
+data Lane { earlier: Deque<Update> = Deque(), newest: Update }
+
 pub type Backlog {
-  lanes: Map<Symbol, Deque<Update>> = Map(),
+  lanes: Map<Symbol, Lane> = Map(),
   turns: Deque<Symbol> = Deque(),
   pub readonly size: Size = 0,  // how many updates are waiting, in all lanes
 }
@@ -12,24 +15,32 @@ pub type Backlog {
 pub fn Backlog.new() -> Backlog { Backlog {} }
 
 pub fn Backlog.add(edit self, symbol: Symbol, tick: Tick) {
-  edit lane = @lanes.get_or_insert(symbol, Deque())
-  if lane.is_empty() {
+  edit lane = @lanes.get(symbol) else {
+    @lanes[symbol] = Lane { newest: :single(tick) }
     @turns.push_back(symbol)
-  } else if merge(lane[lane.size - 1], tick) is some(merged) {
-    lane[lane.size - 1] = merged
+    @size += 1
     return
   }
 
-  lane.push_back(:single(tick))
-  @size += 1
+  if merge(lane.newest, tick) is some(merged) {
+    lane.newest = merged
+  } else {
+    lane.earlier.push_back(lane.newest)
+    lane.newest = :single(tick)
+    @size += 1
+  }
 }
 
 // Removes the oldest update of the symbol whose turn it is.
 pub fn Backlog.take_turn(edit self) -> Message? {
   symbol = try @turns.pop_front()
-  edit lane = @lanes[symbol]
-  update = lane.pop_front() else panic("a symbol that has a turn has an update")
-  if lane.is_empty() { @lanes.swap_remove(symbol) } else { @turns.push_back(symbol) }
   @size -= 1
+  if @lanes[symbol].earlier.pop_front() is some(update) {
+    @turns.push_back(symbol)
+    return Message { symbol, update }
+  }
+
+  update = @lanes[symbol].newest
+  @lanes.swap_remove(symbol)
   Message { symbol, update }
 }
