@@ -55,8 +55,10 @@ test "sync counts the ticks that were accepted from that publisher" {
 
 test "a bad line ends a publisher's connection" {
   with_server(() => {
-    expect last_words("first", "halt A\ntrade A 1 0\nsync\n") == "error bad volume, accepted 1\n"
-    expect last_words("second", "x".repeat(300)) == "error line too long\n"
+    join("reader", 10)
+    expect last_words("first", "halt A\ntrade A 1 0\nhalt B\n") == "error bad volume, accepted 1\n"
+    expect last_words("second", "x".repeat(300)) == "error line too long, accepted 0\n"
+    expect receive("reader") == "halt A\n"
   })
 }
 
@@ -169,5 +171,14 @@ test "a shutdown tells idle clients, and doesn't wait for them" {
     expect since.exit_codes() == [0]
     expect checkpoint().at - since.at < 1000
     for client in ["reader", "publisher"] { expect receive(client) == "error shutting down\n" }
+  })
+}
+
+test "a reader that joins late is told which symbols are halted, and nothing older" {
+  with_server(() => {
+    publish("trade A 1 1\nhalt A\nhalt B\nhalt A\nresume B\n")
+    join("late", 0)
+    publish("quote A 1 2\n")
+    expect send("late", "credit 9\n") == "halt A\nquote A 1 2\n"
   })
 }

@@ -7,20 +7,29 @@ pub fn handle_connection(edit connection: listener.Connection) {
   var accepted = 0
   loop {
     connection.mark_idle()
-    line = connection.read_line(wire.max_line_size)
+    line = connection.read_line(wire.max_line_size) catch :too_long {
+      return refuse(edit connection, "line too long", accepted)
+    }
 
-    // A bad line closes the connection, so that no tick is accepted after one that was lost.
     command = wire.parse_publisher_line(line) catch bad {
-      return connection.send("error {bad.reason}, accepted {accepted}\n")
+      return refuse(edit connection, bad.reason, accepted)
     }
 
     connection.idle_timeout = forever  // A market can be quiet for hours.
     match command {
       :publish(symbol, tick) => {
-        Feed.publish(symbol, tick)
+        Feed.publish(symbol, tick) catch feed.TooManyHalts(_) {
+          return refuse(edit connection, "too many halted symbols", accepted)
+        }
+
         accepted += 1
       }
       :sync => connection.send("accepted {accepted}\n")
     }
   }
+}
+
+// The connection has to close after this, so that no tick is accepted after one that was lost.
+fn refuse(edit connection: listener.Connection, reason: Str, accepted: Int) {
+  connection.send("error {reason}, accepted {accepted}\n")
 }
