@@ -42,5 +42,6 @@ pub fn Backlog.take_turn(edit self) -> Message? {
 
   update = @lanes[symbol].newest
   @lanes.swap_remove(symbol)
+  if @turns.is_empty() { self = Backlog {} }  // A reader that has caught up gives its memory back.
   Message { symbol, update }
 }

@@ -6,16 +6,30 @@ import ./update { Message }
 
 pub data Limits {
   outbox: Size = 20_000,   // updates on their way to one reader, before its ticks start to merge
+  lag: Size = 1_000_000,   // updates that wait for one reader, before it's dropped
   halted: Size = 100_000,  // symbols that are halted at once
 }
 
 // Every tick edits every reader, so the state is edited in place. In shared_state, each tick would
 // copy them all.
-pub shared port Feed = State { publish, join, leave, grant, has_output, take_output }
+pub shared port Feed = State {
+  publish,
+  join,
+  leave,
+  grant,
+  has_output,
+  take_output,
+  total_lag,
+  halted_count,
+  drop_slowest,
+}
 
 pub type ReaderId = Int
 
 pub data TooManyHalts {}
+
+// The reader fell too far behind. It's disconnected, since the alternative is to lose its updates.
+pub data Dropped {}
 
 pub type State {
   limits: Limits,
@@ -39,11 +53,36 @@ fn State.publish(edit self, symbol: Symbol, tick: Tick) fails TooManyHalts {
     :quote(_, _) | :trade(_, _) => {}
   }
 
+  var too_slow = List<ReaderId>()
   for id, edit reader in @readers {
     had_output = reader.has_output()
     reader.offer(symbol, tick)
     if reader.has_output() and not had_output { output_signal(id).wake_all() }
+    if reader.lag() > @limits.lag { too_slow.push(id) }
   }
+
+  for id in too_slow { @drop_reader(id) }
+}
+
+fn State.total_lag(self) -> Int {
+  var total = 0
+  for _, reader in @readers { total += reader.lag() }
+  total
+}
+
+fn State.halted_count(self) -> Int { @halted.size }
+
+// Frees memory by dropping the reader that's furthest behind. Returns false if none is behind.
+fn State.drop_slowest(edit self) -> Bool {
+  slowest = @readers.keys().max_by(id => @readers[id].lag()) else return false
+  if @readers[slowest].lag() == 0 { return false }
+  @drop_reader(slowest)
+  true
+}
+
+fn State.drop_reader(edit self, id: ReaderId) {
+  @leave(id)
+  output_signal(id).wake_all()
 }
 
 // A new reader starts with the halts that are in force, so that it doesn't take them for a lull.
@@ -59,10 +98,15 @@ fn State.join(edit self) -> ReaderId {
 
 fn State.leave(edit self, id: ReaderId) { @readers.swap_remove(id) }
 
-fn State.grant(edit self, id: ReaderId, credit: Credit) fails TooMuchCredit {
-  @readers[id].grant(credit)
+fn State.grant(edit self, id: ReaderId, credit: Credit) fails Dropped | TooMuchCredit {
+  edit reader = @readers.get(id) else fail Dropped {}
+  reader.grant(credit)
 }
 
-fn State.has_output(self, id: ReaderId) -> Bool { @readers[id].has_output() }
+// This is also true for a reader that was dropped, which has to be told so.
+fn State.has_output(self, id: ReaderId) -> Bool { @readers.get(id)?.has_output() else true }
 
-fn State.take_output(edit self, id: ReaderId) -> List<Message> { @readers[id].take_output() }
+fn State.take_output(edit self, id: ReaderId) -> List<Message> fails Dropped {
+  edit reader = @readers.get(id) else fail Dropped {}
+  reader.take_output()
+}

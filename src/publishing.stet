@@ -1,6 +1,7 @@
 // Handles a publisher's connection.
 import server/listener
 import ./feed { Feed }
+import ./memory
 import ./wire
 
 pub fn handle_connection(edit connection: listener.Connection) {
@@ -18,6 +19,7 @@ pub fn handle_connection(edit connection: listener.Connection) {
     connection.idle_timeout = forever  // A market can be quiet for hours.
     match command {
       :publish(symbol, tick) => {
+        memory.make_room_for_tick()
         Feed.publish(symbol, tick) catch feed.TooManyHalts(_) {
           return refuse(edit connection, "too many halted symbols", accepted)
         }

@@ -33,6 +33,9 @@ pub fn Reader.grant(edit self, credit: Credit) fails TooMuchCredit {
   @credit -= release(edit @backlog, edit @outbox, @room())
 }
 
+// How many updates are held for this reader.
+pub fn Reader.lag(self) -> Int { @outbox.size + @backlog.size }
+
 pub fn Reader.has_output(self) -> Bool { not @outbox.is_empty() }
 
 pub fn Reader.take_output(edit self) -> List<Message> {

@@ -1,7 +1,8 @@
 // Handles a reader's connection. Only this task writes to the reader's socket, so nobody else waits
 // for it.
 import server/listener
-import ./feed { Feed, ReaderId }
+import ./feed { Dropped, Feed, ReaderId }
+import ./memory
 import ./reader { TooMuchCredit }
 import ./wire { BadLine }
 
@@ -12,6 +13,10 @@ pub fn handle_connection(edit connection: listener.Connection) {
     match e {
       BadLine(bad) => connection.send("error {bad.reason}\n")
       TooMuchCredit(_) => connection.send("error too much credit\n")
+      Dropped(_) => {
+        Log.line("dropped a reader that was too far behind")
+        connection.send("error too far behind\n")
+      }
       listener.EndReason(reason) => fail reason
     }
   }
@@ -21,12 +26,14 @@ fn serve(edit connection: listener.Connection) {
   // A client only joins at its first grant, so a silent one costs the feed nothing.
   connection.mark_idle()
   first_credit = wire.parse_reader_line(connection.read_line(wire.max_line_size))
+  if not memory.has_room_for_reader() { fail listener.EndReason.full }
   membership = Membership { id: Feed.join() }
   Feed.grant(membership.id, first_credit)
   connection.send("ready\n")
   connection.idle_timeout = forever  // A reader with credit to spare has nothing to say.
   loop {
-    connection.send(wire.format_messages(Feed.take_output(membership.id)))
+    lines = wire.format_messages(Feed.take_output(membership.id))
+    connection.send(lines)
     connection.mark_idle()
     line = connection.read_line_or(
       wire.max_line_size,
