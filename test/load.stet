@@ -1,0 +1,170 @@
+// Tries the built server with what a simulation can't show: real sockets, the largest sizes and a
+// memory limit. The program's path is in PROGRAM, and PORT is the first of a few free ports.
+import exec
+import net
+import settings
+import tasks
+import server/listener
+
+// The socket is kept so that it stays open.
+type Client { socket: net.Conn, lines: listener.Connection }
+
+fn main() {
+  with_server("1G", readers_of_every_speed_get_the_same_totals)
+  with_server("2G", the_largest_backlog_is_delivered)
+  with_server("1G", the_most_halts_reach_a_late_reader)
+  with_server("128M", stalled_readers_cannot_exhaust_memory)
+}
+
+fn readers_of_every_speed_get_the_same_totals() {
+  ticks = repeat_lines(500_000, i => "trade S{i * i % 4999} {i * 7919 % 1000} {1 + i % 97}")
+    + "halt END\n"
+  var fast = join(1_000_000), steady = join(100), stalled = join(0), stuck = join(1_000_000)
+  var steady_lines = ""
+  (fast_lines, _) = tasks.all(
+    () => {
+      var lines = ""
+      for i in 0..=500_000 {
+        lines.add(fast.next_line())
+        if i % 1000 == 0 {
+          steady_lines.add(steady.next_line())
+          steady.send("credit 1\n")
+        }
+      }
+
+      lines
+    },
+    () => publish(ticks, "accepted 500001\n"),
+  )
+  ensure(fast_lines == ticks, "the fast reader missed a tick")
+
+  // END was the last symbol to wait for a turn, so a reader that has it has caught up.
+  steady.send("credit 1000000\n")
+  stalled.send("credit 1000000\n")
+  expected = totals(ticks)
+  ensure(totals(steady_lines + steady.read_to_end()) == expected, "the steady reader's totals")
+  ensure(totals(stalled.read_to_end()) == expected, "the stalled reader's totals")
+  ensure(totals(stuck.read_to_end()) == expected, "the stuck reader's totals")
+}
+
+fn the_largest_backlog_is_delivered() {
+  ticks =
+    repeat_lines(999_999, i => "trade {i.zero_pad(32)} -92233720368.54775807 1") + "halt END\n"
+  var kept = join(0), dropped = join(0)
+  publish(ticks, "accepted 1000000\n")
+  kept.send("credit 1000000\n")
+  ensure(kept.read_to_end() == ticks, "the backlog wasn't delivered")
+
+  publish("resume END\n", "accepted 1\n")
+  ensure(dropped.next_line() == "error too far behind\n", "a reader over the limit was kept")
+}
+
+fn the_most_halts_reach_a_late_reader() {
+  halts = repeat_lines(99_999, i => "halt {i.zero_pad(32)}") + "halt END\n"
+  publish(halts + "halt MORE\n", "error too many halted symbols, accepted 100000\n")
+  var late = join(100_000)
+  ensure(late.read_to_end() == halts, "the late reader missed a halt")
+}
+
+// These readers' backlogs all double on the same tick, which once took the server over its limit.
+fn stalled_readers_cannot_exhaust_memory() {
+  ticks = "halt A\nresume A\n".repeat(200_000) + "halt END\n"
+  var fast = join(1_000_000), stalled = List<Client>()
+  for _ in 0..100 { stalled.push(join(0)) }
+  (received, _) = tasks.all(() => fast.read_to_end(), () => publish(ticks, "accepted 400001\n"))
+  ensure(received == ticks, "the fast reader missed a tick")
+  for edit reader in stalled {
+    ensure(reader.next_line() == "error too far behind\n", "a stalled reader wasn't told")
+  }
+}
+
+data Totals { volume: Int, high: Int, low: Int, last: Int }
+
+// Adds up each symbol's trades and summaries, whose prices have to be whole numbers.
+fn totals(lines: Str) -> Map<Text, Totals> {
+  var by_symbol = Map<Text, Totals>()
+  for line in lines.lines() {
+    words = line.words().list()
+    numbers = words[2..].map(word => (word.cut('=').1 else word).to_int() else panic("no number"))
+    part = match numbers {
+      [price, volume] => Totals { volume, high: price, low: price, last: price }
+      [volume, last, high, low] => Totals { volume, high, low, last }
+      else => continue
+    }
+
+    edit sum = by_symbol.get_or_insert(words[1], Totals { ..part, volume: 0 })
+    sum.volume += part.volume
+    sum.high = max(sum.high, part.high)
+    sum.low = min(sum.low, part.low)
+    sum.last = part.last
+  }
+
+  by_symbol
+}
+
+fn repeat_lines(count: Size, line: fn(Int) -> Text) -> Text {
+  var lines = ""
+  for i in 0..count { lines.add("{line(i)}\n") }
+  lines
+}
+
+fn ensure(holds: Bool, problem: Literal) {
+  if not holds { panic("wrong: {problem}") }
+}
+
+fn publishers_port() -> net.Port { settings.port("PORT") else panic("PORT isn't set") }
+
+fn readers_port() -> net.Port { publishers_port() + 1 }
+
+fn with_server<E>(memory: Setting, scenario: fn() fails E) {
+  program = Env.get("PROGRAM") else panic("PROGRAM isn't set")
+  command = exec.any_program(program, [
+    "--publishers",
+    "127.0.0.1:{publishers_port()}",
+    "--readers",
+    "127.0.0.1:{readers_port()}",
+  ])
+  limit = exec.EnvVar { name: "STET_MEMORY", value: memory }
+  start = exec.Start { output: :pipe, error: :inherit, settings: [limit] }
+  :started(server) = exec.start(command, start) else panic("the server didn't start")
+  output = Exec.stream(server, :output) else panic("the server has no output")
+  var printed = List<u8>()
+  while printed.count(byte => byte == '\n') < 2 {
+    printed.extend(output.next() else panic("the server didn't listen"))
+  }
+
+  scenario()
+  ensure(exec.stop(server, :term, 10s) is :exited(0), "the server didn't stop cleanly")
+}
+
+fn connect(port: net.Port) -> Client {
+  socket = net.connect("127.0.0.1", port)
+  Client { lines: listener.wrap_outgoing(socket.id(), 60s), socket }
+}
+
+fn publish(ticks: Str, expected_reply: Str) {
+  var publisher = connect(publishers_port())
+  publisher.send("{ticks}sync\n")
+  ensure(publisher.next_line() == expected_reply, "the reply to the publisher")
+}
+
+fn join(credit: Int) -> Client {
+  var reader = connect(readers_port())
+  reader.send("credit {credit}\n")
+  ensure(reader.next_line() == "ready\n", "a reader couldn't join")
+  reader
+}
+
+fn Client.send(edit self, text: Str) {
+  @lines.send(text)
+  @lines.flush()
+}
+
+fn Client.next_line(edit self) -> Text { "{@lines.read_line(512).utf8_lossy()}\n" }
+
+// Reads up to the halt of END, which each scenario publishes last.
+fn Client.read_to_end(edit self) -> Text {
+  var received = ""
+  while not received.ends_with("halt END\n") { received.add(@next_line()) }
+  received
+}
