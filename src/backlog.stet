@@ -11,10 +11,33 @@ pub type Backlog {
   turns: Deque<Symbol> = Deque(),
   pub readonly size: Size = 0,  // how many updates are waiting, in all lanes
 }
+  // Each symbol that has updates waiting is in line exactly once.
+  claim every symbol: Symbol {
+    @turns.items().count_of(symbol) == if @lanes.has(symbol) { 1 } else { 0 }
+  }
+  claim @turns.size == @lanes.size
+  claim @size == @lanes.values().sum(lane => lane.earlier.size + 1)
+
+// A symbol's updates, oldest first.
+pub spec fn Backlog.waiting(self, symbol: Symbol) -> [Update] {
+  lane = @lanes.get(symbol) else return []
+  lane.earlier.items() + [lane.newest]
+}
+
+// The symbols that have updates waiting, in the order of their turns.
+pub spec fn Backlog.line(self) -> [Symbol] { @turns.items() }
 
 pub fn Backlog.new() -> Backlog { Backlog {} }
 
 pub fn Backlog.add(edit self, symbol: Symbol, tick: Tick) {
+  // However many ticks a symbol has, it can't move ahead of another, or push one back.
+  claim @line()
+    == if (old self).waiting(symbol).size == 0 {
+      (old self).line() + [symbol]
+    } else {
+      (old self).line()
+    }
+
   edit lane = @lanes.get(symbol) else {
     @lanes[symbol] = Lane { newest: :single(tick) }
     @turns.push_back(symbol)
@@ -33,6 +56,16 @@ pub fn Backlog.add(edit self, symbol: Symbol, tick: Tick) {
 
 // Removes the oldest update of the symbol whose turn it is.
 pub fn Backlog.take_turn(edit self) -> Message? {
+  claim (result is none) == (old @size == 0)
+  claim @size == if result is none { 0 } else { old @size - 1 }
+
+  // The first in line is served, all the others move up, and it can only rejoin behind them.
+  claim if result is some(sent) {
+    (old self).line().first() == sent.symbol
+      and @line()
+        == (old self).line()[1..] + if @waiting(sent.symbol).size > 0 { [sent.symbol] } else { [] }
+  }
+
   symbol = try @turns.pop_front()
   @size -= 1
   if @lanes[symbol].earlier.pop_front() is some(update) {

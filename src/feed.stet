@@ -64,13 +64,16 @@ fn State.publish(edit self, symbol: Symbol, tick: Tick) fails TooManyHalts {
   for id in too_slow { @drop_reader(id) }
 }
 
-fn State.total_lag(self) -> Int {
-  var total = 0
-  for _, reader in @readers { total += reader.lag() }
+fn State.total_lag(self) -> Size {
+  var total: Size = 0
+  for _, reader in @readers {
+    total = Size.of(total + reader.lag()) else panic("these updates are all in memory")
+  }
+
   total
 }
 
-fn State.halted_count(self) -> Int { @halted.size }
+fn State.halted_count(self) -> Size { @halted.size }
 
 // Frees memory by dropping the reader that's furthest behind. Returns false if none is behind.
 fn State.drop_slowest(edit self) -> Bool {

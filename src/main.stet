@@ -2,6 +2,9 @@
 //
 // A price feed that gives fast readers every tick, and slow readers merged updates.
 
+// The feed is edited in place, so a panic there would disconnect everyone.
+must only panic explicitly
+
 import cli
 import net
 import tasks

@@ -8,11 +8,13 @@ const bytes_per_update = 256
 // Stalled readers hold the same updates, so one tick can make all of their tables double at once.
 // There has to be room for that, and not only for the tick.
 pub fn make_room_for_tick() {
-  while not config.has_memory_for_growth(Feed.total_lag() * bytes_per_update) {
+  while not has_room_for(Feed.total_lag()) {
     if not Feed.drop_slowest() { return }
   }
 }
 
-pub fn has_room_for_reader() -> Bool {
-  config.has_memory_for_growth((Feed.total_lag() + Feed.halted_count()) * bytes_per_update)
+pub fn has_room_for_reader() -> Bool { has_room_for(Feed.total_lag() + Feed.halted_count()) }
+
+fn has_room_for(updates: Int) -> Bool {
+  updates.checked_mul(bytes_per_update) is some(bytes) and config.has_memory_for_growth(bytes)
 }
