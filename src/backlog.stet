@@ -1,5 +1,6 @@
 // The updates that wait for one reader's credit. Each symbol has a lane of its own, in which its
 // ticks merge, and the symbols take turns to send one update each.
+import ./digest { has_gained }
 import ./tick { Symbol, Tick }
 import ./update { Message, Update, merge }
 
@@ -30,6 +31,11 @@ pub spec fn Backlog.line(self) -> [Symbol] { @turns.items() }
 pub fn Backlog.new() -> Backlog { Backlog {} }
 
 pub fn Backlog.add(edit self, symbol: Symbol, tick: Tick) {
+  claim has_gained((old self).waiting(symbol), tick, @waiting(symbol))
+  claim every other: Symbol {
+    other == symbol or @waiting(other) == (old self).waiting(other)
+  }
+
   // However many ticks a symbol has, it can't move ahead of another, or push one back.
   claim @line()
     == if (old self).waiting(symbol).size == 0 {
@@ -58,6 +64,14 @@ pub fn Backlog.add(edit self, symbol: Symbol, tick: Tick) {
 pub fn Backlog.take_turn(edit self) -> Message? {
   claim (result is none) == (old @size == 0)
   claim @size == if result is none { 0 } else { old @size - 1 }
+  claim every each: Symbol {
+    (old self).waiting(each)
+      == if result is some(sent) and sent.symbol == each {
+        [sent.update] + @waiting(each)
+      } else {
+        @waiting(each)
+      }
+  }
 
   // The first in line is served, all the others move up, and it can only rejoin behind them.
   claim if result is some(sent) {

@@ -1,4 +1,5 @@
 // What a reader is told about a symbol, and how ticks merge.
+import ./digest { is_status, period_of, stands_for }
 import ./tick { Price, Symbol, Tick }
 
 pub data Message { symbol: Symbol, update: Update }
@@ -18,6 +19,12 @@ pub data Range { last: Price, high: Price, low: Price }
 
 // Returns one update that stands for `earlier` and then `tick`, or none if they have to stay apart.
 pub fn merge(earlier: Update, tick: Tick) -> Update? {
+  claim if result is some(whole) { stands_for(whole, earlier, :single(tick)) }
+  claim (result is none)
+    == (is_status(earlier)
+      or is_status(:single(tick))
+      or period_of(earlier).volume + period_of(:single(tick)).volume > Int.max_value())
+
   summary = match earlier {
     :single(first) => try Summary {}.including(first)
     :merged(so_far) => so_far

@@ -1,0 +1,125 @@
+// What a list of one symbol's updates tells a reader, for claims to compare. Merging is right if it
+// leaves this unchanged. None of it runs, and it mustn't call the code that it judges.
+import ./tick { Price, Symbol, Tick }
+import ./update { Message, Range, Update }
+
+// All the trading between one halt or resume and the next. Its volume can't overflow.
+pub spec data Period { volume: Int, trades: Range?, bids: Range?, asks: Range? }
+
+// Each halt or resume, with the period that it ended, and then the period since the last of them.
+pub spec data Digest { ended: List<(Period, Update)>, current: Period }
+
+pub spec fn digest(updates: [Update]) -> Digest {
+  last = updates.last() else return Digest { ended: [], current: no_trading() }
+  before = digest(updates[..updates.size - 1])
+  if is_status(last) {
+    Digest { ended: before.ended + [(before.current, last)], current: no_trading() }
+  } else {
+    Digest { ended: before.ended, current: joined(before.current, period_of(last)) }
+  }
+}
+
+pub spec fn is_status(update: Update) -> Bool { update is :single(:halt) | :single(:resume) }
+
+pub spec fn no_trading() -> Period { Period { volume: 0, trades: none, bids: none, asks: none } }
+
+pub spec fn period_of(update: Update) -> Period {
+  match update {
+    :single(:trade(price, volume)) => Period { volume, trades: only(price), bids: none, asks: none }
+    :single(:quote(bid, ask)) => Period {
+      volume: 0,
+      trades: none,
+      bids: only(bid),
+      asks: only(ask),
+    }
+    :single(:halt) | :single(:resume) => no_trading()
+    :merged(all) => Period {
+      volume: all.volume,
+      trades: all.trades,
+      bids: all.bids,
+      asks: all.asks,
+    }
+  }
+}
+
+pub spec fn only(price: Price) -> Range { Range { last: price, high: price, low: price } }
+
+pub spec fn joined(first: Period, second: Period) -> Period {
+  Period {
+    volume: first.volume + second.volume,
+    trades: spanning(first.trades, second.trades),
+    bids: spanning(first.bids, second.bids),
+    asks: spanning(first.asks, second.asks),
+  }
+}
+
+pub spec fn spanning(first: Range?, second: Range?) -> Range? {
+  earlier = first else return second
+  later = second else return first
+  Range {
+    last: later.last,
+    high: if later.high > earlier.high { later.high } else { earlier.high },
+    low: if later.low < earlier.low { later.low } else { earlier.low },
+  }
+}
+
+// Whether `whole` says all that the other two do, and no more.
+pub spec fn stands_for(whole: Update, first: Update, second: Update) -> Bool {
+  not is_status(whole)
+    and not is_status(first)
+    and not is_status(second)
+    and period_of(whole) == joined(period_of(first), period_of(second))
+}
+
+// Whether `after` is `before` with the tick at its end, either alone or merged into the last
+// update.
+pub spec fn has_gained(before: [Update], tick: Tick, after: [Update]) -> Bool {
+  last = before.size - 1
+  after == before + [:single(tick)]
+    or (last >= 0
+      and after.size == before.size
+      and after[..last] == before[..last]
+      and stands_for(after[last], before[last], :single(tick)))
+}
+
+pub spec fn updates_for(symbol: Symbol, messages: [Message]) -> [Update] {
+  messages.filter(message => message.symbol == symbol).map(message => message.update)
+}
+
+proof fn spanning_is_associative(a: Range?, b: Range?, c: Range?) {
+  claim spanning(spanning(a, b), c) == spanning(a, spanning(b, c))
+}
+
+proof fn joining_is_associative(a: Period, b: Period, c: Period) {
+  claim joined(joined(a, b), c) == joined(a, joined(b, c))
+
+  spanning_is_associative(a.trades, b.trades, c.trades)
+  spanning_is_associative(a.bids, b.bids, c.bids)
+  spanning_is_associative(a.asks, b.asks, c.asks)
+}
+
+proof fn merging_keeps_the_digest(start: [Update], whole: Update, first: Update, second: Update) {
+  require stands_for(whole, first, second)
+  claim digest(start + [whole]) == digest(start + [first] + [second])
+
+  joining_is_associative(digest(start).current, period_of(first), period_of(second))
+}
+
+pub proof fn digests_stay_equal(
+  published: [Update],
+  sent: [Update],
+  before: [Update],
+  tick: Tick,
+  after: [Update],
+) {
+  require digest(sent + before) == digest(published), has_gained(before, tick, after)
+  claim digest(sent + after) == digest(published + [:single(tick)])
+  prove digest(sent + before + [:single(tick)]) == digest(published + [:single(tick)])
+
+  if after != before + [:single(tick)] {
+    last = before.size - 1
+    prove sent + after == sent + before[..last] + [after[last]]
+    prove sent + before == sent + before[..last] + [before[last]]
+    merging_keeps_the_digest(sent + before[..last], after[last], before[last], :single(tick))
+  }
+}
