@@ -86,6 +86,45 @@ pub spec fn updates_for(symbol: Symbol, messages: [Message]) -> [Update] {
   messages.filter(message => message.symbol == symbol).map(message => message.update)
 }
 
+pub spec fn total_volume(updates: [Update]) -> Int {
+  updates.sum(update => period_of(update).volume)
+}
+
+pub spec fn statuses(updates: [Update]) -> [Update] { updates.filter(update => is_status(update)) }
+
+pub spec fn traded_above(updates: [Update], level: Price) -> Bool {
+  updates.any(update => is_above(period_of(update), level))
+}
+
+pub spec fn traded_below(updates: [Update], level: Price) -> Bool {
+  updates.any(update => is_below(period_of(update), level))
+}
+
+pub spec fn is_above(period: Period, level: Price) -> Bool {
+  period.trades is some(range) and range.high > level
+}
+
+pub spec fn is_below(period: Period, level: Price) -> Bool {
+  period.trades is some(range) and range.low < level
+}
+
+// The volume, the halts, the high and the low can all be read back from a digest.
+pub proof fn digest_is_faithful(updates: [Update], level: Price) {
+  spec ended = digest(updates).ended
+  spec current = digest(updates).current
+  claim total_volume(updates) == ended.sum(entry => entry.0.volume) + current.volume
+  claim statuses(updates) == ended.map(entry => entry.1)
+  claim traded_above(updates, level)
+    == (is_above(current, level) or ended.any(entry => is_above(entry.0, level)))
+  claim traded_below(updates, level)
+    == (is_below(current, level) or ended.any(entry => is_below(entry.0, level)))
+
+  if updates.last() is some(last) {
+    prove updates == updates[..updates.size - 1] + [last]
+    digest_is_faithful(updates[..updates.size - 1], level)
+  }
+}
+
 proof fn spanning_is_associative(a: Range?, b: Range?, c: Range?) {
   claim spanning(spanning(a, b), c) == spanning(a, spanning(b, c))
 }

@@ -46,6 +46,21 @@ const output_added = tasks.Notify.new()
 pub fn output_signal(id: ReaderId) -> tasks.Notify { output_added.derive(id) }
 
 fn State.publish(edit self, symbol: Symbol, tick: Tick) fails TooManyHalts {
+  claim fails
+    == (tick is :halt and old @halted.size >= @limits.halted and not (old @halted).has(symbol))
+  claim if fails { identical(self, old self) }
+
+  // Every reader is offered the tick once, and only one that's at the limit can be dropped.
+  claim if succeeds {
+    every id, before in old @readers {
+      if @readers.get(id) is some(after) {
+        after.offered == before.offered + [Message { symbol, update: :single(tick) }]
+      } else {
+        before.lag() >= @limits.lag
+      }
+    }
+  }
+
   match tick {
     :halt if @halted.size >= @limits.halted and not @halted.has(symbol) => fail TooManyHalts {}
     :halt => @halted.add(symbol)
@@ -53,15 +68,15 @@ fn State.publish(edit self, symbol: Symbol, tick: Tick) fails TooManyHalts {
     :quote(_, _) | :trade(_, _) => {}
   }
 
-  var too_slow = List<ReaderId>()
   for id, edit reader in @readers {
     had_output = reader.has_output()
     reader.offer(symbol, tick)
-    if reader.has_output() and not had_output { output_signal(id).wake_all() }
-    if reader.lag() > @limits.lag { too_slow.push(id) }
+    if reader.has_output() != had_output or reader.lag() > @limits.lag {
+      output_signal(id).wake_all()
+    }
   }
 
-  for id in too_slow { @drop_reader(id) }
+  @readers.retain((_, reader) => reader.lag() <= @limits.lag)
 }
 
 fn State.total_lag(self) -> Size {
@@ -79,13 +94,9 @@ fn State.halted_count(self) -> Size { @halted.size }
 fn State.drop_slowest(edit self) -> Bool {
   slowest = @readers.keys().max_by(id => @readers[id].lag()) else return false
   if @readers[slowest].lag() == 0 { return false }
-  @drop_reader(slowest)
+  @leave(slowest)
+  output_signal(slowest).wake_all()
   true
-}
-
-fn State.drop_reader(edit self, id: ReaderId) {
-  @leave(id)
-  output_signal(id).wake_all()
 }
 
 // A new reader starts with the halts that are in force, so that it doesn't take them for a lull.

@@ -1,7 +1,11 @@
 // One reader's credit. An update spends one credit as it enters the outbox, which the reader's
 // connection empties. Ticks that can't enter it yet wait in the backlog.
 import ./backlog { Backlog }
-import ./tick { Symbol, Tick }
+import ./digest {
+  digest, digest_is_faithful, digests_stay_equal, statuses, total_volume, traded_above,
+  traded_below, updates_for,
+}
+import ./tick { Price, Symbol, Tick }
 import ./update { Message }
 
 pub type Credit = Int where it >= 0
@@ -17,8 +21,15 @@ pub type Reader {
   max_outbox_size: Size,
 
   grants: ProofOnly<List<Int>> = proof_only([]),
+  pub readonly offered: ProofOnly<List<Message>> = proof_only([]),
   taken: ProofOnly<List<Message>> = proof_only([]),  // all that `take_output` has returned
 }
+  // For each symbol, what was sent and what still waits tell the same story as what was published.
+  claim every symbol: Symbol {
+    digest(updates_for(symbol, @taken + @outbox) + @backlog.waiting(symbol))
+      == digest(updates_for(symbol, @offered))
+  }
+
   // Each update spends one credit, so a reader never gets more than it asked for.
   claim @taken.size + @outbox.size + @credit == @grants.sum()
 
@@ -30,6 +41,9 @@ pub type Reader {
 pub fn Reader.new(max_outbox_size: Size) -> Reader { Reader { max_outbox_size } }
 
 pub fn Reader.offer(edit self, symbol: Symbol, tick: Tick) {
+  claim @offered == old @offered + [Message { symbol, update: :single(tick) }]
+  claim @lag() <= (old self).lag() + 1
+
   // A reader that has credit and keeps reading gets the tick as it is, after those before it.
   claim if old @credit > 0 and old @outbox.size < @max_outbox_size {
     @outbox == old @outbox + [Message { symbol, update: :single(tick) }] and @backlog.size == 0
@@ -41,6 +55,15 @@ pub fn Reader.offer(edit self, symbol: Symbol, tick: Tick) {
   } else {
     @backlog.add(symbol, tick)
   }
+
+  @offered = proof_only(@offered + [Message { symbol, update: :single(tick) }])
+  proof digests_stay_equal(
+    updates_for(symbol, old @offered),
+    updates_for(symbol, @taken + old @outbox),
+    (old @backlog).waiting(symbol),
+    tick,
+    if @outbox.size > old @outbox.size { [:single(tick)] } else { @backlog.waiting(symbol) },
+  )
 }
 
 pub fn Reader.grant(edit self, credit: Credit) fails TooMuchCredit {
@@ -68,8 +91,35 @@ pub fn Reader.take_output(edit self) -> List<Message> {
 
 // Moves updates from the backlog to the outbox, for as long as there's credit and room.
 fn release(edit backlog: Backlog, edit outbox: List<Message>, edit credit: Credit, max_size: Size) {
+  claim every symbol: Symbol {
+    updates_for(symbol, outbox) + backlog.waiting(symbol)
+      == updates_for(symbol, old outbox) + (old backlog).waiting(symbol)
+  }
+
   while credit > 0 and outbox.size < max_size {
+    invariant every symbol: Symbol {
+      updates_for(symbol, outbox) + backlog.waiting(symbol)
+        == updates_for(symbol, old outbox) + (old backlog).waiting(symbol)
+    }
+
     outbox.push(backlog.take_turn() else return)
     credit -= 1
   }
+}
+
+// The same promise from the reader's side, in terms that don't rely on `digest` being right.
+pub proof fn a_reader_that_caught_up_lost_nothing(reader: Reader, symbol: Symbol, level: Price) {
+  require reader.lag() == 0
+
+  spec received = updates_for(symbol, reader.taken)
+  spec published = updates_for(symbol, reader.offered)
+  claim total_volume(received) == total_volume(published)
+  claim statuses(received) == statuses(published)
+  claim traded_above(received, level) == traded_above(published, level)
+  claim traded_below(received, level) == traded_below(published, level)
+
+  prove reader.backlog.waiting(symbol).size == 0
+  prove digest(received) == digest(published)
+  digest_is_faithful(received, level)
+  digest_is_faithful(published, level)
 }

@@ -1,4 +1,3 @@
-import ./tick { Price }
 import ./update { Range, Summary, Update }
 
 fn single(symbol: Symbol, tick: Tick) -> Message { Message { symbol, update: :single(tick) } }
