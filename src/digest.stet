@@ -125,16 +125,8 @@ pub proof fn digest_is_faithful(updates: [Update], level: Price) {
   }
 }
 
-proof fn spanning_is_associative(a: Range?, b: Range?, c: Range?) {
-  claim spanning(spanning(a, b), c) == spanning(a, spanning(b, c))
-}
-
 proof fn joining_is_associative(a: Period, b: Period, c: Period) {
   claim joined(joined(a, b), c) == joined(a, joined(b, c))
-
-  spanning_is_associative(a.trades, b.trades, c.trades)
-  spanning_is_associative(a.bids, b.bids, c.bids)
-  spanning_is_associative(a.asks, b.asks, c.asks)
 }
 
 proof fn merging_keeps_the_digest(start: [Update], whole: Update, first: Update, second: Update) {
@@ -153,12 +145,9 @@ pub proof fn digests_stay_equal(
 ) {
   require digest(sent + before) == digest(published), has_gained(before, tick, after)
   claim digest(sent + after) == digest(published + [:single(tick)])
-  prove digest(sent + before + [:single(tick)]) == digest(published + [:single(tick)])
 
   if after != before + [:single(tick)] {
     last = before.size - 1
-    prove sent + after == sent + before[..last] + [after[last]]
-    prove sent + before == sent + before[..last] + [before[last]]
     merging_keeps_the_digest(sent + before[..last], after[last], before[last], :single(tick))
   }
 }
