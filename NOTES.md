@@ -15,3 +15,18 @@
 5. I'm never sent more updates than I gave credit for.
 6. While I have credit and keep reading, I get every tick, unmerged and in the order published.
 7. A slow or stuck reader never holds up the publisher, or me.
+
+## Other rules
+- Every reader gets every symbol. Several publishers may connect, and their ticks are taken in the order they're read.
+- A new reader first gets a `halt` for each symbol that's halted, which spends credit as usual.
+- A lone waiting tick goes out as itself, and not as a summary.
+- A repeated halt, a resume with no halt and a bid above the ask are all passed on.
+- Symbols are case-sensitive. Prices may be zero or negative, are never rounded, and go out without trailing zeros.
+- A trade that would take a summary's volume past 2^63 - 1 starts a new update. Unspent credit past that number is an error.
+- A reader's outbox holds 20,000 updates that its socket hasn't taken yet. Beyond that, its ticks merge even if it has credit.
+- A reader gets `error too far behind` if more than 1,000,000 updates wait for it, which takes that many symbols or halts. So does the one that's furthest behind when memory is short (`STET_MEMORY` sets the limit), and a new reader then gets `error server full`.
+- At most 100,000 symbols can be halted at once. One more halt is refused.
+- A publisher's refused line gets `error REASON, accepted N`. The ticks before it stand, and none after it is read. A last line with no line ending isn't published.
+- A client is disconnected after 60 s of silence before its first line or in the middle of one, or of leaving its socket full. Otherwise it may be quiet for any time.
+- A reader that closes its sending side has left.
+- At a shutdown, clients get `error shutting down`, and updates that haven't been sent are lost.

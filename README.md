@@ -1,3 +1,67 @@
 # Conflating price ticker
 
-A TCP price feed that gives fast readers every tick, and slow readers merged updates.
+A TCP price feed that gives fast readers every tick, and slow readers merged updates that keep the high, the low and the traded volume. Each reader grants credit for as many updates as it can take. When that runs out, each symbol's waiting ticks merge, and when it returns, the symbols take turns. Nothing is saved to disk.
+
+## Running it
+
+    stet build
+    tmp/main --publishers 127.0.0.1:7000 --readers 127.0.0.1:7001
+
+There's no sign-in, so keep the publishers' address private. To play both sides from bash:
+
+    exec 3<>/dev/tcp/127.0.0.1/7001 4<>/dev/tcp/127.0.0.1/7000
+    echo 'credit 1' >&3; head -n 1 <&3
+    printf '%s\n' 'trade ACME 10 100' 'trade ACME 12.5 50' 'trade ACME 9.25 25' \
+      'halt ACME' 'quote TINY 0.01 0.02' sync >&4; head -n 1 <&4
+    echo 'credit 3' >&3; head -n 4 <&3
+
+That prints:
+
+    ready
+    accepted 5
+    trade ACME 10 100
+    summary ACME volume=75 last=9.25 high=12.5 low=9.25
+    quote TINY 0.01 0.02
+    halt ACME
+
+## The protocol
+
+A client's lines have at most 256 bytes, and end in LF or CR LF. A symbol is 1 to 32 printable ASCII characters with no spaces. A price is an exact decimal of up to 8 places, within about ±92 billion. A volume is a whole number from 1 to 2^63 - 1.
+
+| A publisher sends | Reply |
+|-|-|
+| `quote SYMBOL BID ASK` | None |
+| `trade SYMBOL PRICE VOLUME` | None |
+| `halt SYMBOL`, `resume SYMBOL` | None |
+| `sync` | `accepted N`, the number of ticks accepted on this connection |
+
+A reader sends only `credit N`, which adds to its credit. The first one, which may be 0, joins the feed and is answered with `ready`. After that, each of these lines spends one credit:
+
+- A `quote`, `trade`, `halt` or `resume`, in the form above.
+- `summary SYMBOL volume=V …`, which stands for two or more quotes and trades. If it has trades, it goes on with `last=`, `high=` and `low=`. If it has quotes, it goes on with `bid_last=`, `bid_high=`, `bid_low=`, `ask_last=`, `ask_high=` and `ask_low=`. It can take up to 400 bytes.
+
+On either port, `error REASON` is the last line before the server closes the connection. NOTES.md has the limits.
+
+## What's proved, and what's tested
+
+Proved, of the updates that are handed to a reader's connection:
+
+- Once a reader has caught up, each symbol's volumes add up exactly to what was published since it joined.
+- It gets each symbol's halts and resumes in order, as messages of their own. Between any two, it gets the same volume as was published there, and the same high, low and last trade, bid and ask.
+- It never gets more updates than it gave credit for, and nothing waits while it has credit and room in its outbox. A tick that arrives then goes out unmerged, after those before it.
+- Each waiting symbol is in line once. A turn serves the first, which can only rejoin at the back, and new ticks change nobody's place.
+- An accepted tick is offered to every reader, apart from one that it puts over the limit on lag, which is dropped.
+- No index, lookup or sum in this code fails, apart from counters that would take centuries to overflow. That the total of waiting updates is under 2^56 is checked at run time.
+
+Only tested: reading and writing lines, waking a connection, sending updates in the order of their turns, the halts that a late reader starts with, dropping readers when memory is short, and that a stuck reader holds nobody up.
+
+It runs on one core, and each reader, fast or slow, adds 0.1 to 0.25 µs to a tick. With 5,000 symbols, that came to about 3 million ticks a second for one reader, and 60,000 for a hundred.
+
+## The files
+
+- src/tick.stet and src/update.stet have the ticks, and how they merge.
+- src/backlog.stet has a reader's waiting updates, and src/reader.stet its credit.
+- src/feed.stet hands ticks to all readers, and src/memory.stet decides when the slowest must go.
+- src/digest.stet says what updates mean, for the claims.
+- src/wire.stet has the lines, and src/publishing.stet and src/reading.stet the connections.
+- src/main.tests runs the server on a simulated network, and test/load.stet runs the real build at its limits.
