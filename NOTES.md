@@ -17,7 +17,7 @@
 7. A slow or stuck reader never holds up the publisher, or me.
 
 ## Other rules
-- Every reader gets every symbol. Several publishers may connect, and their ticks are taken in the order they're read.
+- Every reader gets every symbol. Several publishers may connect. Each one's ticks are taken in order, and busy ones take turns of up to 2,000 ticks, with the readers served in between.
 - A new reader first gets a `halt` for each symbol that's halted, which spends credit as usual.
 - A lone waiting tick goes out as itself, and not as a summary.
 - A repeated halt, a resume with no halt and a bid above the ask are all passed on.

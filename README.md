@@ -62,6 +62,7 @@ It runs on one core, and each reader, fast or slow, adds 0.1 to 0.25 µs to a ti
 - src/tick.stet and src/update.stet have the ticks, and how they merge.
 - src/backlog.stet has a reader's waiting updates, and src/reader.stet its credit.
 - src/feed.stet hands ticks to all readers, and src/memory.stet decides when the slowest must go.
+- src/pacing.stet makes publishers take turns, with each other and with the readers.
 - src/digest.stet says what updates mean, for the claims.
 - src/wire.stet has the lines, and src/publishing.stet and src/reading.stet the connections.
 - src/main.tests runs the server on a simulated network, and test/load.stet runs the real build at its limits.

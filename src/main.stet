@@ -10,6 +10,7 @@ import net
 import tasks
 import server/listener
 import ./feed { Feed }
+import ./pacing { Pace, Waiting }
 import ./publishing
 import ./reading
 
@@ -27,7 +28,7 @@ const listener_options: listener.Options = listener.Options {
 // The exit code is 2 for a bad option, and 1 for any other failure.
 fn main() {
   Options { publishers, readers } = cli.read<Options>("ticker")
-  with Feed = feed.new() {
+  with Feed = feed.new(), Pace = pacing.new_allowance(), Waiting = pacing.new_line() {
     _ = tasks.all(
       () => listen("readers", readers, reading.handle_connection),
       () => listen("publishers", publishers, publishing.handle_connection),

@@ -2,6 +2,7 @@
 import server/listener
 import ./feed { Feed }
 import ./memory
+import ./pacing
 import ./wire
 
 pub fn handle_connection(edit connection: listener.Connection) {
@@ -19,6 +20,8 @@ pub fn handle_connection(edit connection: listener.Connection) {
     connection.idle_timeout = forever  // A market can be quiet for hours.
     match command {
       :publish(symbol, tick) => {
+        // Only a shutdown cancels.
+        pacing.wait_for_turn() catch _ { fail listener.EndReason.draining }
         memory.make_room_for_tick()
         Feed.publish(symbol, tick) catch feed.TooManyHalts(_) {
           return refuse(edit connection, "too many halted symbols", accepted)

@@ -11,6 +11,8 @@ type Client { socket: net.Conn, lines: listener.Connection }
 
 fn main() {
   with_server("1G", readers_of_every_speed_get_the_same_totals)
+  with_server("1G", () => a_fast_reader_gets_every_tick_of_a_burst(publisher_count: 32))
+  with_server("1G", () => a_fast_reader_gets_every_tick_of_a_burst(publisher_count: 200))
   with_server("2G", the_largest_backlog_is_delivered)
   with_server("1G", the_most_halts_reach_a_late_reader)
   with_server("128M", stalled_readers_cannot_exhaust_memory)
@@ -45,6 +47,31 @@ fn readers_of_every_speed_get_the_same_totals() {
   ensure(totals(steady_lines + steady.read_to_end()) == expected, "the steady reader's totals")
   ensure(totals(stalled.read_to_end()) == expected, "the stalled reader's totals")
   ensure(totals(stuck.read_to_end()) == expected, "the stuck reader's totals")
+}
+
+// Together, these publishers once filled the reader's outbox before its connection got to run.
+fn a_fast_reader_gets_every_tick_of_a_burst(publisher_count: Size) {
+  bursts = List.filled_by(publisher_count, publisher => {
+    repeat_lines(2000, i => "trade P{publisher}.{i % 10} 1 {i + 1}")
+  })
+
+  var reader = join(1_000_000_000)
+  (received, _) = tasks.all(
+    () => reader.read_to_end(),
+    () => {
+      publish_at_once(bursts, "accepted 2000\n")
+      publish("halt END\n", "accepted 1\n")
+    },
+  )
+
+  var by_publisher = Map<Text, Text>()
+  for line in received.lines() {
+    by_publisher.get_or_insert(line.cut('.').0, "").add("{line}\n")
+  }
+
+  for i, burst in bursts {
+    ensure(by_publisher.get("trade P{i}") == burst, "the fast reader missed a tick of a burst")
+  }
 }
 
 fn the_largest_backlog_is_delivered() {
@@ -146,6 +173,23 @@ fn publish(ticks: Str, expected_reply: Str) {
   var publisher = connect(publishers_port())
   publisher.send("{ticks}sync\n")
   ensure(publisher.next_line() == expected_reply, "the reply to the publisher")
+}
+
+// Sends each burst on a connection of its own, once the server has answered on all of them. Until
+// then, it would serve them one after another.
+fn publish_at_once(bursts: [Text], expected_reply: Str) {
+  var publishers = List<Client>()
+  for _ in bursts {
+    var publisher = connect(publishers_port())
+    publisher.send("sync\n")
+    ensure(publisher.next_line() == "accepted 0\n", "a publisher couldn't connect")
+    publishers.push(publisher)
+  }
+
+  for i, edit publisher in publishers { publisher.send("{bursts[i]}sync\n") }
+  for edit publisher in publishers {
+    ensure(publisher.next_line() == expected_reply, "the reply to a publisher")
+  }
 }
 
 fn join(credit: Int) -> Client {

@@ -1,0 +1,42 @@
+// Who ran, in order. A publisher is its number, and the reader is none.
+shared port Runs = RunLog { add, all }
+
+type RunLog { runs: List<Int?> = [] }
+
+fn RunLog.add(edit self, who: Int?) { @runs.push(who) }
+
+fn RunLog.all(self) -> List<Int?> { @runs }
+
+with Pace = new_allowance(), Waiting = new_line(), Runs = RunLog {}
+
+fn publish_at_once(publisher_count: Size, ticks_each: Size) {
+  tasks.each_index(publisher_count, publisher => {
+    for _ in 0..ticks_each {
+      wait_for_turn()
+      Runs.add(publisher)
+    }
+  })
+}
+
+test "a reader runs after every 2,000 ticks, however many publishers there are" {
+  publisher_count = each(1, 2, 50, 500)
+  tasks.cancel_when(
+    () => publish_at_once(publisher_count, 5000 / publisher_count),
+    () => {
+      while tasks.sleep(0s) is :woke { Runs.add(none) }
+    },
+  )
+
+  bursts = Runs.all().split_where(who => who is none).map(burst => burst.size)
+  expect bursts.sum() == 5000
+  expect bursts.max() == 2000
+}
+
+test "a busy publisher can't keep the others waiting" {
+  publish_at_once(3, 10_000)
+
+  // The first one spends the allowance that it finds, and then each has a round in turn.
+  for publisher in 0..3 {
+    expect Runs.all()[2000..8000].count(who => who == publisher) == 2000
+  }
+}
