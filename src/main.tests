@@ -72,6 +72,23 @@ test "a publisher may be quiet for hours, but not in the middle of a line" {
   })
 }
 
+test "a reader may be quiet for hours, but not before it joins or in the middle of a line" {
+  with_server(() => {
+    join("quiet", 1)
+    join("stalled", 1)
+    expect send("stalled", "cred") == ""
+    connect_to("silent", 9001)
+    expect receive("silent") == ""
+    wait(50s)
+    for reader in ["stalled", "silent"] { expect receive(reader) == "" }
+    wait(10s)
+    for reader in ["stalled", "silent"] { expect last_words(reader, "") == "error timed out\n" }
+    wait(2h)
+    publish("trade A 1 1\n")
+    expect receive("quiet") == "trade A 1 1\n"
+  })
+}
+
 test "a fast reader gets every tick, and a slow one gets summaries in turn" {
   with_server(() => {
     join("fast", 100)

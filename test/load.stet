@@ -16,6 +16,7 @@ fn main() {
   with_server("2G", the_largest_backlog_is_delivered)
   with_server("1G", the_most_halts_reach_a_late_reader)
   with_server("128M", stalled_readers_cannot_exhaust_memory)
+  with_server("128M", a_new_reader_is_refused_while_memory_is_short)
 }
 
 fn readers_of_every_speed_get_the_same_totals() {
@@ -103,6 +104,26 @@ fn stalled_readers_cannot_exhaust_memory() {
   for edit reader in stalled {
     ensure(reader.next_line() == "error too far behind\n", "a stalled reader wasn't told")
   }
+}
+
+// Each of these readers starts with 100,000 halts in its backlog, so only a few of them fit.
+fn a_new_reader_is_refused_while_memory_is_short() {
+  halts = repeat_lines(99_999, i => "halt {i.zero_pad(32)}") + "halt END\n"
+  publish(halts, "accepted 100000\n")
+  var joined = List<Client>()
+  while try_to_join() is some(reader) {
+    joined.push(reader)
+    ensure(joined.size <= 3, "a reader joined with no room for it")
+  }
+
+  // Those that did join lose nothing, and there's room again once they've caught up.
+  ensure(not joined.is_empty(), "a reader was refused by a server with room for it")
+  for edit reader in joined {
+    reader.send("credit 100000\n")
+    ensure(reader.read_to_end() == halts, "a reader missed a halt")
+  }
+
+  ensure(try_to_join() is not none, "a reader was refused after memory was freed")
 }
 
 data Totals { volume: Int, high: Int, low: Int, last: Int }
@@ -196,6 +217,16 @@ fn join(credit: Int) -> Client {
   var reader = connect(readers_port())
   reader.send("credit {credit}\n")
   ensure(reader.next_line() == "ready\n", "a reader couldn't join")
+  reader
+}
+
+// Joins with no credit, or returns none if the server is full.
+fn try_to_join() -> Client? {
+  var reader = connect(readers_port())
+  reader.send("credit 0\n")
+  reply = reader.next_line()
+  if reply == "error server full\n" { return none }
+  ensure(reply == "ready\n", "the reply to a new reader")
   reader
 }
 

@@ -1,0 +1,41 @@
+// These tests serve readers from a feed that the test owns, to see what a client can't.
+import server/scenarios { close, wait, write_bytes }
+
+with scenarios, Feed = feed.new()
+
+fn serve_readers() -> u8 {
+  options = listener.Options { read_timeout: 60s }
+  _ = listener.serve("127.0.0.1", scenarios.port, options, _ => {}, handle_connection, (_, _) => {})
+  0
+}
+
+type Conduct =
+  | stays
+  | closes
+  | sends_a_bad_line
+  | sends_a_long_line
+  | stalls_in_a_line
+  | leaves_its_socket_full
+
+test "a reader is taken out of the feed however its connection ends" {
+  conduct = each(Conduct.all)
+  scenarios.run(serve_readers, () => {
+    expect write_bytes("reader", "credit 10000\n", 1s).bytes() == "ready\n".bytes
+    match conduct {
+      :stays => {}
+      :closes => close("reader")
+      :sends_a_bad_line => _ = write_bytes("reader", "hello\n", 1s)
+      :sends_a_long_line => _ = write_bytes("reader", "x".repeat(300), 1s)
+      :stalls_in_a_line => _ = write_bytes("reader", "cred", 1s)
+      :leaves_its_socket_full => {
+        for _ in 0..10_000 { Feed.publish("A", :trade(1, 1)) }
+      }
+    }
+
+    wait(70s)
+
+    // The feed holds this for each reader that it still has.
+    Feed.publish("A", :halt)
+    expect Feed.total_lag() == if conduct is :stays { 1 } else { 0 }
+  })
+}
