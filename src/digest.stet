@@ -86,6 +86,8 @@ pub spec fn updates_for(symbol: Symbol, messages: [Message]) -> [Update] {
   messages.filter(message => message.symbol == symbol).map(message => message.update)
 }
 
+pub spec fn symbols_of(messages: [Message]) -> [Symbol] { messages.map(message => message.symbol) }
+
 pub spec fn total_volume(updates: [Update]) -> Int {
   updates.sum(update => period_of(update).volume)
 }

@@ -2,7 +2,7 @@
 // connection empties. Ticks that can't enter it yet wait in the backlog.
 import ./backlog { Backlog }
 import ./digest {
-  digest, digest_is_faithful, digests_stay_equal, statuses, total_volume, traded_above,
+  digest, digest_is_faithful, digests_stay_equal, statuses, symbols_of, total_volume, traded_above,
   traded_below, updates_for,
 }
 import ./tick { Price, Symbol, Tick }
@@ -38,6 +38,21 @@ pub type Reader {
   // Nothing waits that could be sent.
   claim @backlog.size == 0 or @credit == 0 or @outbox.size == @max_outbox_size
 
+  claim every method { keeps_order(old self, self) }
+
+// Every update that has spent a credit, in the order that the reader's connection gets them.
+pub spec fn Reader.sent(self) -> [Message] { @taken + @outbox }
+
+pub spec fn Reader.is_waiting(self, symbol: Symbol) -> Bool { @backlog.waiting(symbol).size > 0 }
+
+// The symbols that have been sent, and then those that will be next.
+pub spec fn Reader.schedule(self) -> [Symbol] { symbols_of(@sent()) + @backlog.line() }
+
+// Nothing that was sent is taken back, and a place in the schedule is never moved or lost.
+pub spec fn keeps_order(before: Reader, after: Reader) -> Bool {
+  before.sent().is_prefix_of(after.sent()) and before.schedule().is_prefix_of(after.schedule())
+}
+
 pub fn Reader.new(max_outbox_size: Size) -> Reader { Reader { max_outbox_size } }
 
 pub fn Reader.offer(edit self, symbol: Symbol, tick: Tick) {
@@ -45,8 +60,11 @@ pub fn Reader.offer(edit self, symbol: Symbol, tick: Tick) {
   claim @lag() <= (old self).lag() + 1
 
   // A reader that has credit and keeps reading gets the tick as it is, after those before it.
+  // For any other, the symbol waits for its turn.
   claim if old @credit > 0 and old @outbox.size < @max_outbox_size {
     @outbox == old @outbox + [Message { symbol, update: :single(tick) }] and @backlog.size == 0
+  } else {
+    @outbox == old @outbox and @is_waiting(symbol)
   }
 
   if @credit > 0 and @outbox.size < @max_outbox_size {
@@ -96,7 +114,16 @@ fn release(edit backlog: Backlog, edit outbox: List<Message>, edit credit: Credi
       == updates_for(symbol, old outbox) + (old backlog).waiting(symbol)
   }
 
+  claim (old outbox).is_prefix_of(outbox)
+  claim (symbols_of(old outbox) + (old backlog).line()).is_prefix_of(
+    symbols_of(outbox) + backlog.line()
+  )
+
   while credit > 0 and outbox.size < max_size {
+    invariant (old outbox).is_prefix_of(outbox)
+    invariant (symbols_of(old outbox) + (old backlog).line()).is_prefix_of(
+      symbols_of(outbox) + backlog.line()
+    )
     invariant every symbol: Symbol {
       updates_for(symbol, outbox) + backlog.waiting(symbol)
         == updates_for(symbol, old outbox) + (old backlog).waiting(symbol)
@@ -122,4 +149,37 @@ pub proof fn a_reader_that_caught_up_lost_nothing(reader: Reader, symbol: Symbol
   prove digest(received) == digest(published)
   digest_is_faithful(received, level)
   digest_is_faithful(published, level)
+}
+
+// `history` is a reader after each of any run of calls, and `quiet` is waiting at its start. Of the
+// updates that are sent from then on, take any number that come before `quiet`'s.
+pub proof fn no_symbol_gets_two_turns_while_another_waits(
+  history: [Reader],
+  quiet: Symbol,
+  busy: Symbol,
+  count: Int,
+) {
+  require history.size > 0, history[0].is_waiting(quiet)
+  require every i in 1..history.size { keeps_order(history[i - 1], history[i]) }
+  require 0 <= count <= history[history.size - 1].sent().size - history[0].sent().size
+
+  spec start = history[0].sent().size
+  spec turns = symbols_of(history[history.size - 1].sent())[start..start + count]
+  claim if not turns.has(quiet) { turns.count_of(busy) <= 1 }
+
+  // So its turn does come, within one credit for each symbol that was waiting.
+  claim if count >= history[0].backlog.line().size { turns.has(quiet) }
+
+  order_is_kept_throughout(history)
+  spec line = history[0].backlog.line()
+  prove line.count_of(quiet) == 1 and line.count_of(busy) <= 1
+  prove if count >= line.size { turns[..line.size] == line } else { turns == line[..count] }
+}
+
+proof fn order_is_kept_throughout(history: [Reader]) {
+  require history.size > 0
+  require every i in 1..history.size { keeps_order(history[i - 1], history[i]) }
+  claim keeps_order(history[0], history[history.size - 1])
+
+  if history.size > 1 { order_is_kept_throughout(history[..history.size - 1]) }
 }
