@@ -1,6 +1,6 @@
 // The state that all connections share. It hands each tick to every reader, and never waits.
 import tasks
-import ./reader { Credit, Reader, TooMuchCredit }
+import ./reader { Credit, Reader, TooMuchCredit, keeps_order }
 import ./tick { Symbol, Tick }
 import ./update { Message }
 
@@ -37,6 +37,26 @@ pub type State {
   next_id: ReaderId = 0,
   halted: Set<Symbol> = Set(),
 }
+  claim every id, _ in @readers { id < @next_id }
+
+  // No id is used twice, so a reader that has gone can't come back with a gap in its updates.
+  claim every method {
+    @next_id >= old @next_id
+      and every id, _ in @readers { (old @readers).has(id) or id >= old @next_id }
+  }
+  claim every method {
+    every id, before in old @readers {
+      if @readers.get(id) is some(after) { keeps_order(before, after) }
+    }
+  }
+  claim every method { @limits == old @limits }
+
+// Whether all the other readers are just as they were, with none added or removed.
+spec fn changes_only(id: ReaderId, before: State, after: State) -> Bool {
+  every other: ReaderId {
+    other == id or identical(after.readers.get(other), before.readers.get(other))
+  }
+}
 
 pub fn new(limits: Limits = Limits {}) -> State { State { limits } }
 
@@ -55,6 +75,8 @@ fn State.publish(edit self, symbol: Symbol, tick: Tick) fails TooManyHalts {
     every id, before in old @readers {
       if @readers.get(id) is some(after) {
         after.offered == before.offered + [Message { symbol, update: :single(tick) }]
+          and after.grants == before.grants
+          and after.taken == before.taken
       } else {
         before.lag() >= @limits.lag
       }
@@ -92,6 +114,17 @@ fn State.halted_count(self) -> Size { @halted.size }
 
 // Frees memory by dropping the reader that's furthest behind. Returns false if none is behind.
 fn State.drop_slowest(edit self) -> Bool {
+  claim result == any _, reader in old @readers { reader.lag() > 0 }
+  claim if result {
+    any id, dropped in old @readers {
+      not @readers.has(id)
+        and changes_only(id, old self, self)
+        and every _, reader in old @readers { reader.lag() <= dropped.lag() }
+    }
+  } else {
+    identical(self, old self)
+  }
+
   slowest = @readers.keys().max_by(id => @readers[id].lag()) else return false
   if @readers[slowest].lag() == 0 { return false }
   @leave(slowest)
@@ -101,6 +134,9 @@ fn State.drop_slowest(edit self) -> Bool {
 
 // A new reader starts with the halts that are in force, so that it doesn't take them for a lull.
 fn State.join(edit self) -> ReaderId {
+  claim not (old @readers).has(result) and changes_only(result, old self, self)
+  claim @readers.get(result) is some(joined) and joined.grants == [] and joined.sent() == []
+
   var reader = Reader(@limits.outbox)
   for symbol in @halted { reader.offer(symbol, :halt) }
 
@@ -110,9 +146,26 @@ fn State.join(edit self) -> ReaderId {
   id
 }
 
-fn State.leave(edit self, id: ReaderId) { @readers.swap_remove(id) }
+fn State.leave(edit self, id: ReaderId) {
+  claim not @readers.has(id) and changes_only(id, old self, self)
+
+  @readers.swap_remove(id)
+}
 
 fn State.grant(edit self, id: ReaderId, credit: Credit) fails Dropped | TooMuchCredit {
+  claim changes_only(id, old self, self) and @readers.has(id) == (old @readers).has(id)
+  claim if (old @readers).get(id) is some(before) and @readers.get(id) is some(after) {
+    after.offered == before.offered
+      and after.taken == before.taken
+      and if before.credit + credit > Int.max_value() {
+        fails TooMuchCredit and identical(after, before)
+      } else {
+        succeeds and after.grants == before.grants + [credit]
+      }
+  } else {
+    fails Dropped
+  }
+
   edit reader = @readers.get(id) else fail Dropped {}
   reader.grant(credit)
 }
@@ -121,6 +174,17 @@ fn State.grant(edit self, id: ReaderId, credit: Credit) fails Dropped | TooMuchC
 fn State.has_output(self, id: ReaderId) -> Bool { @readers.get(id)?.has_output() else true }
 
 fn State.take_output(edit self, id: ReaderId) -> List<Message> fails Dropped {
+  claim changes_only(id, old self, self) and @readers.has(id) == (old @readers).has(id)
+  claim if (old @readers).get(id) is some(before) and @readers.get(id) is some(after) {
+    succeeds
+      and before.taken + result == before.sent()
+      and after.taken == before.sent()
+      and after.offered == before.offered
+      and after.grants == before.grants
+  } else {
+    fails Dropped
+  }
+
   edit reader = @readers.get(id) else fail Dropped {}
   reader.take_output()
 }

@@ -13,16 +13,17 @@ pub type Credit = Int where it >= 0
 pub data TooMuchCredit {}
 
 pub type Reader {
-  credit: Credit = 0,
+  pub readonly credit: Credit = 0,
   outbox: List<Message> = [],
   backlog: Backlog = Backlog(),
 
   // A reader may grant any credit and then stop reading, so a full outbox also makes ticks wait.
   max_outbox_size: Size,
 
-  grants: ProofOnly<List<Int>> = proof_only([]),
+  pub readonly grants: ProofOnly<List<Int>> = proof_only([]),
   pub readonly offered: ProofOnly<List<Message>> = proof_only([]),
-  taken: ProofOnly<List<Message>> = proof_only([]),  // all that `take_output` has returned
+  // all that `take_output` has returned
+  pub readonly taken: ProofOnly<List<Message>> = proof_only([]),
 }
   // For each symbol, what was sent and what still waits tell the same story as what was published.
   claim every symbol: Symbol {
@@ -57,6 +58,7 @@ pub fn Reader.new(max_outbox_size: Size) -> Reader { Reader { max_outbox_size } 
 
 pub fn Reader.offer(edit self, symbol: Symbol, tick: Tick) {
   claim @offered == old @offered + [Message { symbol, update: :single(tick) }]
+  claim @grants == old @grants and @taken == old @taken
   claim @lag() <= (old self).lag() + 1
 
   // A reader that has credit and keeps reading gets the tick as it is, after those before it.
@@ -86,7 +88,8 @@ pub fn Reader.offer(edit self, symbol: Symbol, tick: Tick) {
 
 pub fn Reader.grant(edit self, credit: Credit) fails TooMuchCredit {
   claim fails == (old @credit + credit > Int.max_value())
-  claim if succeeds { @grants == old @grants + [credit] }
+  claim if succeeds { @grants == old @grants + [credit] } else { identical(self, old self) }
+  claim @offered == old @offered and @taken == old @taken
 
   @credit = @credit.checked_add(credit) else fail TooMuchCredit {}
   @grants = proof_only(@grants + [credit])
@@ -100,6 +103,7 @@ pub fn Reader.has_output(self) -> Bool { not @outbox.is_empty() }
 
 pub fn Reader.take_output(edit self) -> List<Message> {
   claim result == old @outbox and @taken == old @taken + result
+  claim @offered == old @offered and @grants == old @grants
 
   output = replace(edit @outbox, [])
   @taken = proof_only(@taken + output)
