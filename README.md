@@ -51,10 +51,11 @@ Proved, of the updates that are handed to a reader's connection:
 - It never gets more updates than it gave credit for, and nothing waits while it has credit and room in its outbox. A tick that arrives then goes out unmerged, after those before it.
 - While a symbol waits, no other symbol is sent twice, whatever is published, granted or read meanwhile. Its turn comes within one credit for each symbol that's waiting. Updates that were already in the outbox still arrive first.
 - An accepted tick is offered to every reader, apart from one that it puts over the limit on lag, which is dropped.
+- A new reader starts with one halt for each symbol whose last halt had no resume after it, and with nothing else.
 - A reader that joins, grants credit, takes its updates, leaves or is dropped leaves every other reader exactly as it was. One that's dropped to free memory is the furthest behind, and has not caught up.
 - No index, lookup or sum in this code fails, apart from counters that would take centuries to overflow. That the total of waiting updates is under 2^56 is checked at run time.
 
-Only tested: reading and writing lines, waking a connection, the halts that a late reader starts with, dropping readers when memory is short, and that a stuck reader holds nobody up.
+Only tested: reading and writing lines, waking a connection, dropping readers when memory is short, and that a stuck reader holds nobody up.
 
 It runs on one core, and each reader, fast or slow, adds 0.1 to 0.25 µs to a tick. With 5,000 symbols, that came to about 3 million ticks a second for one reader, and 60,000 for a hundred.
 

@@ -94,6 +94,11 @@ pub spec fn total_volume(updates: [Update]) -> Int {
 
 pub spec fn statuses(updates: [Update]) -> [Update] { updates.filter(update => is_status(update)) }
 
+// Whether the symbol has had a halt with no resume after it.
+pub spec fn is_halted(symbol: Symbol, messages: [Message]) -> Bool {
+  statuses(updates_for(symbol, messages)).last() is some(:single(:halt))
+}
+
 pub spec fn traded_above(updates: [Update], level: Price) -> Bool {
   updates.any(update => is_above(period_of(update), level))
 }

@@ -1,5 +1,6 @@
 // The state that all connections share. It hands each tick to every reader, and never waits.
 import tasks
+import ./digest { is_halted, updates_for }
 import ./reader { Credit, Reader, TooMuchCredit, keeps_order }
 import ./tick { Symbol, Tick }
 import ./update { Message }
@@ -36,7 +37,10 @@ pub type State {
   readers: Map<ReaderId, Reader> = Map(),
   next_id: ReaderId = 0,
   halted: Set<Symbol> = Set(),
+  published: ProofOnly<List<Message>> = proof_only([]),  // every tick that was accepted
 }
+  claim every symbol: Symbol { @halted.has(symbol) == is_halted(symbol, @published) }
+  claim every method except [publish] { @published == old @published }
   claim every id, _ in @readers { id < @next_id }
 
   // No id is used twice, so a reader that has gone can't come back with a gap in its updates.
@@ -69,6 +73,9 @@ fn State.publish(edit self, symbol: Symbol, tick: Tick) fails TooManyHalts {
   claim fails
     == (tick is :halt and old @halted.size >= @limits.halted and not (old @halted).has(symbol))
   claim if fails { identical(self, old self) }
+  claim if succeeds {
+    @published == old @published + [Message { symbol, update: :single(tick) }]
+  }
 
   // Every reader is offered the tick once, and only one that's at the limit can be dropped.
   claim if succeeds {
@@ -90,6 +97,7 @@ fn State.publish(edit self, symbol: Symbol, tick: Tick) fails TooManyHalts {
     :quote(_, _) | :trade(_, _) => {}
   }
 
+  @published = proof_only(@published + [Message { symbol, update: :single(tick) }])
   for id, edit reader in @readers {
     had_output = reader.has_output()
     reader.offer(symbol, tick)
@@ -136,6 +144,10 @@ fn State.drop_slowest(edit self) -> Bool {
 fn State.join(edit self) -> ReaderId {
   claim not (old @readers).has(result) and changes_only(result, old self, self)
   claim @readers.get(result) is some(joined) and joined.grants == [] and joined.sent() == []
+  claim every symbol: Symbol {
+    updates_for(symbol, @readers[result].offered)
+      == if is_halted(symbol, @published) { [:single(:halt)] } else { [] }
+  }
 
   var reader = Reader(@limits.outbox)
   for symbol in @halted { reader.offer(symbol, :halt) }
