@@ -41,7 +41,7 @@ pub type State {
 }
   claim every symbol: Symbol { @halted.has(symbol) == is_halted(symbol, @published) }
   claim every method except [publish] { @published == old @published }
-  claim every id, _ in @readers { id < @next_id }
+  claim every id, reader in @readers { id < @next_id and reader.max_outbox_size == @limits.outbox }
 
   // No id is used twice, so a reader that has gone can't come back with a gap in its updates.
   claim every method {

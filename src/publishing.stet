@@ -6,6 +6,19 @@ import ./pacing
 import ./wire
 
 pub fn handle_connection(edit connection: listener.Connection) {
+  // Each tick is published once, as it was read, after its own turn and its own check of memory.
+  claim before Feed.publish(symbol, tick) {
+    last wire.parse_publisher_line returned :publish(read_symbol, read_tick)
+      and read_symbol == symbol
+      and read_tick == tick
+  }
+
+  claim before Feed.publish(_, _) {
+    Feed.publish.calls.size < wire.parse_publisher_line.calls.size
+      and Feed.publish.calls.size < pacing.wait_for_turn.calls.size
+      and Feed.publish.calls.size < memory.make_room_for_tick.calls.size
+  }
+
   var accepted = 0
   loop {
     connection.mark_idle()

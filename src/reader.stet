@@ -18,7 +18,7 @@ pub type Reader {
   backlog: Backlog = Backlog(),
 
   // A reader may grant any credit and then stop reading, so a full outbox also makes ticks wait.
-  max_outbox_size: Size,
+  pub readonly max_outbox_size: Size,
 
   pub readonly grants: ProofOnly<List<Int>> = proof_only([]),
   pub readonly offered: ProofOnly<List<Message>> = proof_only([]),

@@ -23,6 +23,20 @@ pub fn handle_connection(edit connection: listener.Connection) {
 }
 
 fn serve(edit connection: listener.Connection) {
+  claim before Feed.join() { last memory.has_room_for_reader returned true }
+  claim after Feed.join() returned id { Feed.leave(id) called }
+
+  // A connection only acts for its own reader, and only grants what that reader asked for.
+  claim before Feed.grant(id, credit) {
+    last Feed.join returned joined
+      and joined == id
+      and last wire.parse_reader_line returned asked
+      and asked == credit
+  }
+
+  claim before Feed.grant(_, _) { Feed.grant.calls.size < wire.parse_reader_line.calls.size }
+  claim before Feed.take_output(id) { Feed.join returned id }
+
   // A client only joins at its first grant, so a silent one costs the feed nothing.
   connection.mark_idle()
   first_credit = wire.parse_reader_line(connection.read_line(wire.max_line_size))
