@@ -29,4 +29,4 @@
 - A publisher's refused line gets `error REASON, accepted N`. The ticks before it stand, and none after it is read. A last line with no line ending isn't published.
 - A client is disconnected after 60 s of silence before its first line or in the middle of one, or of leaving its socket full. Otherwise it may be quiet for any time.
 - A reader that closes its sending side has left.
-- At a shutdown, clients get `error shutting down`, and updates that haven't been sent are lost.
+- At a shutdown, clients whose sockets have room get `error shutting down`, and updates that haven't been sent are lost.

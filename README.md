@@ -40,7 +40,11 @@ A reader sends only `credit N`, which adds to its credit. The first one, which m
 - A `quote`, `trade`, `halt` or `resume`, in the form above.
 - `summary SYMBOL volume=V …`, which stands for two or more quotes and trades. If it has trades, it goes on with `last=`, `high=` and `low=`. If it has quotes, it goes on with `bid_last=`, `bid_high=`, `bid_low=`, `ask_last=`, `ask_high=` and `ask_low=`. It can take up to 400 bytes.
 
-On either port, `error REASON` is the last line before the server closes the connection. NOTES.md has the limits.
+On either port, the server closes the connection after a line of `error REASON`. NOTES.md has the limits. A connection can also end with no such line:
+
+- A client that leaves its socket full for 60 s, or through a shutdown, is reset. What it got may stop partway through a line, so ignore a last line that has no ending.
+- One that closes its sending side, or that starts by speaking HTTP, TLS or STUN, is just closed.
+- If the server is killed, is flooded with new connections or has to stop a connection's task, a client may get only a reset.
 
 ## What's proved, and what's tested
 

@@ -131,6 +131,49 @@ test "a reader that stops reading holds nobody up, and catches up exactly" {
   })
 }
 
+// What a reader with a full socket can still read is the start of the feed, with no error line.
+fn expect_cut_off(reader: Str, ticks: Str) {
+  received = last_words(reader, "")
+  expect received.size < ticks.size and ticks.starts_with(received)
+}
+
+test "a reader that leaves its socket full for a minute is cut off, with no error line" {
+  with_server(() => {
+    for reader in ["paused", "stuck"] { join(reader, 10_000) }
+    ticks = "trade A 1 3\n".repeat(10_000)
+    publish(ticks)
+    wait(50s)
+    expect receive("paused") == ticks
+    wait(20s)
+    expect_cut_off("stuck", ticks)
+  })
+}
+
+test "a shutdown cuts off a reader whose socket is full, with no error line" {
+  with_server(() => {
+    join("stuck", 10_000)
+    ticks = "trade A 1 3\n".repeat(10_000)
+    publish(ticks)
+    since = checkpoint()
+    send_sigterm()
+    expect since.exit_codes() == [0]
+    expect checkpoint().at - since.at <= 4000
+    expect_cut_off("stuck", ticks)
+  })
+}
+
+test "a web page's request is closed with no reply, and publishes nothing" {
+  with_server(() => {
+    join("reader", 10)
+    connect_to("to readers", 9001)
+    for browser in ["to publishers", "to readers"] {
+      expect last_words(browser, "POST / HTTP/1.1\r\n\r\nhalt A\n") == ""
+    }
+
+    expect receive("reader") == ""
+  })
+}
+
 test "volumes add up when publishers and readers all act at once" {
   with_server(() => {
     for i in 0..2 { join("reader-{i}", i) }
@@ -176,6 +219,23 @@ test "a reader can't publish, or overflow its credit" {
     join("forger", 0)
     expect last_words("forger", "halt A\n") == "error unknown command\n"
     expect last_words("watcher", "credit 1\n") == "error too much credit\n"
+  })
+}
+
+test "a reader's bad line is its last, whether or not it has joined" {
+  (line, reply) =
+    each(("credit -1\n", "error bad credit\n"), ("x".repeat(257) + "\n", "error line too long\n"))
+  with_server(() => {
+    connect_to("new", 9001)
+    join("joined", 0)
+    for reader in ["new", "joined"] { expect last_words(reader, line) == reply }
+  })
+}
+
+test "a line may have 256 bytes" {
+  with_server(() => {
+    expect send("publisher", "{"sync".pad_end(256)}\r\n") == "accepted 0\n"
+    expect last_words("publisher", "{"sync".pad_end(257)}\n") == "error line too long, accepted 0\n"
   })
 }
 
