@@ -110,6 +110,8 @@ fn State.publish(edit self, symbol: Symbol, tick: Tick) fails TooManyHalts {
 }
 
 fn State.total_lag(self) -> Size {
+  claim result == @readers.values().sum(reader => reader.lag())
+
   var total: Size = 0
   for _, reader in @readers {
     total = Size.of(total + reader.lag()) else panic("these updates are all in memory")

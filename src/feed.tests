@@ -37,3 +37,13 @@ test "the slowest reader is dropped first, and one that has caught up never is" 
   expect state.drop_slowest() and not state.readers.has(slow)
   expect not state.drop_slowest() and state.readers.has(fast)
 }
+
+test "an outbox holds 20,000 updates, and ticks merge only beyond that" {
+  var state = new()
+  id = state.join()
+  state.grant(id, 1_000_000)
+  for _ in 0..20_002 { state.publish("A", :trade(1, 1)) }
+  expect state.take_output(id).map(message => message.update)
+    == List.filled(20_000, :single(:trade(1, 1)))
+  expect state.take_output(id) is [only] and only.update is :merged(summary) and summary.volume == 2
+}

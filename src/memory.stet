@@ -13,7 +13,17 @@ pub fn make_room_for_tick() {
   }
 }
 
-pub fn has_room_for_reader() -> Bool { has_room_for(Feed.total_lag() + Feed.halted_count()) }
+pub fn has_room_for_reader() -> Bool {
+  // The room has to cover the halts that the reader will start with, as well as all that waits.
+  claim if result { config.has_memory_for_growth returned true }
+  claim before config.has_memory_for_growth(bytes) {
+    last Feed.total_lag returned lag
+      and last Feed.halted_count returned halts
+      and bytes >= (lag + halts) * bytes_per_update
+  }
+
+  has_room_for(Feed.total_lag() + Feed.halted_count())
+}
 
 fn has_room_for(updates: Int) -> Bool {
   updates.checked_mul(bytes_per_update) is some(bytes) and config.has_memory_for_growth(bytes)

@@ -19,6 +19,9 @@ pub fn handle_connection(edit connection: listener.Connection) {
       and Feed.publish.calls.size < memory.make_room_for_tick.calls.size
   }
 
+  // Nothing is published after a refusal, so `accepted` tells a publisher where to start again.
+  claim before Feed.publish(_, _) { refuse never called and Feed.publish never failed }
+
   var accepted = 0
   loop {
     connection.mark_idle()
