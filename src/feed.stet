@@ -40,20 +40,28 @@ pub type State {
   published: ProofOnly<List<Message>> = proof_only([]),  // every tick that was accepted
 }
   claim every symbol: Symbol { @halted.has(symbol) == is_halted(symbol, @published) }
-  claim every method except [publish] { @published == old @published }
   claim every id, reader in @readers { id < @next_id and reader.max_outbox_size == @limits.outbox }
+  claim every method { @limits == old @limits }
 
   // No id is used twice, so a reader that has gone can't come back with a gap in its updates.
   claim every method {
     @next_id >= old @next_id
       and every id, _ in @readers { (old @readers).has(id) or id >= old @next_id }
   }
+
+  // No call takes back an update, or changes whose turn is next.
   claim every method {
     every id, before in old @readers {
       if @readers.get(id) is some(after) { keeps_order(before, after) }
     }
   }
-  claim every method { @limits == old @limits }
+
+  // Once a reader has joined, it's only offered what's published.
+  claim every method except [publish] {
+    @published == old @published and every id, before in old @readers {
+      if @readers.get(id) is some(after) { after.offered == before.offered }
+    }
+  }
 
 // Whether all the other readers are just as they were, with none added or removed.
 spec fn changes_only(id: ReaderId, before: State, after: State) -> Bool {

@@ -5,6 +5,7 @@
 // This never looks at a reader, so a slow or stuck one can't make a publisher wait.
 import semaphore { Semaphore }
 import tasks
+import ./feed { Feed }
 
 // A tenth of an outbox, since a connection may need to run more than once to empty it.
 const ticks_per_round = 2000
@@ -30,6 +31,8 @@ fn Allowance.renew(edit self) { @left = ticks_per_round }
 
 // Returns when the caller may publish one tick.
 pub fn wait_for_turn() fails tasks.CancelReason {
+  claim never uses Feed
+
   if Pace.spend() { return }
   semaphore.with_permit(Waiting, () => {
     while not Pace.spend() {

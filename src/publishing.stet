@@ -6,7 +6,7 @@ import ./pacing
 import ./wire
 
 pub fn handle_connection(edit connection: listener.Connection) {
-  // Each tick is published once, as it was read, after its own turn and its own check of memory.
+  // A tick is published at most once, as it was read, after a turn and a check of memory.
   claim before Feed.publish(symbol, tick) {
     last wire.parse_publisher_line returned :publish(read_symbol, read_tick)
       and read_symbol == symbol

@@ -22,8 +22,7 @@ pub type Reader {
 
   pub readonly grants: ProofOnly<List<Int>> = proof_only([]),
   pub readonly offered: ProofOnly<List<Message>> = proof_only([]),
-  // all that `take_output` has returned
-  pub readonly taken: ProofOnly<List<Message>> = proof_only([]),
+  pub readonly taken: ProofOnly<List<Message>> = proof_only([]),  // all that `take_output` returned
 }
   // For each symbol, what was sent and what still waits tell the same story as what was published.
   claim every symbol: Symbol {
@@ -39,6 +38,7 @@ pub type Reader {
   // Nothing waits that could be sent.
   claim @backlog.size == 0 or @credit == 0 or @outbox.size == @max_outbox_size
 
+  // Symbols take turns. The lemma no_symbol_gets_two_turns_while_another_waits follows from this.
   claim every method { keeps_order(old self, self) }
 
 // Every update that has spent a credit, in the order that the reader's connection gets them.
