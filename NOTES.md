@@ -13,7 +13,7 @@
 3. I get every halt and every resume as a message of its own, and nothing is merged across one.
 4. A busy symbol can't starve a quiet one: while mine waits, no other symbol gets two turns.
 5. I'm never sent more updates than I gave credit for.
-6. While I have credit and keep reading, I get every tick, unmerged and in the order published.
+6. While I have credit and keep reading, I get every tick, unmerged and in the order published, however many publishers there are.
 7. A slow or stuck reader never holds up the publisher, or me.
 
 ## Other rules

@@ -54,12 +54,23 @@ Proved, of the updates that are handed to a reader's connection:
 - It gets each symbol's halts and resumes in order, as messages of their own. Between any two, it gets the same volume as was published there, and the same high, low and last trade, bid and ask.
 - It never gets more updates than it gave credit for, and nothing waits while it has credit and room in its outbox. A tick that arrives then goes out unmerged, after those before it.
 - While a symbol waits, no other symbol is sent twice, whatever is published, granted or read meanwhile. Its turn comes within one credit for each symbol that's waiting. Updates that were already in the outbox still arrive first.
-- An accepted tick is offered to every reader, apart from one that it puts over the limit on lag, which is dropped.
+- An accepted tick is offered once to every reader. Only one that's already at the limit on lag can be dropped instead.
 - A new reader starts with one halt for each symbol whose last halt had no resume after it, and with nothing else.
-- A reader that joins, grants credit, takes its updates, leaves or is dropped leaves every other reader exactly as it was. One that's dropped to free memory is the furthest behind, and has not caught up.
+- A reader that joins, grants credit, takes its updates, leaves or is dropped leaves every other reader exactly as it was. One that's dropped to free memory is the furthest behind, and never one that has caught up.
 - No index, lookup or sum in this code fails, apart from counters that would take centuries to overflow. That the total of waiting updates is under 2^56 is checked at run time.
 
-Only tested: reading and writing lines, waking a connection, dropping readers when memory is short, and that a stuck reader holds nobody up.
+Proved, of the connections:
+
+- A reader joins only after a check of memory has passed, and leaves the feed when its connection ends. Its connection takes only its own updates, and grants only the credit that was read from its lines.
+- A tick is published at most once, as it was parsed, and none is published after a refused line.
+
+The proofs stop at the parser on the way in, and at the outbox on the way out. These are only tested:
+
+- Reading and writing lines, that each good line is acted on, the count in `accepted N`, and that what's taken from an outbox reaches the socket.
+- That an outbox is emptied in time, so that a reader that keeps up gets every tick. It depends on waking the connection and on the order in which tasks run, and is tested with up to 200 publishers that burst at once. A reader that takes lines more slowly than a long burst brings them does get summaries, whatever its credit.
+- That busy publishers take turns, and that a stuck reader holds nobody up.
+- That a reader over the limit on lag is dropped, and that the checks of memory leave enough room.
+- The sizes of the limits, the timeouts, shutdown, and how a connection ends.
 
 It runs on one core, and each reader, fast or slow, adds 0.1 to 0.25 µs to a tick. With 5,000 symbols, that came to about 3 million ticks a second for one reader, and 60,000 for a hundred.
 
@@ -71,4 +82,4 @@ It runs on one core, and each reader, fast or slow, adds 0.1 to 0.25 µs to a ti
 - src/pacing.stet makes publishers take turns, with each other and with the readers.
 - src/digest.stet says what updates mean, for the claims.
 - src/wire.stet has the lines, and src/publishing.stet and src/reading.stet the connections.
-- src/main.tests runs the server on a simulated network, and test/load.stet runs the real build at its limits.
+- src/main.tests runs the server on a simulated network, src/reading.tests looks inside its feed, and test/load.stet runs the real build at its limits.
