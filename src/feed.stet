@@ -160,7 +160,15 @@ fn State.join(edit self) -> ReaderId {
   }
 
   var reader = Reader(@limits.outbox)
-  for symbol in @halted { reader.offer(symbol, :halt) }
+  for symbol in @halted {
+    // The prover can do without this, but only after a long search.
+    invariant every each: Symbol {
+      updates_for(each, reader.offered)
+        == if @halted.has(each) and not _rest.has(each) { [:single(:halt)] } else { [] }
+    }
+
+    reader.offer(symbol, :halt)
+  }
 
   id = @next_id
   @next_id += 1
