@@ -14,6 +14,11 @@ fn send(connection: Str, text: Str) -> Text {
   write_bytes(connection, text, 1s).bytes().utf8_lossy()
 }
 
+// Sends text, and reads only a socketful or two, so a socket with more behind it stays full.
+fn send_without_waiting(connection: Str, text: Str) -> Text {
+  scenarios.write_bytes_until(connection, text, 0s, _ => true).bytes().utf8_lossy()
+}
+
 // Sends text, expects the server to close the connection, and returns all that it said first.
 fn last_words(connection: Str, text: Str) -> Text {
   reply = scenarios.write_bytes_until(connection, text, 10s, _ => false)
@@ -128,6 +133,17 @@ test "a reader that stops reading holds nobody up, and catches up exactly" {
     received = receive("stuck")
     expect received.count("summary") == 1
     expect volume_in(received) == 10 * 4000 * 3
+  })
+}
+
+test "credit counts as soon as it's sent, even while the reader's socket is full" {
+  with_server(() => {
+    join("reader", 5000)
+    ticks = "trade {"A".repeat(32)} 1234567890.12345678 1234567890123456789\n".repeat(5000)
+    publish(ticks)
+    early = send_without_waiting("reader", "credit 2\n")
+    publish("trade A 2 1\ntrade A 3 1\n")
+    expect (early + receive("reader")).strip_prefix(ticks) == "trade A 2 1\ntrade A 3 1\n"
   })
 }
 

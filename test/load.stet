@@ -14,6 +14,7 @@ fn main() {
   with_server("1G", () => a_fast_reader_gets_every_tick_of_a_burst(publisher_count: 32))
   with_server("1G", () => a_fast_reader_gets_every_tick_of_a_burst(publisher_count: 200))
   with_server("2G", the_largest_backlog_is_delivered)
+  with_server("1G", a_reader_may_return_a_credit_for_each_update)
   with_server("1G", the_most_halts_reach_a_late_reader)
   with_server("128M", stalled_readers_cannot_exhaust_memory)
   with_server("128M", a_new_reader_is_refused_while_memory_is_short)
@@ -85,6 +86,21 @@ fn the_largest_backlog_is_delivered() {
 
   publish("resume END\n", "accepted 1\n")
   ensure(dropped.next_line() == "error too far behind\n", "a reader over the limit was kept")
+}
+
+// Its credit lines come to more than the sockets hold, so they have to be read while updates go
+// out.
+fn a_reader_may_return_a_credit_for_each_update() {
+  ticks = repeat_lines(999_000, i => "trade S{i} 1 1")
+  var reader = join(0), received = ""
+  publish(ticks, "accepted 999000\n")
+  reader.send("credit 1000000\n")
+  for _ in 0..999 {
+    for _ in 0..1000 { received.add(reader.next_line()) }
+    reader.send("credit 1\n".repeat(1000))
+  }
+
+  ensure(received == ticks, "a reader that returned its credit missed an update")
 }
 
 fn the_most_halts_reach_a_late_reader() {
