@@ -1,6 +1,9 @@
 // These tests run the real main on a simulated network and clock.
 import tasks
 import server/scenarios { checkpoint, close, connect_to, send_sigterm, wait, write_bytes }
+import ./reader { Reader }
+import ./tick { Symbol }
+import ./wire
 
 with scenarios
 
@@ -14,7 +17,7 @@ fn send(connection: Str, text: Str) -> Text {
   write_bytes(connection, text, 1s).bytes().utf8_lossy()
 }
 
-// Sends text, and reads only a socketful or two, so a socket with more behind it stays full.
+// Sends text, and reads 256 KB at most, so a socket that has enough behind it stays full.
 fn send_without_waiting(connection: Str, text: Str) -> Text {
   scenarios.write_bytes_until(connection, text, 0s, _ => true).bytes().utf8_lossy()
 }
@@ -144,6 +147,44 @@ test "credit counts as soon as it's sent, even while the reader's socket is full
     early = send_without_waiting("reader", "credit 2\n")
     publish("trade A 2 1\ntrade A 3 1\n")
     expect (early + receive("reader")).strip_prefix(ticks) == "trade A 2 1\ntrade A 3 1\n"
+  })
+}
+
+type Few = Int where 0 <= it <= 3
+type Step = fill_socket | trades(Few) | grants(lines: u8, each_for: Few) | read
+type Steps = List<Step> where it.size <= 4  // so that the outbox never fills
+
+fn grant_both(edit ideal: Reader, edit received: Text, lines: Int, credit: Int) {
+  for _ in 0..lines { ideal.grant(credit) }
+  received.add(send_without_waiting("reader", "credit {credit}\n".repeat(lines)))
+  wait(10ms)
+}
+
+fn publish_to_both(edit ideal: Reader, count: Int) {
+  symbol: Symbol = "A".repeat(32)
+  for _ in 0..count { ideal.offer(symbol, :trade(1234567890.12345678, 1 << 50)) }
+  publish("trade {symbol} 1234567890.12345678 {1 << 50}\n".repeat(count))
+}
+
+// Reader is proved, so this shows that a connection adds no delay or loss of its own.
+test "a reader gets just what it would if each grant took effect at once" (steps: Steps) {
+  with_server(() => {
+    var ideal = Reader(20_000), received = ""
+    join("reader", 0)
+    for step in steps + [:trades(2)] {
+      match step {
+        :fill_socket => {
+          grant_both(edit ideal, edit received, 1, 4900)
+          publish_to_both(edit ideal, 4900)
+        }
+        :trades(count) => publish_to_both(edit ideal, count)
+        :grants(lines, credit) => grant_both(edit ideal, edit received, lines, credit)
+        :read => received.add(receive("reader"))
+      }
+    }
+
+    received.add(receive("reader"))
+    expect received.lines() == wire.format_messages(ideal.take_output()).lines()
   })
 }
 
