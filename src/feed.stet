@@ -146,7 +146,6 @@ fn State.drop_slowest(edit self) -> Bool {
   slowest = @readers.keys().max_by(id => @readers[id].lag()) else return false
   if @readers[slowest].lag() == 0 { return false }
   @leave(slowest)
-  output_signal(slowest).wake_all()
   true
 }
 
@@ -180,6 +179,7 @@ fn State.leave(edit self, id: ReaderId) {
   claim not @readers.has(id) and changes_only(id, old self, self)
 
   @readers.swap_remove(id)
+  output_signal(id).wake_all()
 }
 
 fn State.grant(edit self, id: ReaderId, credit: Credit) fails Dropped | TooMuchCredit {
@@ -198,9 +198,10 @@ fn State.grant(edit self, id: ReaderId, credit: Credit) fails Dropped | TooMuchC
 
   edit reader = @readers.get(id) else fail Dropped {}
   reader.grant(credit)
+  if reader.has_output() { output_signal(id).wake_all() }
 }
 
-// This is also true for a reader that was dropped, which has to be told so.
+// This is also true for a reader that has gone, so that its connection stops waiting.
 fn State.has_output(self, id: ReaderId) -> Bool { @readers.get(id)?.has_output() else true }
 
 fn State.take_output(edit self, id: ReaderId) -> List<Message> fails Dropped {

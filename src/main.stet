@@ -13,6 +13,7 @@ import ./feed { Feed }
 import ./pacing { Pace, Waiting }
 import ./publishing
 import ./reading
+import ./wire
 
 data Options is cli.Cli {
   publishers: net.Address,  // where publishers connect
@@ -22,7 +23,7 @@ data Options is cli.Cli {
 const listener_options: listener.Options = listener.Options {
   shutdown_timeout: 4s,
   files_per_connection: 0,
-  read_timeout: 60s,  // This still applies to half a line once the idle timeout is lifted.
+  read_timeout: wire.max_silence,  // This still applies once the idle timeout is lifted.
 }
 
 // The exit code is 2 for a bad option, and 1 for any other failure.
@@ -30,8 +31,8 @@ fn main() {
   Options { publishers, readers } = cli.read<Options>("ticker")
   with Feed = feed.new(), Pace = pacing.new_allowance(), Waiting = pacing.new_line() {
     _ = tasks.all(
-      () => listen("readers", readers, reading.handle_connection),
-      () => listen("publishers", publishers, publishing.handle_connection),
+      () => listen("readers", readers, reading.handle_connection, reading.watch_for_shutdown),
+      () => listen("publishers", publishers, publishing.handle_connection, listener.no_background),
     )
   }
 }
@@ -40,6 +41,7 @@ fn listen(
   clients: Literal,
   address: net.Address,
   handle: concurrent fn(edit listener.Connection) fails listener.EndReason,
+  background: concurrent fn(),
 ) {
   has_listened = listener.serve(
     address.host,
@@ -48,6 +50,7 @@ fn listen(
     port => Console.line("listening for {clients} on {address.line_with_port(port)}"),
     handle,
     send_goodbye,
+    background,
   )
   if not has_listened { tasks.quit(1) }
 }

@@ -219,6 +219,21 @@ test "a shutdown cuts off a reader whose socket is full, with no error line" {
   })
 }
 
+test "a shutdown gives a reader whose socket is full a moment to read on" {
+  with_server(() => {
+    join("paused", 10_000)
+    ticks = "trade A 1 3\n".repeat(10_000)
+    publish(ticks)
+    (_, received) = tasks.all(send_sigterm, () => {
+      wait(1s)
+      last_words("paused", "")
+    })
+
+    updates = received.strip_suffix("error shutting down\n")
+    expect updates is some(lines) and lines.ends_with("\n") and ticks.starts_with(lines)
+  })
+}
+
 test "a web page's request is closed with no reply, and publishes nothing" {
   with_server(() => {
     join("reader", 10)
@@ -286,6 +301,30 @@ test "a reader's bad line is its last, whether or not it has joined" {
     connect_to("new", 9001)
     join("joined", 0)
     for reader in ["new", "joined"] { expect last_words(reader, line) == reply }
+  })
+}
+
+test "a reader's lines mean the same however many arrive together" {
+  ending = each("\n", "\r\n")
+  with_server(() => {
+    join("reader", 0)
+    publish("halt A\nhalt B\nhalt C\nhalt D\n")
+    expect send("reader", "credit 1{ending}credit 1{ending}{"credit 1".pad_end(256)}{ending}")
+      == "halt A\nhalt B\nhalt C\n"
+    expect last_words("reader", "credit 0{ending}{"credit 1".pad_end(257)}{ending}")
+      == "error line too long\n"
+  })
+}
+
+test "an error line comes after the updates that were on their way, and never inside one" {
+  with_server(() => {
+    join("reader", 10_000)
+    ticks = "trade {"A".repeat(32)} 1234567890.12345678 1234567890123456789\n".repeat(5000)
+    publish(ticks)
+    early = send_without_waiting("reader", "hello\n")
+    wait(30s)
+    updates = (early + last_words("reader", "")).strip_suffix("error unknown command\n")
+    expect updates is some(lines) and lines.ends_with("\n") and ticks.starts_with(lines)
   })
 }
 

@@ -1,10 +1,17 @@
-// Handles a reader's connection. Only this task writes to the reader's socket, so nobody else waits
-// for it.
-import server/listener
+// Handles a reader's connection. One task reads its credit while another sends its updates, so
+// neither direction waits for the other, and nobody else waits for either.
+import net
+import tasks
+import server/listener { EndReason }
 import ./feed { Dropped, Feed, ReaderId }
 import ./memory
 import ./reader { TooMuchCredit }
 import ./wire { BadLine }
+
+// One read has to bring in more credit than a round of ticks can spend, even at a line for each.
+const max_read_size = 32 << 10
+
+const shutdown_began = tasks.Notify.new()
 
 unique type Membership { id: ReaderId } cleanup Feed.leave(id)
 
@@ -17,7 +24,7 @@ pub fn handle_connection(edit connection: listener.Connection) {
         Log.line("dropped a reader that was too far behind")
         connection.send("error too far behind\n")
       }
-      listener.EndReason(reason) => fail reason
+      EndReason(reason) => fail reason
     }
   }
 }
@@ -40,21 +47,73 @@ fn serve(edit connection: listener.Connection) {
   // A client only joins at its first grant, so a silent one costs the feed nothing.
   connection.mark_idle()
   first_credit = wire.parse_reader_line(connection.read_line(wire.max_line_size))
-  if not memory.has_room_for_reader() { fail listener.EndReason.full }
+  if not memory.has_room_for_reader() { fail EndReason.full }
   membership = Membership { id: Feed.join() }
   Feed.grant(membership.id, first_credit)
+  (id, socket, unread) = (membership.id, connection.socket, copy connection.buffered())
+  connection.skip(unread.size)
   connection.send("ready\n")
-  connection.idle_timeout = forever  // A reader with credit to spare has nothing to say.
-  loop {
-    lines = wire.format_messages(Feed.take_output(membership.id))
-    connection.send(lines)
-    connection.mark_idle()
-    line = connection.read_line_or(
-      wire.max_line_size,
-      feed.output_signal(membership.id),
-      () => Feed.has_output(membership.id),
-    ) else continue
+  (_, ending) = tasks.all(
+    () => {
+      send_updates(edit connection, id)
+      tasks.cancel_siblings()
+    },
+    () => {
+      // Failing here would cut the other task off partway through a line, so let it finish.
+      reason = take_credit(socket, id, unread) catch e { e }
+      Feed.leave(id)
+      reason
+    },
+  )
+  fail ending
+}
 
-    Feed.grant(membership.id, wire.parse_reader_line(line))
+// Returns once the reader is no longer in the feed.
+fn send_updates(edit connection: listener.Connection, id: ReaderId) {
+  loop {
+    connection.mark_idle()
+    has_news = tasks.cancel_on_wake(shutdown_began, () => {
+      feed.output_signal(id).wait_until(() => Feed.has_output(id) or listener.is_stopping())
+    })
+
+    if not has_news or listener.is_stopping() { fail EndReason.draining }
+    connection.send(wire.format_messages(Feed.take_output(id) catch _ { return }))
   }
+}
+
+// The listener only ends its own waits at a shutdown, so run this beside it to end the others.
+pub fn watch_for_shutdown() {
+  _ = Signal.wait_for_term()
+  shutdown_began.wake_all()
+}
+
+// This reads the socket itself, because the Connection is busy for as long as a send takes.
+fn take_credit(socket: net.ConnId, id: ReaderId, take unread: List<u8>) -> never {
+  loop {
+    var start = 0
+    while unread[start..].find('\n') is some(size) {
+      Feed.grant(id, wire.parse_reader_line(checked_line(unread[start..start + size])))
+      start += size + 1
+    }
+
+    unread.remove_range(0, start)
+    _ = checked_line(unread)
+
+    // A reader with credit to spare has nothing to say, but half a line can't wait forever.
+    timeout = if unread.is_empty() { forever } else { wire.max_silence }
+    match tasks.limit_waits(timeout, () => Net.read(socket, edit unread, max_read_size)) {
+      :ok(_) => {}
+      :timed_out => fail EndReason.idle
+      :closed => fail EndReason.closed
+      :malformed => fail EndReason.aborted
+      :canceled => fail Dropped {}  // In a shutdown, the other task's failure takes its place.
+    }
+  }
+}
+
+// Removes the CR of a CR LF, and applies the limit on a line's size.
+fn checked_line(bytes: [u8]) -> [u8] {
+  line = bytes.strip_suffix("\r") else bytes
+  if line.size > wire.max_line_size { fail EndReason.too_long }
+  line
 }

@@ -4,6 +4,7 @@ import ./tick { Price, Symbol, Tick, Volume }
 import ./update { Message, Range, Summary }
 
 pub const max_line_size = 256
+pub const max_silence = 60s  // in the middle of a line
 
 pub type PublisherCommand = publish(symbol: Symbol, tick: Tick) | sync
 
