@@ -17,6 +17,7 @@ fn main() {
   with_server("1G", a_reader_may_return_a_credit_for_each_update)
   with_server("1G", the_most_halts_reach_a_late_reader)
   with_server("128M", stalled_readers_cannot_exhaust_memory)
+  with_server("128M", stuck_readers_cannot_take_a_slow_readers_memory)
   with_server("128M", a_new_reader_is_refused_while_memory_is_short)
 }
 
@@ -119,6 +120,30 @@ fn stalled_readers_cannot_exhaust_memory() {
   ensure(received == ticks, "the fast reader missed a tick")
   for edit reader in stalled {
     ensure(reader.next_line() == "error too far behind\n", "a stalled reader wasn't told")
+  }
+}
+
+// Each stuck reader asks for a whole outbox of the longest summaries, and reads none of them.
+fn stuck_readers_cannot_take_a_slow_readers_memory() {
+  price = "-12345678901.12345678"
+  ticks = repeat_lines(20_000, i => {
+    "quote {i.zero_pad(32)} {price} {price}\ntrade {i.zero_pad(32)} {price} 1"
+  })
+
+  var slow = join(0), stuck = List<Client>()
+  for _ in 0..20 {
+    newcomer = try_to_join()
+    publish(ticks, "accepted 40000\n")
+    if take newcomer is some(reader) {
+      stuck.push(reader)
+      stuck[stuck.size - 1].send("credit 1000000\n")
+    }
+
+    slow.send("credit 20000\n")
+    for i in 0..20_000 {
+      is_summary = slow.next_line().starts_with("summary {i.zero_pad(32)} volume=1 ")
+      ensure(is_summary, "the slow reader missed a summary")
+    }
   }
 }
 
