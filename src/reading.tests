@@ -1,5 +1,6 @@
 // These tests serve readers from a feed that the test owns, to see what a client can't.
 import server/scenarios { close, wait, write_bytes }
+import ./tick { Price, Symbol, Tick }
 
 with scenarios, Feed = feed.new()
 
@@ -37,5 +38,29 @@ test "a reader is taken out of the feed however its connection ends" {
     // The feed holds this for each reader that it still has.
     Feed.publish("A", :halt)
     expect Feed.total_lag() == if conduct is :stays { 1 } else { 0 }
+  })
+}
+
+// Memory is only counted in the feed, and only the feed's is freed when a reader is dropped.
+test "a stuck connection holds at most 32 KB of updates that the feed doesn't know of" {
+  symbol: Symbol = each("A", "A".repeat(32))
+  price: Price = each(1, -12345678901.12345678)
+  has_waited = each(false, true)
+  scenarios.run(serve_readers, () => {
+    credit = if has_waited { 0 } else { 15_000 }
+    expect write_bytes("reader", "credit {credit}\n", 1s).bytes() == "ready\n".bytes
+    for _ in 0..5000 {
+      for tick in [Tick.quote(price, price), :trade(price, 1), :halt] { Feed.publish(symbol, tick) }
+    }
+
+    if has_waited {
+      _ = scenarios.write_bytes_until("reader", "credit 15000\n", 0s, _ => true)
+    }
+
+    wait(1s)
+    _ = Feed.drop_slowest()
+    held = write_bytes("reader", "", 1s).bytes()
+    socket_size = 64 << 10
+    expect held.size <= socket_size + (32 << 10)
   })
 }
