@@ -204,12 +204,14 @@ fn State.grant(edit self, id: ReaderId, credit: Credit) fails Dropped | TooMuchC
 // This is also true for a reader that has gone, so that its connection stops waiting.
 fn State.has_output(self, id: ReaderId) -> Bool { @readers.get(id)?.has_output() else true }
 
-fn State.take_output(edit self, id: ReaderId) -> List<Message> fails Dropped {
+fn State.take_output(edit self, id: ReaderId, max_count: Size = Size.largest()) -> List<Message>
+    fails Dropped {
   claim changes_only(id, old self, self) and @readers.has(id) == (old @readers).has(id)
   claim if (old @readers).get(id) is some(before) and @readers.get(id) is some(after) {
     succeeds
-      and before.taken + result == before.sent()
-      and after.taken == before.sent()
+      and result.size == min(max_count, before.sent().size - before.taken.size)
+      and (before.taken + result).is_prefix_of(before.sent())
+      and after.taken == before.taken + result
       and after.offered == before.offered
       and after.grants == before.grants
   } else {
@@ -217,5 +219,5 @@ fn State.take_output(edit self, id: ReaderId) -> List<Message> fails Dropped {
   }
 
   edit reader = @readers.get(id) else fail Dropped {}
-  reader.take_output()
+  reader.take_output(max_count)
 }

@@ -23,7 +23,8 @@ data Options is cli.Cli {
 const listener_options: listener.Options = listener.Options {
   shutdown_timeout: 4s,
   files_per_connection: 0,
-  read_timeout: wire.max_silence,  // This still applies once the idle timeout is lifted.
+  memory_per_connection: 96 << 10,  // for lines on their way in and out
+  read_timeout: wire.max_silence,   // This still applies once the idle timeout is lifted.
 }
 
 // The exit code is 2 for a bad option, and 1 for any other failure.

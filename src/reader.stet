@@ -14,7 +14,7 @@ pub data TooMuchCredit {}
 
 pub type Reader {
   pub readonly credit: Credit = 0,
-  outbox: List<Message> = [],
+  outbox: Deque<Message> = Deque(),
   backlog: Backlog = Backlog(),
 
   // A reader may grant any credit and then stop reading, so a full outbox also makes ticks wait.
@@ -26,7 +26,7 @@ pub type Reader {
 }
   // For each symbol, what was sent and what still waits tell the same story as what was published.
   claim every symbol: Symbol {
-    digest(updates_for(symbol, @taken + @outbox) + @backlog.waiting(symbol))
+    digest(updates_for(symbol, @taken + @outbox.items()) + @backlog.waiting(symbol))
       == digest(updates_for(symbol, @offered))
   }
 
@@ -42,7 +42,7 @@ pub type Reader {
   claim every method { keeps_order(old self, self) }
 
 // Every update that has spent a credit, in the order that the reader's connection gets them.
-pub spec fn Reader.sent(self) -> [Message] { @taken + @outbox }
+pub spec fn Reader.sent(self) -> [Message] { @taken + @outbox.items() }
 
 pub spec fn Reader.is_waiting(self, symbol: Symbol) -> Bool { @backlog.waiting(symbol).size > 0 }
 
@@ -64,14 +64,15 @@ pub fn Reader.offer(edit self, symbol: Symbol, tick: Tick) {
   // A reader that has credit and keeps reading gets the tick as it is, after those before it.
   // For any other, the symbol waits for its turn.
   claim if old @credit > 0 and old @outbox.size < @max_outbox_size {
-    @outbox == old @outbox + [Message { symbol, update: :single(tick) }] and @backlog.size == 0
+    @outbox.items() == (old @outbox).items() + [Message { symbol, update: :single(tick) }]
+      and @backlog.size == 0
   } else {
-    @outbox == old @outbox and @is_waiting(symbol)
+    @outbox.items() == (old @outbox).items() and @is_waiting(symbol)
   }
 
   if @credit > 0 and @outbox.size < @max_outbox_size {
     @credit -= 1
-    @outbox.push(Message { symbol, update: :single(tick) })
+    @outbox.push_back(Message { symbol, update: :single(tick) })
   } else {
     @backlog.add(symbol, tick)
   }
@@ -79,7 +80,7 @@ pub fn Reader.offer(edit self, symbol: Symbol, tick: Tick) {
   @offered = proof_only(@offered + [Message { symbol, update: :single(tick) }])
   proof digests_stay_equal(
     updates_for(symbol, old @offered),
-    updates_for(symbol, @taken + old @outbox),
+    updates_for(symbol, @taken + (old @outbox).items()),
     (old @backlog).waiting(symbol),
     tick,
     if @outbox.size > old @outbox.size { [:single(tick)] } else { @backlog.waiting(symbol) },
@@ -101,39 +102,57 @@ pub fn Reader.lag(self) -> Int { @outbox.size + @backlog.size }
 
 pub fn Reader.has_output(self) -> Bool { not @outbox.is_empty() }
 
-pub fn Reader.take_output(edit self) -> List<Message> {
-  claim result == old @outbox and @taken == old @taken + result
+// Removes the oldest updates from the outbox, up to `max_count` of them.
+pub fn Reader.take_output(edit self, max_count: Size = Size.largest()) -> List<Message> {
+  claim result == (old @outbox).items()[..min(max_count, old @outbox.size)]
+  claim @taken == old @taken + result
   claim @offered == old @offered and @grants == old @grants
 
-  output = replace(edit @outbox, [])
+  output = pop_oldest(edit @outbox, max_count)
   @taken = proof_only(@taken + output)
   release(edit @backlog, edit @outbox, edit @credit, @max_outbox_size)
+  if @outbox.is_empty() { @outbox = Deque() }  // This gives its memory back.
   output
 }
 
+fn pop_oldest(edit outbox: Deque<Message>, max_count: Size) -> List<Message> {
+  claim result + outbox.items() == (old outbox).items()
+  claim result.size == min(max_count, old outbox.size)
+
+  var oldest = List<Message>()
+  while oldest.size < max_count and outbox.pop_front() is some(message) { oldest.push(message) }
+
+  oldest
+}
+
 // Moves updates from the backlog to the outbox, for as long as there's credit and room.
-fn release(edit backlog: Backlog, edit outbox: List<Message>, edit credit: Credit, max_size: Size) {
+fn release(
+  edit backlog: Backlog,
+  edit outbox: Deque<Message>,
+  edit credit: Credit,
+  max_size: Size,
+) {
   claim every symbol: Symbol {
-    updates_for(symbol, outbox) + backlog.waiting(symbol)
-      == updates_for(symbol, old outbox) + (old backlog).waiting(symbol)
+    updates_for(symbol, outbox.items()) + backlog.waiting(symbol)
+      == updates_for(symbol, (old outbox).items()) + (old backlog).waiting(symbol)
   }
 
-  claim (old outbox).is_prefix_of(outbox)
-  claim (symbols_of(old outbox) + (old backlog).line()).is_prefix_of(
-    symbols_of(outbox) + backlog.line()
+  claim (old outbox).items().is_prefix_of(outbox.items())
+  claim (symbols_of((old outbox).items()) + (old backlog).line()).is_prefix_of(
+    symbols_of(outbox.items()) + backlog.line()
   )
 
   while credit > 0 and outbox.size < max_size {
-    invariant (old outbox).is_prefix_of(outbox)
-    invariant (symbols_of(old outbox) + (old backlog).line()).is_prefix_of(
-      symbols_of(outbox) + backlog.line()
+    invariant (old outbox).items().is_prefix_of(outbox.items())
+    invariant (symbols_of((old outbox).items()) + (old backlog).line()).is_prefix_of(
+      symbols_of(outbox.items()) + backlog.line()
     )
     invariant every symbol: Symbol {
-      updates_for(symbol, outbox) + backlog.waiting(symbol)
-        == updates_for(symbol, old outbox) + (old backlog).waiting(symbol)
+      updates_for(symbol, outbox.items()) + backlog.waiting(symbol)
+        == updates_for(symbol, (old outbox).items()) + (old backlog).waiting(symbol)
     }
 
-    outbox.push(backlog.take_turn() else return)
+    outbox.push_back(backlog.take_turn() else return)
     credit -= 1
   }
 }

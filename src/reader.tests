@@ -88,6 +88,7 @@ type Step =
   | resume(Name)
   | grant(Few)
   | read
+  | read_some(Few)
 
 fn offer_both(edit reader: Reader, edit model: Model, name: Name, tick: Tick) {
   reader.offer(name.name, tick)
@@ -114,6 +115,10 @@ test "a Reader agrees with the plain version" (steps: List<Step>) {
       }
       :read => {
         expect reader.take_output() == replace(edit model.outbox, [])
+      }
+      :read_some(count) => {
+        expect reader.take_output(count) == model.outbox.first_items(count)
+        model.outbox.remove_range(0, min(count, model.outbox.size))
       }
     }
 

@@ -11,6 +11,9 @@ import ./wire { BadLine }
 // One read has to bring in more credit than a round of ticks can spend, even at a line for each.
 const max_read_size = 32 << 10
 
+// And one turn has to send more than a round of the longest ticks, which comes to 166 KB.
+const max_turn_size = 256 << 10
+
 const shutdown_began = tasks.Notify.new()
 
 unique type Membership { id: ReaderId } cleanup Feed.leave(id)
@@ -42,7 +45,7 @@ fn serve(edit connection: listener.Connection) {
   }
 
   claim before Feed.grant(_, _) { Feed.grant.calls.size < wire.parse_reader_line.calls.size }
-  claim before Feed.take_output(id) { Feed.join returned id }
+  claim before Feed.take_output(id, _) { Feed.join returned id }
 
   // A client only joins at its first grant, so a silent one costs the feed nothing.
   connection.mark_idle()
@@ -77,8 +80,33 @@ fn send_updates(edit connection: listener.Connection, id: ReaderId) {
     })
 
     if not has_news or listener.is_stopping() { fail EndReason.draining }
-    connection.send(wire.format_messages(Feed.take_output(id) catch _ { return }))
+    send_for_one_turn(edit connection, id) catch Dropped(_) { return }
   }
+}
+
+// `send` gives way after a millisecond, which may be too short for all that a round of ticks
+// brings. So this only uses it when the socket is full, and otherwise gives way by size.
+fn send_for_one_turn(edit connection: listener.Connection, id: ReaderId) {
+  var total = 0
+  while total < max_turn_size {
+    lines = take_lines(id)
+    if lines.is_empty() { return }
+    sent = if Net.write_some(connection.socket, lines) is :sent(size) { size } else { 0 }
+    if sent < lines.size { connection.send(lines.bytes[sent..]) }
+    total += lines.size
+  }
+
+  _ = tasks.sleep(0s)
+}
+
+// Takes under 32 KB. The rest stays in the feed, where it's counted, and freed if it's dropped.
+fn take_lines(id: ReaderId) -> Text fails Dropped {
+  var lines = ""
+  while lines.size < 16 << 10 and Feed.has_output(id) {
+    lines.add(wire.format_messages(Feed.take_output(id, max_count: 40)))  // 400 bytes each at most
+  }
+
+  lines
 }
 
 // The listener only ends its own waits at a shutdown, so run this beside it to end the others.
