@@ -18,6 +18,7 @@ fn main() {
   with_server("1G", the_most_halts_reach_a_late_reader)
   with_server("128M", stalled_readers_cannot_exhaust_memory)
   with_server("128M", stuck_readers_cannot_take_a_slow_readers_memory)
+  with_server("128M", a_burst_drops_none_of_many_fast_readers)
   with_server("128M", a_new_reader_is_refused_while_memory_is_short)
 }
 
@@ -144,6 +145,18 @@ fn stuck_readers_cannot_take_a_slow_readers_memory() {
       is_summary = slow.next_line().starts_with("summary {i.zero_pad(32)} volume=1 ")
       ensure(is_summary, "the slow reader missed a summary")
     }
+  }
+}
+
+// Each socket has room for the whole burst, so none of these readers is ever behind.
+fn a_burst_drops_none_of_many_fast_readers() {
+  var readers = List<Client>()
+  for _ in 0..300 { readers.push(join(1_000_000)) }
+  burst = "trade A 1 1\n".repeat(20)
+  publish_at_once(List.filled(200, burst), "accepted 20\n")
+  publish("halt END\n", "accepted 1\n")
+  for edit reader in readers {
+    ensure(reader.read_to_end() == burst.repeat(200) + "halt END\n", "a fast reader missed a tick")
   }
 }
 
