@@ -7,7 +7,7 @@ fn RunLog.add(edit self, who: Int?) { @runs.push(who) }
 
 fn RunLog.all(self) -> List<Int?> { @runs }
 
-with Pace = new_allowance(), Waiting = new_line(), Runs = RunLog {}
+with Pace = new_allowance(), Waiting = new_line(), Runs = RunLog {}, Feed = feed.new()
 
 fn publish_at_once(publisher_count: Size, ticks_each: Size) {
   tasks.each_index(publisher_count, publisher => {
@@ -39,4 +39,28 @@ test "a busy publisher can't keep the others waiting" {
   for publisher in 0..3 {
     expect Runs.all()[2000..8000].count(who => who == publisher) == 2000
   }
+}
+
+// Otherwise the updates of readers that are keeping up could pass for a shortage of memory.
+test "about 20,000 updates at most wait for readers to run, however many readers there are" {
+  (publisher_count, reader_count) = (each(1, 50), each(1, 10, 11, 333))
+  readers = List.filled_by(reader_count, _ => Feed.join())
+  for id in readers { Feed.grant(id, 1_000_000) }
+  var most_waiting = 0
+  tasks.cancel_when(
+    () => {
+      while tasks.sleep(0s) is :woke {
+        most_waiting = max(most_waiting, Feed.total_lag())
+        for id in readers { _ = Feed.take_output(id, max_count: 20_000) }
+      }
+    },
+    () => tasks.each_index(publisher_count, _ => {
+      for _ in 0..2500 / publisher_count {
+        wait_for_turn() catch _ { return }
+        Feed.publish("A", :trade(1, 1)) catch _ { panic("only a halt can be refused") }
+      }
+    }),
+  )
+
+  expect 0 < most_waiting < 20_000 + reader_count
 }
