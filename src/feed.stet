@@ -20,6 +20,7 @@ pub shared port Feed = State {
   grant,
   has_output,
   take_output,
+  reader_count,
   total_lag,
   halted_count,
   drop_slowest,
@@ -116,6 +117,8 @@ fn State.publish(edit self, symbol: Symbol, tick: Tick) fails TooManyHalts {
 
   @readers.retain((_, reader) => reader.lag() <= @limits.lag)
 }
+
+fn State.reader_count(self) -> Size { @readers.size }
 
 fn State.total_lag(self) -> Size {
   claim result == @readers.values().sum(reader => reader.lag())

@@ -1,8 +1,8 @@
 // Publishers and readers share one core. If every publisher ran in turn, enough of them could fill
-// an outbox before its connection had a chance to empty it. So all publishers share one allowance
-// of ticks, which is renewed once the other connections have run.
+// an outbox, or the server's memory, before the readers' connections had a chance to run. So all
+// publishers share one allowance, which is renewed once the other connections have run.
 //
-// This never looks at a reader, so a slow or stuck one can't make a publisher wait.
+// This only counts the readers, so one can't make a publisher wait by being slow or stuck.
 import semaphore { Semaphore }
 import tasks
 import ./feed { Feed }
@@ -10,32 +10,36 @@ import ./feed { Feed }
 // A tenth of an outbox, since a connection may need to run more than once to empty it.
 const ticks_per_round = 2000
 
+// A tick makes an update for each reader, so with over ten of them a round has fewer ticks.
+const updates_per_round = 20_000
+
 pub shared port Pace = Allowance { spend, renew }
 
 // Publishers that found the allowance spent. Without a line, the same one could get it every time.
 pub shared port Waiting = Semaphore
 
-pub type Allowance { left: Size = ticks_per_round }
+pub type Allowance { ticks: Size = 0, updates: Size = 0 }  // what this round has used
 
 pub fn new_allowance() -> Allowance { Allowance {} }
 
 pub fn new_line() -> Semaphore { Semaphore.new(1) }
 
-fn Allowance.spend(edit self) -> Bool {
-  if @left == 0 { return false }
-  @left -= 1
+fn Allowance.spend(edit self, reader_count: Size) -> Bool {
+  if @ticks >= ticks_per_round or @updates >= updates_per_round { return false }
+  @ticks += 1
+  @updates += min(reader_count, updates_per_round)
   true
 }
 
-fn Allowance.renew(edit self) { @left = ticks_per_round }
+fn Allowance.renew(edit self) { self = Allowance {} }
 
 // Returns when the caller may publish one tick.
 pub fn wait_for_turn() fails tasks.CancelReason {
-  claim never uses Feed
+  claim never uses Feed except [Feed.reader_count]
 
-  if Pace.spend() { return }
+  if Pace.spend(Feed.reader_count()) { return }
   semaphore.with_permit(Waiting, () => {
-    while not Pace.spend() {
+    while not Pace.spend(Feed.reader_count()) {
       if tasks.sleep(0s) is not :woke { fail tasks.CancelReason.shutdown }
       Pace.renew()
     }

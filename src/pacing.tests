@@ -46,21 +46,26 @@ test "about 20,000 updates at most wait for readers to run, however many readers
   (publisher_count, reader_count) = (each(1, 50), each(1, 10, 11, 333))
   readers = List.filled_by(reader_count, _ => Feed.join())
   for id in readers { Feed.grant(id, 1_000_000) }
-  var most_waiting = 0
-  tasks.cancel_when(
-    () => {
-      while tasks.sleep(0s) is :woke {
-        most_waiting = max(most_waiting, Feed.total_lag())
-        for id in readers { _ = Feed.take_output(id, max_count: 20_000) }
-      }
-    },
-    () => tasks.each_index(publisher_count, _ => {
+  peaks = tasks.cancel_when(
+    () => tasks.map_index(publisher_count, _ => {
+      var peak = 0
       for _ in 0..2500 / publisher_count {
-        wait_for_turn() catch _ { return }
-        Feed.publish("A", :trade(1, 1)) catch _ { panic("only a halt can be refused") }
+        wait_for_turn()
+        Feed.publish("A", :trade(1, 1))
+        peak = max(peak, Feed.total_lag())
       }
+
+      peak
     }),
+    () => tasks.each_index(reader_count, i => keep_up(readers[i])),
   )
 
-  expect 0 < most_waiting < 20_000 + reader_count
+  expect (peaks.max() else 0) < 20_000 + reader_count
+}
+
+// Empties a reader's outbox whenever it's woken, as its connection does.
+fn keep_up(id: feed.ReaderId) {
+  while feed.output_signal(id).wait_until(() => Feed.has_output(id)) {
+    _ = Feed.take_output(id, max_count: 20_000) catch _ { panic("no reader is dropped") }
+  }
 }
