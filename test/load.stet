@@ -19,6 +19,7 @@ fn main() {
   with_server("128M", stalled_readers_cannot_exhaust_memory)
   with_server("128M", stuck_readers_cannot_take_a_slow_readers_memory)
   with_server("128M", a_burst_drops_none_of_many_fast_readers)
+  with_server("128M", readers_that_never_quite_catch_up_are_dropped_before_fast_ones)
   with_server("128M", a_new_reader_is_refused_while_memory_is_short)
 }
 
@@ -157,6 +158,27 @@ fn a_burst_drops_none_of_many_fast_readers() {
   publish("halt END\n", "accepted 1\n")
   for edit reader in readers {
     ensure(reader.read_to_end() == burst.repeat(200) + "halt END\n", "a fast reader missed a tick")
+  }
+}
+
+// Each laggard has just one update waiting, in tables that grew to hold 5,000.
+fn readers_that_never_quite_catch_up_are_dropped_before_fast_ones() {
+  var fast = List<Client>(), laggards = List<Client>()
+  for _ in 0..10 { fast.push(join(1_000_000)) }
+  publish(repeat_lines(4999, i => "halt S{i}") + "halt END\n", "accepted 5000\n")
+  for edit reader in fast { _ = reader.read_to_end() }
+  while try_to_join() is some(reader) {
+    laggards.push(reader)
+    edit laggard = laggards[laggards.size - 1]
+    laggard.send("credit 4999\n")
+    for _ in 0..4999 { _ = laggard.next_line() }
+  }
+
+  burst = "trade A 1 1\n".repeat(200)
+  publish_at_once(List.filled(20, burst), "accepted 200\n")
+  publish("halt END\n", "accepted 1\n")
+  for edit reader in fast {
+    ensure(reader.read_to_end() == burst.repeat(20) + "halt END\n", "a fast reader missed a tick")
   }
 }
 
