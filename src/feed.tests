@@ -47,3 +47,33 @@ test "an outbox holds 20,000 updates, and ticks merge only beyond that" {
     == List.filled(20_000, :single(:trade(1, 1)))
   expect state.take_output(id) is [only] and only.update is :merged(summary) and summary.volume == 2
 }
+
+type Count = Int where 1 <= it <= 30
+type Pile = symbols | halts | outbox
+
+// A reader's memory is only given back once it has caught up, so it has to answer for it till then.
+test "a reader that keeps up outlasts one that fell further behind and hasn't caught up" (
+  pile: Pile,
+  burst: Count,
+  extra: Count,
+  left: Count,
+  joined_first: Bool,
+) {
+  var state = new()
+  (first, second) = (state.join(), state.join())
+  (fast, laggard) = if joined_first { (first, second) } else { (second, first) }
+  state.grant(fast, 1000)
+  size = burst + extra + left
+  if pile is :outbox { state.grant(laggard, size) }
+  for i in 0..size {
+    if pile is :halts { state.publish("A", :halt) } else { state.publish("S{i}", :trade(1, 1)) }
+  }
+
+  // Both were just as far behind. Then one catches up, and the other only comes close.
+  _ = state.take_output(fast)
+  if pile is not :outbox { state.grant(laggard, size - left) }
+  _ = state.take_output(laggard, size - left)
+  for _ in 0..burst { state.publish("B", :trade(1, 1)) }
+  expect state.drop_slowest()
+  expect state.readers.keys() == [fast]
+}
