@@ -133,20 +133,22 @@ fn State.total_lag(self) -> Size {
 
 fn State.halted_count(self) -> Size { @halted.size }
 
-// Frees memory by dropping the reader that's furthest behind. Returns false if none is behind.
+// Frees memory by dropping the reader that has been furthest behind since it last caught up, and so
+// holds the most. Returns false if none is behind.
 fn State.drop_slowest(edit self) -> Bool {
   claim result == any _, reader in old @readers { reader.lag() > 0 }
   claim if result {
     any id, dropped in old @readers {
       not @readers.has(id)
         and changes_only(id, old self, self)
-        and every _, reader in old @readers { reader.lag() <= dropped.lag() }
+        and dropped.lag() > 0
+        and every _, reader in old @readers { reader.peak_lag <= dropped.peak_lag }
     }
   } else {
     identical(self, old self)
   }
 
-  slowest = @readers.keys().max_by(id => @readers[id].lag()) else return false
+  slowest = @readers.keys().max_by(id => @readers[id].peak_lag) else return false
   if @readers[slowest].lag() == 0 { return false }
   @leave(slowest)
   true

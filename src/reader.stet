@@ -20,6 +20,10 @@ pub type Reader {
   // A reader may grant any credit and then stop reading, so a full outbox also makes ticks wait.
   pub readonly max_outbox_size: Size,
 
+  // The most updates that have waited since it last caught up. Its tables stay that large till
+  // then.
+  pub readonly peak_lag: Int = 0,
+
   pub readonly grants: ProofOnly<List<Int>> = proof_only([]),
   pub readonly offered: ProofOnly<List<Message>> = proof_only([]),
   pub readonly taken: ProofOnly<List<Message>> = proof_only([]),  // all that `take_output` returned
@@ -37,6 +41,9 @@ pub type Reader {
 
   // Nothing waits that could be sent.
   claim @backlog.size == 0 or @credit == 0 or @outbox.size == @max_outbox_size
+
+  claim if @lag() == 0 { @peak_lag == 0 } else { @peak_lag >= @lag() }
+  claim every method { @lag() == 0 or @peak_lag == max(old @peak_lag, @lag()) }
 
   // Symbols take turns. The lemma no_symbol_gets_two_turns_while_another_waits follows from this.
   claim every method { keeps_order(old self, self) }
@@ -77,6 +84,7 @@ pub fn Reader.offer(edit self, symbol: Symbol, tick: Tick) {
     @backlog.add(symbol, tick)
   }
 
+  @peak_lag = max(@peak_lag, @outbox.size + @backlog.size)
   @offered = proof_only(@offered + [Message { symbol, update: :single(tick) }])
   proof digests_stay_equal(
     updates_for(symbol, old @offered),
@@ -112,6 +120,7 @@ pub fn Reader.take_output(edit self, max_count: Size = Size.largest()) -> List<M
   @taken = proof_only(@taken + output)
   release(edit @backlog, edit @outbox, edit @credit, @max_outbox_size)
   if @outbox.is_empty() { @outbox = Deque() }  // This gives its memory back.
+  if @outbox.is_empty() and @backlog.size == 0 { @peak_lag = 0 }
   output
 }
 
@@ -137,6 +146,8 @@ fn release(
       == updates_for(symbol, (old outbox).items()) + (old backlog).waiting(symbol)
   }
 
+  claim outbox.size + backlog.size == old outbox.size + old backlog.size
+  claim outbox.size + credit == old outbox.size + old credit
   claim (old outbox).items().is_prefix_of(outbox.items())
   claim (symbols_of((old outbox).items()) + (old backlog).line()).is_prefix_of(
     symbols_of(outbox.items()) + backlog.line()
