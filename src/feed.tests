@@ -1,3 +1,5 @@
+import sim
+
 test "a halt over the limit is refused, and no reader hears of it" {
   var state = new(Limits { halted: 1 })
   id = state.join()
@@ -76,4 +78,20 @@ test "a reader that keeps up outlasts one that fell further behind and hasn't ca
   for _ in 0..burst { state.publish("B", :trade(1, 1)) }
   expect state.drop_slowest()
   expect state.readers.keys() == [fast]
+}
+
+// Growing a table copies all of it while the whole feed waits, so this stands for the longest
+// pause.
+fn most_bytes_for_one_tick(reader_count: Size) -> Int {
+  var state = new(), most = 0
+  for _ in 0..reader_count { _ = state.join() }
+  for i in 0..2500 {
+    most = max(most, sim.bytes_allocated(() => state.publish("S{i}", :trade(1, 1))))
+  }
+
+  most
+}
+
+test "one tick never does the growing for all stalled readers" {
+  expect most_bytes_for_one_tick(reader_count: 64) <= 8 * most_bytes_for_one_tick(reader_count: 1)
 }
