@@ -51,7 +51,13 @@ test "an outbox holds 20,000 updates, and ticks merge only beyond that" {
 }
 
 type Count = Int where 1 <= it <= 30
+
+// The ways in which updates can pile up for a reader.
 type Pile = symbols | halts | outbox
+
+fn State.add_to(edit self, pile: Pile, i: Int) {
+  if pile is :halts { @publish("A", :halt) } else { @publish("S{i}", :trade(1, 1)) }
+}
 
 // A reader's memory is only given back once it has caught up, so it has to answer for it till then.
 test "a reader that keeps up outlasts one that fell further behind and hasn't caught up" (
@@ -67,9 +73,7 @@ test "a reader that keeps up outlasts one that fell further behind and hasn't ca
   state.grant(fast, 1000)
   size = burst + extra + left
   if pile is :outbox { state.grant(laggard, size) }
-  for i in 0..size {
-    if pile is :halts { state.publish("A", :halt) } else { state.publish("S{i}", :trade(1, 1)) }
-  }
+  for i in 0..size { state.add_to(pile, i) }
 
   // Both were just as far behind. Then one catches up, and the other only comes close.
   _ = state.take_output(fast)
@@ -82,16 +86,20 @@ test "a reader that keeps up outlasts one that fell further behind and hasn't ca
 
 // Growing a table copies all of it while the whole feed waits, so this stands for the longest
 // pause.
-fn most_bytes_for_one_tick(reader_count: Size) -> Int {
+fn most_bytes_for_one_tick(pile: Pile, reader_count: Size) -> Int {
   var state = new(), most = 0
-  for _ in 0..reader_count { _ = state.join() }
+  for _ in 0..reader_count {
+    state.grant(state.join(), if pile is :outbox { 10_000 } else { 0 })
+  }
+
   for i in 0..2500 {
-    most = max(most, sim.bytes_allocated(() => state.publish("S{i}", :trade(1, 1))))
+    most = max(most, sim.bytes_allocated(() => state.add_to(pile, i)))
   }
 
   most
 }
 
 test "one tick never does the growing for all stalled readers" {
-  expect most_bytes_for_one_tick(reader_count: 64) <= 8 * most_bytes_for_one_tick(reader_count: 1)
+  pile = each(Pile.all)
+  expect most_bytes_for_one_tick(pile, 64) <= 8 * most_bytes_for_one_tick(pile, 1)
 }
