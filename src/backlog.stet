@@ -1,6 +1,7 @@
 // The updates that wait for one reader's credit. Each symbol has a lane of its own, in which its
 // ticks merge, and the symbols take turns to send one update each.
 import ./digest { has_gained }
+import ./doubling { Doubling }
 import ./tick { Symbol, Tick }
 import ./update { Message, Update, merge }
 
@@ -30,7 +31,7 @@ pub spec fn Backlog.line(self) -> [Symbol] { @turns.items() }
 
 pub fn Backlog.new() -> Backlog { Backlog {} }
 
-pub fn Backlog.add(edit self, symbol: Symbol, tick: Tick) {
+pub fn Backlog.add(edit self, symbol: Symbol, tick: Tick, doubling: Doubling = Doubling(0)) {
   claim has_gained((old self).waiting(symbol), tick, @waiting(symbol))
   claim every other: Symbol {
     other == symbol or @waiting(other) == (old self).waiting(other)
@@ -45,6 +46,11 @@ pub fn Backlog.add(edit self, symbol: Symbol, tick: Tick) {
     }
 
   edit lane = @lanes.get(symbol) else {
+    if doubling.is_due(@lanes.size) {
+      @lanes.reserve(@lanes.size)
+      @turns.reserve(@turns.size)
+    }
+
     @lanes[symbol] = Lane { newest: :single(tick) }
     @turns.push_back(symbol)
     @size += 1
@@ -54,6 +60,7 @@ pub fn Backlog.add(edit self, symbol: Symbol, tick: Tick) {
   if merge(lane.newest, tick) is some(merged) {
     lane.newest = merged
   } else {
+    if doubling.is_due(lane.earlier.size) { lane.earlier.reserve(lane.earlier.size) }
     lane.earlier.push_back(lane.newest)
     lane.newest = :single(tick)
     @size += 1

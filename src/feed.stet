@@ -1,6 +1,7 @@
 // The state that all connections share. It hands each tick to every reader, and never waits.
 import tasks
 import ./digest { is_halted, updates_for }
+import ./doubling { Doubling }
 import ./reader { Credit, Reader, TooMuchCredit, keeps_order }
 import ./tick { Symbol, Tick }
 import ./update { Message }
@@ -163,7 +164,7 @@ fn State.join(edit self) -> ReaderId {
       == if is_halted(symbol, @published) { [:single(:halt)] } else { [] }
   }
 
-  var reader = Reader(@limits.outbox)
+  var reader = Reader(@limits.outbox, Doubling(@next_id))
   for symbol in @halted {
     // The prover can do without this, but only after a long search.
     invariant every each: Symbol {

@@ -5,8 +5,8 @@ import ./feed { Feed }
 // A little over what one update takes in an outbox or a backlog.
 const bytes_per_update = 256
 
-// Stalled readers hold the same updates, so one tick can make all of their tables double at once.
-// There has to be room for that, and not only for the tick.
+// One tick can make several stalled readers' tables double. There has to be room for that, and not
+// only for the tick.
 pub fn make_room_for_tick() {
   while not has_room_for(Feed.total_lag()) {
     if not Feed.drop_slowest() { return }

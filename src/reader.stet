@@ -5,6 +5,7 @@ import ./digest {
   digest, digest_is_faithful, digests_stay_equal, statuses, symbols_of, total_volume, traded_above,
   traded_below, updates_for,
 }
+import ./doubling { Doubling }
 import ./tick { Price, Symbol, Tick }
 import ./update { Message }
 
@@ -16,6 +17,7 @@ pub type Reader {
   pub readonly credit: Credit = 0,
   outbox: Deque<Message> = Deque(),
   backlog: Backlog = Backlog(),
+  doubling: Doubling,
 
   // A reader may grant any credit and then stop reading, so a full outbox also makes ticks wait.
   pub readonly max_outbox_size: Size,
@@ -61,7 +63,9 @@ pub spec fn keeps_order(before: Reader, after: Reader) -> Bool {
   before.sent().is_prefix_of(after.sent()) and before.schedule().is_prefix_of(after.schedule())
 }
 
-pub fn Reader.new(max_outbox_size: Size) -> Reader { Reader { max_outbox_size } }
+pub fn Reader.new(max_outbox_size: Size, doubling: Doubling = Doubling(0)) -> Reader {
+  Reader { max_outbox_size, doubling }
+}
 
 pub fn Reader.offer(edit self, symbol: Symbol, tick: Tick) {
   claim @offered == old @offered + [Message { symbol, update: :single(tick) }]
@@ -79,9 +83,10 @@ pub fn Reader.offer(edit self, symbol: Symbol, tick: Tick) {
 
   if @credit > 0 and @outbox.size < @max_outbox_size {
     @credit -= 1
+    if @doubling.is_due(@outbox.size) { @outbox.reserve(@outbox.size) }
     @outbox.push_back(Message { symbol, update: :single(tick) })
   } else {
-    @backlog.add(symbol, tick)
+    @backlog.add(symbol, tick, @doubling)
   }
 
   @peak_lag = max(@peak_lag, @outbox.size + @backlog.size)

@@ -113,7 +113,7 @@ fn the_most_halts_reach_a_late_reader() {
   ensure(late.read_to_end() == halts, "the late reader missed a halt")
 }
 
-// These readers' backlogs all double on the same tick, which once took the server over its limit.
+// These readers' backlogs keep doubling, and each time the server needs room for it.
 fn stalled_readers_cannot_exhaust_memory() {
   ticks = "halt A\nresume A\n".repeat(200_000) + "halt END\n"
   var fast = join(1_000_000), stalled = List<Client>()

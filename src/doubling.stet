@@ -1,0 +1,15 @@
+// Growing a table copies all of it, while the whole feed waits. Stalled readers hold the same
+// updates, so left to themselves their tables would all double on the same tick. Instead, each
+// reader's tables double a little early, at sizes of its own.
+
+// The size at which a reader's tables first double early.
+pub type Doubling { first_size: Int } where 64 <= first_size < 128
+
+pub fn Doubling.new(reader_id: Int) -> Doubling {
+  Doubling { first_size: 64 + reader_id.floor_mod(64) }
+}
+
+// Whether a table of this size should make room for as many items again, before it takes one more.
+pub fn Doubling.is_due(self, size: Size) -> Bool {
+  size >= @first_size and size % @first_size == 0 and (size / @first_size).is_power_of_two()
+}
