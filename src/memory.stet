@@ -8,6 +8,8 @@ const bytes_per_update = 256
 // One tick can make several stalled readers' tables double. There has to be room for that, and not
 // only for the tick.
 pub fn make_room_for_tick() {
+  claim before Feed.drop_slowest() { last has_room_for returned false }
+
   while not has_room_for(Feed.total_lag()) {
     if not Feed.drop_slowest() { return }
   }

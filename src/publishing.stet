@@ -14,6 +14,10 @@ pub fn handle_connection(edit connection: listener.Connection) {
   }
 
   claim before Feed.publish(_, _) {
+    after Feed.publish(_, _) returned _ { wire.parse_publisher_line called }
+  }
+
+  claim before Feed.publish(_, _) {
     Feed.publish.calls.size < wire.parse_publisher_line.calls.size
       and Feed.publish.calls.size < pacing.wait_for_turn.calls.size
       and Feed.publish.calls.size < memory.make_room_for_tick.calls.size
