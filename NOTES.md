@@ -6,6 +6,10 @@
 - **Does a halt need credit?** Assumed so, since a reader has said that it can take no more. A halt waits behind its own symbol's earlier ticks, and goes out on that symbol's turn.
 - **Are quotes and trades allowed during a halt?** Assumed so, since exchanges send indicative quotes and late trade reports. They're passed on, between the halt and the resume.
 - **Who may publish?** Anyone who can reach the publishers' address, which is separate from the readers'. There's no sign-in.
+- **May anyone read?** Assumed so, with no limit on how often a reader sends or joins. So a hostile one can slow the feed, or take every connection. Twenty that flooded `credit 0` cut publishing to a fifth, and four that kept rejoining while 100,000 symbols were halted cut it to about 27,000 ticks a second. The alternative is a sign-in or a quota.
+- **How long a pause may slow readers cause?** The spec gives no figure. The whole feed waits while a backlog grows or is freed, for up to about 0.2 s for each reader that's near the limit on lag. Twenty that reached that limit on the same tick stopped it for 3.5 s. The alternative is a lower limit, since the pause is in proportion to it.
+- **Should a shutdown deliver what has been accepted?** Assumed not, so a reader's totals can end short of what was published, though it's told that the server is shutting down. The alternative is to stop the publishers first, and give readers time to catch up.
+- **Is 20,000 updates enough room for a reader that has credit?** Assumed so. One that falls further behind a burst gets summaries, whatever its credit. The alternative is more memory for each reader.
 
 ## Rules that must always hold
 1. Once I've caught up, the volumes that I got for a symbol add up exactly to what was published.
@@ -17,14 +21,15 @@
 7. A slow or stuck reader never holds up the publisher, or me.
 
 ## Other rules
-- Every reader gets every symbol. Several publishers may connect. Each one's ticks are taken in order, and busy ones take turns of up to 2,000 ticks, with the readers served in between.
+- Every reader gets every symbol. Several publishers may connect. Each one's ticks are taken in order, and busy ones take turns of up to 2,000 ticks, or fewer with over ten readers, with the readers served in between.
 - A new reader first gets a `halt` for each symbol that's halted, which spends credit as usual.
 - A lone waiting tick goes out as itself, and not as a summary.
 - A repeated halt, a resume with no halt and a bid above the ask are all passed on.
 - Symbols are case-sensitive. Prices may be zero or negative, are never rounded, and go out without trailing zeros.
 - A trade that would take a summary's volume past 2^63 - 1 starts a new update. Unspent credit past that number is an error.
 - A reader's outbox holds 20,000 updates that its socket hasn't taken yet. Beyond that, its ticks merge even if it has credit.
-- A reader gets `error too far behind` if more than 1,000,000 updates wait for it, which takes that many symbols or halts. So does the one that's furthest behind when memory is short (`STET_MEMORY` sets the limit), and a new reader then gets `error server full`.
+- A reader gets `error too far behind` if more than 1,000,000 updates wait for it, which takes that many symbols or halts. When memory is short (`STET_MEMORY` sets the limit), so does the one that has been furthest behind since it last caught up, and a new reader gets `error server full`.
+- Each port takes about 2,700 connections for each GB of that limit, if there are enough file descriptors. One more gets `error server full`.
 - At most 100,000 symbols can be halted at once. One more halt is refused.
 - A publisher's refused line gets `error REASON, accepted N`. The ticks before it stand, and none after it is read. A last line with no line ending isn't published.
 - A client is disconnected after 60 s of silence before its first line or in the middle of one, or of leaving its socket full. Otherwise it may be quiet for any time.

@@ -35,7 +35,7 @@ A client's lines have at most 256 bytes, and end in LF or CR LF. A symbol is 1 t
 | `halt SYMBOL`, `resume SYMBOL` | None |
 | `sync` | `accepted N`, the number of ticks accepted on this connection |
 
-A reader sends only `credit N`, which adds to its credit. The first one, which may be 0, joins the feed and is answered with `ready`. After that, each of these lines spends one credit:
+A reader sends only `credit N`, which adds to its credit. It may send as many as it likes, even while its socket is full. The first one, which may be 0, joins the feed and is answered with `ready`. After that, each of these lines spends one credit:
 
 - A `quote`, `trade`, `halt` or `resume`, in the form above.
 - `summary SYMBOL volume=V …`, which stands for two or more quotes and trades. If it has trades, it goes on with `last=`, `high=` and `low=`. If it has quotes, it goes on with `bid_last=`, `bid_high=`, `bid_low=`, `ask_last=`, `ask_high=` and `ask_low=`. It can take up to 400 bytes.
@@ -56,7 +56,7 @@ Proved, of the updates that are handed to a reader's connection:
 - While a symbol waits, no other symbol is sent twice, whatever is published, granted or read meanwhile. Its turn comes within one credit for each symbol that's waiting. Updates that were already in the outbox still arrive first.
 - An accepted tick is offered once to every reader. Only one that's already at the limit on lag can be dropped instead.
 - A new reader starts with one halt for each symbol whose last halt had no resume after it, and with nothing else.
-- A reader that joins, grants credit, takes its updates, leaves or is dropped leaves every other reader exactly as it was. One that's dropped to free memory is the furthest behind, and never one that has caught up.
+- A reader that joins, grants credit, takes its updates, leaves or is dropped leaves every other reader exactly as it was. One is dropped to free memory only after a check of memory has failed. It's the one that has been furthest behind since it last caught up, and never one with nothing waiting.
 - No index, lookup or sum in this code fails, apart from counters that would take centuries to overflow. That the total of waiting updates is under 2^56 is checked at run time.
 
 Proved, of the connections:
@@ -66,10 +66,10 @@ Proved, of the connections:
 
 The proofs stop at the parser on the way in, and at the outbox on the way out. These are only tested:
 
-- Reading and writing lines, that each good line is acted on, the count in `accepted N`, and that what's taken from an outbox reaches the socket.
+- Reading and writing lines, that each good line is acted on, that credit counts as soon as it arrives, the count in `accepted N`, and that what's taken from an outbox reaches the socket.
 - That an outbox is emptied in time, so that a reader that keeps up gets every tick. It depends on waking the connection and on the order in which tasks run, and is tested with up to 200 publishers that burst at once. A reader that takes lines more slowly than a long burst brings them does get summaries, whatever its credit.
-- That busy publishers take turns, and that a stuck reader holds nobody up.
-- That a reader over the limit on lag is dropped, and that the checks of memory leave enough room.
+- That busy publishers take turns, and that a stuck reader holds nobody up. The feed does pause briefly as a slow reader's tables grow or are freed, which NOTES.md measures.
+- That a reader over the limit on lag is dropped, that the checks of memory leave enough room, and that a reader that keeps up isn't dropped in place of one that doesn't.
 - The sizes of the limits, the timeouts, shutdown, and how a connection ends.
 
 It runs on one core, and each reader, fast or slow, adds 0.1 to 0.25 µs to a tick. With 5,000 symbols, that came to about 3 million ticks a second for one reader, and 60,000 for a hundred.
@@ -77,7 +77,7 @@ It runs on one core, and each reader, fast or slow, adds 0.1 to 0.25 µs to a ti
 ## The files
 
 - src/tick.stet and src/update.stet have the ticks, and how they merge.
-- src/backlog.stet has a reader's waiting updates, and src/reader.stet its credit.
+- src/backlog.stet has a reader's waiting updates, and src/reader.stet its credit. src/doubling.stet says when their tables grow.
 - src/feed.stet hands ticks to all readers, and src/memory.stet decides when the slowest must go.
 - src/pacing.stet makes publishers take turns, with each other and with the readers.
 - src/digest.stet says what updates mean, for the claims.
