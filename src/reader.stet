@@ -153,6 +153,7 @@ fn release(
 
   claim outbox.size + backlog.size == old outbox.size + old backlog.size
   claim outbox.size + credit == old outbox.size + old credit
+  claim outbox.size <= max(old outbox.size, max_size)
   claim (old outbox).items().is_prefix_of(outbox.items())
   claim (symbols_of((old outbox).items()) + (old backlog).line()).is_prefix_of(
     symbols_of(outbox.items()) + backlog.line()
