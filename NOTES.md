@@ -1,27 +1,25 @@
 # Notes
 
 ## Open questions
-- **Is "the volume published" counted from when a reader joins?** Assumed so. There's no history to replay, and a reader that reconnects starts again from zero.
-- **Whose high and low: the trades' or the quotes'?** A summary keeps all three pairs: trade price, bid and ask.
-- **Does a halt need credit?** Assumed so, since a reader has said that it can take no more. A halt waits behind its own symbol's earlier ticks, and goes out on that symbol's turn.
-- **Are quotes and trades allowed during a halt?** Assumed so, since exchanges send indicative quotes and late trade reports. They're passed on, between the halt and the resume.
-- **Who may publish?** Anyone who can reach the publishers' address, which is separate from the readers'. There's no sign-in.
-- **May anyone read?** Assumed so, with no limit on how often a reader sends or joins. So a hostile one can slow the feed, or take every connection. Twenty that flooded `credit 0` cut publishing to a fifth, and four that kept rejoining while 100,000 symbols were halted cut it to about 27,000 ticks a second. The alternative is a sign-in or a quota.
 - **How long a pause may slow readers cause?** The spec gives no figure. The whole feed waits while a backlog grows or is freed, for up to about 0.2 s for each reader that's near the limit on lag. Twenty that reached that limit on the same tick stopped it for 3.5 s. The alternative is a lower limit, since the pause is in proportion to it.
 - **Should a shutdown deliver what has been accepted?** Assumed not, so a reader's totals can end short of what was published, though it's told that the server is shutting down. The alternative is to stop the publishers first, and give readers time to catch up.
-- **Is 20,000 updates enough room for a reader that has credit?** Assumed so. One that falls further behind a burst gets summaries, whatever its credit. The alternative is more memory for each reader.
 
 ## Rules that must always hold
-1. Once I've caught up, the volumes that I got for a symbol add up exactly to what was published.
+1. Once I've caught up, the volumes that I got for a symbol add up exactly to what was published since I joined.
 2. I never miss a high or a low, and I'm never shown one that didn't happen.
 3. I get every halt and every resume as a message of its own, and nothing is merged across one.
 4. A busy symbol can't starve a quiet one: while mine waits, no other symbol gets two turns.
 5. I'm never sent more updates than I gave credit for.
-6. While I have credit and keep reading, I get every tick, unmerged and in the order published, however many publishers there are.
+6. While I have credit and keep reading, I get every tick, unmerged and in the order published, however many publishers there are, unless I fall more than 20,000 updates behind.
 7. A slow or stuck reader never holds up the publisher, or me.
 
 ## Other rules
 - Every reader gets every symbol. Several publishers may connect. Each one's ticks are taken in order, and busy ones take turns of up to 2,000 ticks, or fewer with over ten readers, with the readers served in between.
+- There's no history to replay, so a reader that reconnects starts again from zero.
+- A summary keeps three ranges: those of the trade price, the bid and the ask.
+- A halt or a resume needs credit. It waits behind its own symbol's earlier ticks, and goes out on that symbol's turn.
+- Quotes and trades during a halt are passed on, between the halt and the resume.
+- Neither port has a sign-in or a quota. Anyone who can reach one may use it, as often as they like.
 - A new reader first gets a `halt` for each symbol that's halted, which spends credit as usual.
 - A lone waiting tick goes out as itself, and not as a summary.
 - A repeated halt, a resume with no halt and a bid above the ask are all passed on.

@@ -7,7 +7,9 @@ A TCP price feed that gives fast readers every tick, and slow readers merged upd
     stet build
     tmp/main --publishers 127.0.0.1:7000 --readers 127.0.0.1:7001
 
-There's no sign-in, so keep the publishers' address private. To play both sides from bash:
+There's no sign-in or quota on either port. Both belong on a trusted network, since anyone who reaches them can publish, and one hostile reader can slow the feed.
+
+To play both sides from bash:
 
     exec 3<>/dev/tcp/127.0.0.1/7001 4<>/dev/tcp/127.0.0.1/7000
     echo 'credit 1' >&3; head -n 1 <&3
@@ -73,6 +75,8 @@ The proofs stop at the parser on the way in, and at the outbox on the way out. T
 - The sizes of the limits, the timeouts, shutdown, and how a connection ends.
 
 It runs on one core, and each reader, fast or slow, adds 0.1 to 0.25 µs to a tick. With 5,000 symbols, that came to about 3 million ticks a second for one reader, and 60,000 for a hundred.
+
+Serving many readers at once takes time. When 500 readers, each with 5,000 symbols waiting, all granted ample credit together, a publisher waited 1.6 s.
 
 ## The files
 
