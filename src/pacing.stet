@@ -8,7 +8,7 @@ import tasks
 import ./feed { Feed }
 
 // A tenth of an outbox, since a connection may need to run more than once to empty it.
-const ticks_per_round = 2000
+pub const ticks_per_round = 2000
 
 // A tick makes an update for each reader, so with over ten of them a round has fewer ticks.
 const updates_per_round = 20_000

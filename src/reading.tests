@@ -1,5 +1,7 @@
 // These tests serve readers from a feed that the test owns, to see what a client can't.
 import server/scenarios { close, wait, write_bytes }
+import ./pacing
+import ./update { Message }
 import ./tick { Price, Symbol, Tick }
 
 with scenarios, Feed = feed.new()
@@ -63,4 +65,12 @@ test "a stuck connection holds at most 32 KB of updates that the feed doesn't kn
     socket_size = 64 << 10
     expect held.size <= socket_size + (32 << 10)
   })
+}
+
+// Otherwise a reader that keeps up would lose ground in each round, until its outbox was full.
+test "one turn can send a whole round of the longest ticks" {
+  price: Price = -92233720368.54775807
+  tick = each(Tick.quote(price, price), Tick.trade(price, Int.max_value()))
+  line = wire.format_messages([Message { symbol: "A".repeat(32), update: :single(tick) }])
+  expect pacing.ticks_per_round * line.size < max_turn_size
 }

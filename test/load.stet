@@ -13,6 +13,7 @@ fn main() {
   with_server("1G", readers_of_every_speed_get_the_same_totals)
   with_server("1G", () => a_fast_reader_gets_every_tick_of_a_burst(publisher_count: 32))
   with_server("1G", () => a_fast_reader_gets_every_tick_of_a_burst(publisher_count: 200))
+  with_server("1G", a_fast_reader_gets_every_one_of_the_longest_ticks)
   with_server("2G", the_largest_backlog_is_delivered)
   with_server("1G", a_reader_may_return_a_credit_for_each_update)
   with_server("1G", the_most_halts_reach_a_late_reader)
@@ -77,6 +78,22 @@ fn a_fast_reader_gets_every_tick_of_a_burst(publisher_count: Size) {
   for i, burst in bursts {
     ensure(by_publisher.get("trade P{i}") == burst, "the fast reader missed a tick of a burst")
   }
+}
+
+fn a_fast_reader_gets_every_one_of_the_longest_ticks() {
+  quote = "quote {"A".repeat(32)} -92233720368.54775807 -92233720368.54775807\n"
+  bursts = List.filled(8, quote.repeat(125_000))
+  var reader = join(1_000_000_000)
+  block = quote.repeat(500)
+  _ = tasks.all(
+    () => {
+      // It keeps none of them, since storing 83 MB would make it a slow reader.
+      for _ in 0..2000 {
+        ensure(reader.lines.read_exact(block.size) == block.bytes, "the reader missed a long tick")
+      }
+    },
+    () => publish_at_once(bursts, "accepted 125000\n"),
+  )
 }
 
 fn the_largest_backlog_is_delivered() {
@@ -283,7 +300,11 @@ fn publish_at_once(bursts: [Text], expected_reply: Str) {
     publishers.push(publisher)
   }
 
-  for i, edit publisher in publishers { publisher.send("{bursts[i]}sync\n") }
+  tasks.each(edit publishers, (i, publisher) => {
+    publisher.send(bursts[i])
+    publisher.send("sync\n")
+  })
+
   for edit publisher in publishers {
     ensure(publisher.next_line() == expected_reply, "the reply to a publisher")
   }
