@@ -22,6 +22,7 @@ fn main() {
   with_server("128M", a_burst_drops_none_of_many_fast_readers)
   with_server("128M", readers_that_never_quite_catch_up_are_dropped_before_fast_ones)
   with_server("128M", a_new_reader_is_refused_while_memory_is_short)
+  many_stalled_readers_pause_the_feed_no_longer_than_one()
 }
 
 fn readers_of_every_speed_get_the_same_totals() {
@@ -219,6 +220,57 @@ fn a_new_reader_is_refused_while_memory_is_short() {
   ensure(try_to_join() is not none, "a reader was refused after memory was freed")
 }
 
+fn many_stalled_readers_pause_the_feed_no_longer_than_one() {
+  wait = with_server("16G", () => longest_wait_as_readers_are_dropped(20))
+  ensure(
+    wait < 1s or wait < with_server("16G", () => longest_wait_as_readers_are_dropped(1)) * 3,
+    "readers that were dropped together held up a publisher",
+  )
+}
+
+fn longest_wait_as_readers_are_dropped(stalled_count: Size) -> Duration {
+  ticks = repeat_lines(1_000_010, i => "trade S{i} 1 1")
+  var fast = join(1_000_000_000), stalled = List<Client>()
+  for _ in 0..stalled_count { stalled.push(join(0)) }
+  (received, waits) = tasks.all(
+    () => fast.read_to_end(),
+    () => {
+      times = tasks.cancel_when(time_trades, () => {
+        publish(ticks, "accepted 1000010\n") catch _ { panic("the publisher was cut off") }
+        _ = tasks.sleep(2s)  // A pause that was only put off counts too.
+      })
+
+      publish("halt END\n", "accepted 1\n")
+      times
+    },
+  )
+
+  for edit reader in stalled {
+    ensure(reader.next_line() == "error too far behind\n", "a stalled reader wasn't told")
+  }
+
+  expected = totals(ticks + "trade Q 1 1\n".repeat(waits.size))
+  ensure(totals(received) == expected, "the fast reader's totals")
+  waits.max() else panic("no trade was timed")
+}
+
+// Publishes one trade at a time until it's canceled, and returns how long each took to be accepted.
+fn time_trades() -> List<Duration> {
+  var publisher = connect(publishers_port()), waits = List<Duration>()
+  while tasks.sleep(5ms) is :woke {
+    start = Clock.monotonic()
+    reply = tasks.uncanceled(60s, () => {
+      publisher.send("trade Q 1 1\nsync\n")
+      publisher.next_line()
+    })
+
+    waits.push(Clock.monotonic() - start)
+    ensure(reply == "accepted {waits.size}\n", "the reply to the timed publisher")
+  }
+
+  waits
+}
+
 data Totals { volume: Int, high: Int, low: Int, last: Int }
 
 // Adds up each symbol's trades and summaries, whose prices have to be whole numbers.
@@ -257,7 +309,7 @@ fn publishers_port() -> net.Port { settings.port("PORT") else panic("PORT isn't 
 
 fn readers_port() -> net.Port { publishers_port() + 1 }
 
-fn with_server<E>(memory: Setting, scenario: fn() fails E) {
+fn with_server<R, E>(memory: Setting, scenario: fn() -> R fails E) -> R {
   program = Env.get("PROGRAM") else panic("PROGRAM isn't set")
   command = exec.any_program(program, [
     "--publishers",
@@ -274,8 +326,9 @@ fn with_server<E>(memory: Setting, scenario: fn() fails E) {
     printed.extend(output.next() else panic("the server didn't listen"))
   }
 
-  scenario()
+  outcome = scenario()
   ensure(exec.stop(server, :term, 10s) is :exited(0), "the server didn't stop cleanly")
+  outcome
 }
 
 fn connect(port: net.Port) -> Client {
