@@ -12,6 +12,9 @@ pub data Limits {
   halted: Size = 100_000,  // symbols that are halted at once
 }
 
+// Freeing this many updates takes about a millisecond, during which nobody is served.
+const max_freed_at_once = 4000
+
 // Every tick edits every reader, so the state is edited in place. In shared_state, each tick would
 // copy them all.
 pub shared port Feed = State {
@@ -64,6 +67,12 @@ pub type State {
       if @readers.get(id) is some(after) { after.offered == before.offered }
     }
   }
+
+  // However many readers go, and for whatever reason, no call has much to free.
+  claim every method except [take_output] { @held() >= (old self).held() - max_freed_at_once }
+
+// How many updates are in memory.
+spec fn State.held(self) -> Int { @readers.values().sum(reader => reader.lag()) }
 
 // Whether all the other readers are just as they were, with none added or removed.
 spec fn changes_only(id: ReaderId, before: State, after: State) -> Bool {
