@@ -1,7 +1,6 @@
 # Notes
 
 ## Open questions
-- **How long a pause may slow readers cause?** The spec gives no figure. The whole feed waits while a backlog grows or is freed, for up to about 0.2 s for each reader that's near the limit on lag. Twenty that reached that limit on the same tick stopped it for 3.5 s. The alternative is a lower limit, since the pause is in proportion to it.
 - **Should a shutdown deliver what has been accepted?** Assumed not, so a reader's totals can end short of what was published, though it's told that the server is shutting down. The alternative is to stop the publishers first, and give readers time to catch up.
 
 ## Rules that must always hold
@@ -12,6 +11,8 @@
 5. I'm never sent more updates than I gave credit for.
 6. While I have credit and keep reading, I get every tick, unmerged and in the order published, however many publishers there are, unless I fall more than 20,000 updates behind.
 7. A slow or stuck reader never holds up the publisher, or me.
+8. Many stalled readers going at once pause my feed for about as long at a stretch as one does.
+9. I'm never dropped for memory that a departed reader has yet to give back.
 
 ## Other rules
 - Every reader gets every symbol. Several publishers may connect. Each one's ticks are taken in order, and busy ones take turns of up to 2,000 ticks, or fewer with over ten readers, with the readers served in between.
@@ -26,7 +27,7 @@
 - Symbols are case-sensitive. Prices may be zero or negative, are never rounded, and go out without trailing zeros.
 - A trade that would take a summary's volume past 2^63 - 1 starts a new update. Unspent credit past that number is an error.
 - A reader's outbox holds 20,000 updates that its socket hasn't taken yet. Beyond that, its ticks merge even if it has credit.
-- A reader gets `error too far behind` if more than 1,000,000 updates wait for it, which takes that many symbols or halts. When memory is short (`STET_MEMORY` sets the limit), so does the one that has been furthest behind since it last caught up, and a new reader gets `error server full`.
+- A reader gets `error too far behind` if more than 1,000,000 updates wait for it, which takes that many symbols or halts. When memory is short (`STET_MEMORY` sets the limit), so does the one that has been furthest behind since it last caught up, and a new reader gets `error server full`. Neither happens until departed readers' memory has been freed, so a new reader may wait for its answer.
 - Each port takes about 2,700 connections for each GB of that limit, if there are enough file descriptors. One more gets `error server full`.
 - At most 100,000 symbols can be halted at once. One more halt is refused.
 - A publisher's refused line gets `error REASON, accepted N`. The ticks before it stand, and none after it is read. A last line with no line ending isn't published.

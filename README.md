@@ -58,7 +58,8 @@ Proved, of the updates that are handed to a reader's connection:
 - While a symbol waits, no other symbol is sent twice, whatever is published, granted or read meanwhile. Its turn comes within one credit for each symbol that's waiting. Updates that were already in the outbox still arrive first.
 - An accepted tick is offered once to every reader. Only one that's already at the limit on lag can be dropped instead.
 - A new reader starts with one halt for each symbol whose last halt had no resume after it, and with nothing else.
-- A reader that joins, grants credit, takes its updates, leaves or is dropped leaves every other reader exactly as it was. One is dropped to free memory only after a check of memory has failed. It's the one that has been furthest behind since it last caught up, and never one with nothing waiting.
+- A reader that joins, grants credit, takes its updates, leaves or is dropped leaves every other reader exactly as it was. One is dropped to free memory only after a check of memory has failed, and the feed has said that no departed reader's updates remain. It's the one that has been furthest behind since it last caught up, and never one with nothing waiting.
+- However many readers leave or are dropped, no one step of the feed frees more than 4,000 of their updates.
 - No index, lookup or sum in this code fails, apart from counters that would take centuries to overflow. That the total of waiting updates is under 2^56 is checked at run time.
 
 Proved, of the connections:
@@ -70,7 +71,8 @@ The proofs stop at the parser on the way in, and at the outbox on the way out. T
 
 - Reading and writing lines, that each good line is acted on, that credit counts as soon as it arrives, the count in `accepted N`, and that what's taken from an outbox reaches the socket.
 - That an outbox is emptied in time, so that a reader that keeps up gets every tick. It depends on waking the connection and on the order in which tasks run, and is tested with up to 200 publishers that burst at once. A reader that takes lines more slowly than a long burst brings them does get summaries, whatever its credit.
-- That busy publishers take turns, and that a stuck reader holds nobody up. The feed does pause briefly as a slow reader's tables grow or are freed, which NOTES.md measures.
+- That busy publishers take turns, and that a stuck reader holds nobody up. The feed does pause as a slow reader's tables grow, for up to about 0.2 s near the limit on lag.
+- That departed readers' updates do get freed, and that everyone is served between the steps.
 - That a reader over the limit on lag is dropped, that the checks of memory leave enough room, and that a reader that keeps up isn't dropped in place of one that doesn't.
 - The sizes of the limits, the timeouts, shutdown, and how a connection ends.
 
@@ -82,7 +84,7 @@ Serving many readers at once takes time. When 500 readers, each with 5,000 symbo
 
 - src/tick.stet and src/update.stet have the ticks, and how they merge.
 - src/backlog.stet has a reader's waiting updates, and src/reader.stet its credit. src/doubling.stet says when their tables grow.
-- src/feed.stet hands ticks to all readers, and src/memory.stet decides when the slowest must go.
+- src/feed.stet hands ticks to all readers, and src/memory.stet decides when the slowest must go. src/leftovers.stet holds departed readers' updates until they're freed.
 - src/pacing.stet makes publishers take turns, with each other and with the readers.
 - src/digest.stet says what updates mean, for the claims.
 - src/wire.stet has the lines, and src/publishing.stet and src/reading.stet the connections.

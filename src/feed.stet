@@ -2,6 +2,7 @@
 import tasks
 import ./digest { is_halted, updates_for }
 import ./doubling { Doubling }
+import ./leftovers { Leftovers }
 import ./reader { Credit, Reader, TooMuchCredit, keeps_order }
 import ./tick { Symbol, Tick }
 import ./update { Message }
@@ -12,7 +13,7 @@ pub data Limits {
   halted: Size = 100_000,  // symbols that are halted at once
 }
 
-// Freeing this many updates takes about a millisecond, during which nobody is served.
+// Freeing this many updates takes a few milliseconds, during which nobody is served.
 const max_freed_at_once = 4000
 
 // Every tick edits every reader, so the state is edited in place. In shared_state, each tick would
@@ -28,6 +29,8 @@ pub shared port Feed = State {
   total_lag,
   halted_count,
   drop_slowest,
+  has_leftovers,
+  free_some_leftovers,
 }
 
 pub type ReaderId = Int
@@ -40,6 +43,7 @@ pub data Dropped {}
 pub type State {
   limits: Limits,
   readers: Map<ReaderId, Reader> = Map(),
+  leftovers: Leftovers = Leftovers(),
   next_id: ReaderId = 0,
   halted: Set<Symbol> = Set(),
   published: ProofOnly<List<Message>> = proof_only([]),  // every tick that was accepted
@@ -72,7 +76,9 @@ pub type State {
   claim every method except [take_output] { @held() >= (old self).held() - max_freed_at_once }
 
 // How many updates are in memory.
-spec fn State.held(self) -> Int { @readers.values().sum(reader => reader.lag()) }
+spec fn State.held(self) -> Int {
+  @readers.values().sum(reader => reader.lag()) + @leftovers.size()
+}
 
 // Whether all the other readers are just as they were, with none added or removed.
 spec fn changes_only(id: ReaderId, before: State, after: State) -> Bool {
@@ -87,6 +93,9 @@ const output_added = tasks.Notify.new()
 
 // Is woken when `has_output` becomes true for this reader.
 pub fn output_signal(id: ReaderId) -> tasks.Notify { output_added.derive(id) }
+
+// Is woken when `has_leftovers` becomes true.
+pub const reader_left = tasks.Notify.new()
 
 fn State.publish(edit self, symbol: Symbol, tick: Tick) fails TooManyHalts {
   claim fails
@@ -117,15 +126,36 @@ fn State.publish(edit self, symbol: Symbol, tick: Tick) fails TooManyHalts {
   }
 
   @published = proof_only(@published + [Message { symbol, update: :single(tick) }])
+  var is_any_over_limit = false
   for id, edit reader in @readers {
     had_output = reader.has_output()
     reader.offer(symbol, tick)
-    if reader.has_output() != had_output or reader.lag() > @limits.lag {
-      output_signal(id).wake_all()
-    }
+    if reader.has_output() != had_output { output_signal(id).wake_all() }
+    if reader.lag() > @limits.lag { is_any_over_limit = true }
   }
 
-  @readers.retain((_, reader) => reader.lag() <= @limits.lag)
+  if is_any_over_limit { @drop_all_over_limit() }
+}
+
+fn State.drop_all_over_limit(edit self) {
+  claim @held() == (old self).held() and @next_id == old @next_id
+  claim @published == old @published and @limits == old @limits
+  claim drops_only_over_limit(old self, self)
+
+  for id in @readers.keys() {
+    invariant drops_only_over_limit(old self, self)
+
+    if @readers.get(id) is some(reader) and reader.lag() > @limits.lag { @leave(id) }
+  }
+}
+
+spec fn drops_only_over_limit(before: State, after: State) -> Bool {
+  every id: ReaderId {
+    identical(after.readers.get(id), before.readers.get(id))
+      or (not after.readers.has(id)
+        and before.readers.get(id) is some(reader)
+        and reader.lag() > before.limits.lag)
+  }
 }
 
 fn State.reader_count(self) -> Size { @readers.size }
@@ -143,8 +173,8 @@ fn State.total_lag(self) -> Size {
 
 fn State.halted_count(self) -> Size { @halted.size }
 
-// Frees memory by dropping the reader that has been furthest behind since it last caught up, and so
-// holds the most. Returns false if none is behind.
+// Drops the reader that has been furthest behind since it last caught up, and so holds the most
+// memory. Returns false if none is behind.
 fn State.drop_slowest(edit self) -> Bool {
   claim result == any _, reader in old @readers { reader.lag() > 0 }
   claim if result {
@@ -192,9 +222,22 @@ fn State.join(edit self) -> ReaderId {
 
 fn State.leave(edit self, id: ReaderId) {
   claim not @readers.has(id) and changes_only(id, old self, self)
+  claim @held() == (old self).held()
 
-  @readers.swap_remove(id)
+  reader = @readers.swap_remove(id) else return
+  @leftovers.add(reader.into_unsent())
   output_signal(id).wake_all()
+  reader_left.wake_all()
+}
+
+// Whether any reader that has gone still holds memory.
+fn State.has_leftovers(self) -> Bool { not @leftovers.is_empty() }
+
+// Returns how many updates were freed.
+fn State.free_some_leftovers(edit self, max_count: Size) -> Size {
+  claim result <= max_count and identical(@readers, old @readers)
+
+  @leftovers.free(min(max_count, max_freed_at_once))
 }
 
 fn State.grant(edit self, id: ReaderId, credit: Credit) fails Dropped | TooMuchCredit {

@@ -10,6 +10,7 @@ import net
 import tasks
 import server/listener
 import ./feed { Feed }
+import ./memory
 import ./pacing { Pace, Waiting }
 import ./publishing
 import ./reading
@@ -33,7 +34,12 @@ fn main() {
   with Feed = feed.new(), Pace = pacing.new_allowance(), Waiting = pacing.new_line() {
     _ = tasks.all(
       () => listen("readers", readers, reading.handle_connection, reading.watch_for_shutdown),
-      () => listen("publishers", publishers, publishing.handle_connection, listener.no_background),
+      () => listen(
+        "publishers",
+        publishers,
+        publishing.handle_connection,
+        memory.free_leftovers_in_background,
+      ),
     )
   }
 }

@@ -6,6 +6,7 @@ import ./digest {
   traded_below, updates_for,
 }
 import ./doubling { Doubling }
+import ./leftovers { Unsent }
 import ./tick { Price, Symbol, Tick }
 import ./update { Message }
 
@@ -70,7 +71,7 @@ pub fn Reader.new(max_outbox_size: Size, doubling: Doubling = Doubling(0)) -> Re
 pub fn Reader.offer(edit self, symbol: Symbol, tick: Tick) {
   claim @offered == old @offered + [Message { symbol, update: :single(tick) }]
   claim @grants == old @grants and @taken == old @taken
-  claim @lag() <= (old self).lag() + 1
+  claim (old self).lag() <= @lag() <= (old self).lag() + 1
 
   // A reader that has credit and keeps reading gets the tick as it is, after those before it.
   // For any other, the symbol waits for its turn.
@@ -127,6 +128,12 @@ pub fn Reader.take_output(edit self, max_count: Size = Size.largest()) -> List<M
   if @outbox.is_empty() { @outbox = Deque() }  // This gives its memory back.
   if @outbox.is_empty() and @backlog.size == 0 { @peak_lag = 0 }
   output
+}
+
+pub fn Reader.into_unsent(take self) -> Unsent {
+  claim result.size() == @lag()
+
+  Unsent { outbox: take @outbox, backlog: take @backlog }
 }
 
 fn pop_oldest(edit outbox: Deque<Message>, max_count: Size) -> List<Message> {

@@ -50,7 +50,7 @@ fn serve(edit connection: listener.Connection) {
   // A client only joins at its first grant, so a silent one costs the feed nothing.
   connection.mark_idle()
   first_credit = wire.parse_reader_line(connection.read_line(wire.max_line_size))
-  if not memory.has_room_for_reader() { fail EndReason.full }
+  if not memory.make_room_for_reader() { fail EndReason.full }
   membership = Membership { id: Feed.join() }
   Feed.grant(membership.id, first_credit)
   (id, socket, unread) = (membership.id, connection.socket, copy connection.buffered())

@@ -22,6 +22,7 @@ fn main() {
   with_server("128M", a_burst_drops_none_of_many_fast_readers)
   with_server("128M", readers_that_never_quite_catch_up_are_dropped_before_fast_ones)
   with_server("128M", a_new_reader_is_refused_while_memory_is_short)
+  with_server("128M", the_memory_of_departed_readers_counts_against_nobody)
   many_stalled_readers_pause_the_feed_no_longer_than_one()
 }
 
@@ -185,13 +186,7 @@ fn readers_that_never_quite_catch_up_are_dropped_before_fast_ones() {
   for _ in 0..10 { fast.push(join(1_000_000)) }
   publish(repeat_lines(4999, i => "halt S{i}") + "halt END\n", "accepted 5000\n")
   for edit reader in fast { _ = reader.read_to_end() }
-  while try_to_join() is some(reader) {
-    laggards.push(reader)
-    edit laggard = laggards[laggards.size - 1]
-    laggard.send("credit 4999\n")
-    for _ in 0..4999 { _ = laggard.next_line() }
-  }
-
+  while try_to_join_and_read(4999) is some(reader) { laggards.push(reader) }
   burst = "trade A 1 1\n".repeat(200)
   publish_at_once(List.filled(20, burst), "accepted 200\n")
   publish("halt END\n", "accepted 1\n")
@@ -218,6 +213,20 @@ fn a_new_reader_is_refused_while_memory_is_short() {
   }
 
   ensure(try_to_join() is not none, "a reader was refused after memory was freed")
+}
+
+// The laggards fill the memory with tables that are almost empty, and then leave together.
+fn the_memory_of_departed_readers_counts_against_nobody() {
+  halts = repeat_lines(5000, i => "halt S{i}")
+  trades = repeat_lines(50_000, i => "trade T{i} 1 1") + "halt END\n"
+  var slow = join(0), laggards = List<Client>()
+  publish(halts, "accepted 5000\n")
+  while try_to_join_and_read(4999) is some(reader) { laggards.push(reader) }
+  laggards.clear()
+  publish(trades, "accepted 50001\n")
+  ensure(try_to_join() is not none, "a reader was refused for departed readers' memory")
+  slow.send("credit 55001\n")
+  ensure(slow.read_to_end() == halts + trades, "the slow reader missed a tick")
 }
 
 fn many_stalled_readers_pause_the_feed_no_longer_than_one() {
@@ -377,6 +386,13 @@ fn try_to_join() -> Client? {
   reply = reader.next_line()
   if reply == "error server full\n" { return none }
   ensure(reply == "ready\n", "the reply to a new reader")
+  reader
+}
+
+fn try_to_join_and_read(count: Size) -> Client? {
+  var reader = try try_to_join()
+  reader.send("credit {count}\n")
+  for _ in 0..count { _ = reader.next_line() }
   reader
 }
 

@@ -1,0 +1,62 @@
+import runtime
+import ./feed { ReaderId }
+
+with Feed = feed.new()
+
+// Each of these readers has 9,000 updates waiting, which take three steps to free.
+fn stall_readers(count: Size) -> List<ReaderId> {
+  readers = List.filled_by(count, _ => Feed.join())
+  for _ in 0..9000 { Feed.publish("A", :halt) }
+  readers
+}
+
+test "other tasks run between the steps that free departed readers" {
+  for id in stall_readers(3) { Feed.leave(id) }
+  var turns = 0
+  tasks.cancel_when(() => {
+    while Feed.has_leftovers() and tasks.sleep(0s) is :woke { turns += 1 }
+  }, free_leftovers_in_background)
+
+  expect turns >= 3 * 3
+}
+
+test "in a shortage, a tick frees one step, and drops nobody until the departed are freed" {
+  readers = stall_readers(4)
+  for id in readers[..2] { Feed.leave(id) }
+  runtime.simulate_memory_shortage(true)
+  counts = List.filled_by(10, _ => {
+    make_room_for_tick()
+    Feed.reader_count()
+  })
+
+  expect counts == [2, 2, 2, 2, 2, 2, 1, 1, 1, 0]
+}
+
+test "in a shortage, a tick frees more updates than it adds" {
+  for _ in 0..100 { _ = Feed.join() }
+  for _ in 0..3 { Feed.publish("A", :halt) }
+  runtime.simulate_memory_shortage(true)
+  make_room_for_tick()
+  Feed.publish("A", :halt)
+  expect Feed.total_lag() < 300 and not Feed.has_leftovers()
+}
+
+test "a new reader waits for a departed one's memory, and is refused only if that isn't enough" {
+  is_enough = each(false, true)
+  for id in stall_readers(1) { Feed.leave(id) }
+  runtime.simulate_memory_shortage(true)
+  (has_room, _) = tasks.all(make_room_for_reader, () => {
+    _ = tasks.sleep(1s)
+    while Feed.has_leftovers() { _ = Feed.free_some_leftovers(Size.largest()) }
+    runtime.simulate_memory_shortage(not is_enough)
+  })
+
+  expect has_room == is_enough
+}
+
+test "readers that keep rejoining don't pile up the halts that they leave behind" {
+  for i in 0..5000 { Feed.publish("S{i}", :halt) }
+  Feed.leave(Feed.join())
+  expect Feed.has_leftovers()
+  expect make_room_for_reader() and not Feed.has_leftovers()
+}
