@@ -88,4 +88,4 @@ Serving many readers at once takes time. When 500 readers, each with 5,000 symbo
 - src/pacing.stet makes publishers take turns, with each other and with the readers.
 - src/digest.stet says what updates mean, for the claims.
 - src/wire.stet has the lines, and src/publishing.stet and src/reading.stet the connections.
-- src/main.tests runs the server on a simulated network, src/reading.tests looks inside its feed, and test/load.stet runs the real build at its limits.
+- src/main.tests runs the server on a simulated network, src/reading.tests looks inside its feed, and test/load.stet and test/pauses.stet run the real build at its limits.

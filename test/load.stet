@@ -1,13 +1,10 @@
 // Tries the built server with what a simulation can't show: real sockets, the largest sizes and a
-// memory limit. The program's path is in PROGRAM, and PORT is the first of a few free ports.
-import exec
-import net
-import settings
+// memory limit.
 import tasks
-import server/listener
-
-// The socket is kept so that it stays open.
-type Client { socket: net.Conn, lines: listener.Connection }
+import ./clients {
+  Client, ensure, join, publish, publish_at_once, repeat_lines, totals, try_to_join,
+  try_to_join_and_read, with_server,
+}
 
 fn main() {
   with_server("1G", readers_of_every_speed_get_the_same_totals)
@@ -23,7 +20,6 @@ fn main() {
   with_server("128M", readers_that_never_quite_catch_up_are_dropped_before_fast_ones)
   with_server("128M", a_new_reader_is_refused_while_memory_is_short)
   with_server("128M", the_memory_of_departed_readers_counts_against_nobody)
-  many_stalled_readers_pause_the_feed_no_longer_than_one()
 }
 
 fn readers_of_every_speed_get_the_same_totals() {
@@ -227,185 +223,4 @@ fn the_memory_of_departed_readers_counts_against_nobody() {
   ensure(try_to_join() is not none, "a reader was refused for departed readers' memory")
   slow.send("credit 55001\n")
   ensure(slow.read_to_end() == halts + trades, "the slow reader missed a tick")
-}
-
-fn many_stalled_readers_pause_the_feed_no_longer_than_one() {
-  wait = with_server("16G", () => longest_wait_as_readers_are_dropped(20))
-  ensure(
-    wait < 1s or wait < with_server("16G", () => longest_wait_as_readers_are_dropped(1)) * 3,
-    "readers that were dropped together held up a publisher",
-  )
-}
-
-fn longest_wait_as_readers_are_dropped(stalled_count: Size) -> Duration {
-  ticks = repeat_lines(1_000_010, i => "trade S{i} 1 1")
-  var fast = join(1_000_000_000), stalled = List<Client>()
-  for _ in 0..stalled_count { stalled.push(join(0)) }
-  (received, waits) = tasks.all(
-    () => fast.read_to_end(),
-    () => {
-      times = tasks.cancel_when(time_trades, () => {
-        publish(ticks, "accepted 1000010\n") catch _ { panic("the publisher was cut off") }
-        _ = tasks.sleep(2s)  // A pause that was only put off counts too.
-      })
-
-      publish("halt END\n", "accepted 1\n")
-      times
-    },
-  )
-
-  for edit reader in stalled {
-    ensure(reader.next_line() == "error too far behind\n", "a stalled reader wasn't told")
-  }
-
-  expected = totals(ticks + "trade Q 1 1\n".repeat(waits.size))
-  ensure(totals(received) == expected, "the fast reader's totals")
-  waits.max() else panic("no trade was timed")
-}
-
-// Publishes one trade at a time until it's canceled, and returns how long each took to be accepted.
-fn time_trades() -> List<Duration> {
-  var publisher = connect(publishers_port()), waits = List<Duration>()
-  while tasks.sleep(5ms) is :woke {
-    start = Clock.monotonic()
-    reply = tasks.uncanceled(60s, () => {
-      publisher.send("trade Q 1 1\nsync\n")
-      publisher.next_line()
-    })
-
-    waits.push(Clock.monotonic() - start)
-    ensure(reply == "accepted {waits.size}\n", "the reply to the timed publisher")
-  }
-
-  waits
-}
-
-data Totals { volume: Int, high: Int, low: Int, last: Int }
-
-// Adds up each symbol's trades and summaries, whose prices have to be whole numbers.
-fn totals(lines: Str) -> Map<Text, Totals> {
-  var by_symbol = Map<Text, Totals>()
-  for line in lines.lines() {
-    words = line.words().list()
-    numbers = words[2..].map(word => (word.cut('=').1 else word).to_int() else panic("no number"))
-    part = match numbers {
-      [price, volume] => Totals { volume, high: price, low: price, last: price }
-      [volume, last, high, low] => Totals { volume, high, low, last }
-      else => continue
-    }
-
-    edit sum = by_symbol.get_or_insert(words[1], Totals { ..part, volume: 0 })
-    sum.volume += part.volume
-    sum.high = max(sum.high, part.high)
-    sum.low = min(sum.low, part.low)
-    sum.last = part.last
-  }
-
-  by_symbol
-}
-
-fn repeat_lines(count: Size, line: fn(Int) -> Text) -> Text {
-  var lines = ""
-  for i in 0..count { lines.add("{line(i)}\n") }
-  lines
-}
-
-fn ensure(holds: Bool, problem: Literal) {
-  if not holds { panic("wrong: {problem}") }
-}
-
-fn publishers_port() -> net.Port { settings.port("PORT") else panic("PORT isn't set") }
-
-fn readers_port() -> net.Port { publishers_port() + 1 }
-
-fn with_server<R, E>(memory: Setting, scenario: fn() -> R fails E) -> R {
-  program = Env.get("PROGRAM") else panic("PROGRAM isn't set")
-  command = exec.any_program(program, [
-    "--publishers",
-    "127.0.0.1:{publishers_port()}",
-    "--readers",
-    "127.0.0.1:{readers_port()}",
-  ])
-  limit = exec.EnvVar { name: "STET_MEMORY", value: memory }
-  start = exec.Start { output: :pipe, error: :inherit, settings: [limit] }
-  :started(server) = exec.start(command, start) else panic("the server didn't start")
-  output = Exec.stream(server, :output) else panic("the server has no output")
-  var printed = List<u8>()
-  while printed.count(byte => byte == '\n') < 2 {
-    printed.extend(output.next() else panic("the server didn't listen"))
-  }
-
-  outcome = scenario()
-  ensure(exec.stop(server, :term, 10s) is :exited(0), "the server didn't stop cleanly")
-  outcome
-}
-
-fn connect(port: net.Port) -> Client {
-  socket = net.connect("127.0.0.1", port)
-  Client { lines: listener.wrap_outgoing(socket.id(), 60s), socket }
-}
-
-fn publish(ticks: Str, expected_reply: Str) {
-  var publisher = connect(publishers_port())
-  publisher.send("{ticks}sync\n")
-  ensure(publisher.next_line() == expected_reply, "the reply to the publisher")
-}
-
-// Sends each burst on a connection of its own, once the server has answered on all of them. Until
-// then, it would serve them one after another.
-fn publish_at_once(bursts: [Text], expected_reply: Str) {
-  var publishers = List<Client>()
-  for _ in bursts {
-    var publisher = connect(publishers_port())
-    publisher.send("sync\n")
-    ensure(publisher.next_line() == "accepted 0\n", "a publisher couldn't connect")
-    publishers.push(publisher)
-  }
-
-  tasks.each(edit publishers, (i, publisher) => {
-    publisher.send(bursts[i])
-    publisher.send("sync\n")
-  })
-
-  for edit publisher in publishers {
-    ensure(publisher.next_line() == expected_reply, "the reply to a publisher")
-  }
-}
-
-fn join(credit: Int) -> Client {
-  var reader = connect(readers_port())
-  reader.send("credit {credit}\n")
-  ensure(reader.next_line() == "ready\n", "a reader couldn't join")
-  reader
-}
-
-// Joins with no credit, or returns none if the server is full.
-fn try_to_join() -> Client? {
-  var reader = connect(readers_port())
-  reader.send("credit 0\n")
-  reply = reader.next_line()
-  if reply == "error server full\n" { return none }
-  ensure(reply == "ready\n", "the reply to a new reader")
-  reader
-}
-
-fn try_to_join_and_read(count: Size) -> Client? {
-  var reader = try try_to_join()
-  reader.send("credit {count}\n")
-  for _ in 0..count { _ = reader.next_line() }
-  reader
-}
-
-fn Client.send(edit self, text: Str) {
-  @lines.send(text)
-  @lines.flush()
-}
-
-fn Client.next_line(edit self) -> Text { "{@lines.read_line(512).utf8_lossy()}\n" }
-
-// Reads up to the halt of END, which each scenario publishes last.
-fn Client.read_to_end(edit self) -> Text {
-  var received = ""
-  while not received.ends_with("halt END\n") { received.add(@next_line()) }
-  received
 }
