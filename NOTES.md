@@ -1,18 +1,19 @@
 # Notes
 
 ## Open questions
-- **Should a shutdown deliver what has been accepted?** Assumed not, so a reader's totals can end short of what was published, though it's told that the server is shutting down. The alternative is to stop the publishers first, and give readers time to catch up.
+None.
 
 ## Rules that must always hold
 1. Once I've caught up, the volumes that I got for a symbol add up exactly to what was published since I joined.
 2. I never miss a high or a low, and I'm never shown one that didn't happen.
 3. I get every halt and every resume as a message of its own, and nothing is merged across one.
 4. A busy symbol can't starve a quiet one: while mine waits, no other symbol gets two turns.
-5. I'm never sent more updates than I gave credit for.
+5. I'm never sent more updates than I gave credit for, even in a shutdown.
 6. While I have credit and keep reading, I get every tick, unmerged and in the order published, however many publishers there are, unless I fall more than 20,000 updates behind.
 7. A slow or stuck reader never holds up the publisher, or me.
 8. Many stalled readers going at once pause my feed for about as long at a stretch as one does.
 9. I'm never dropped for memory that a departed reader has yet to give back.
+10. If I had joined and my last line is exactly `error shutting down`, my volumes, highs, lows and halts cover every tick that was accepted since I joined.
 
 ## Other rules
 - Every reader gets every symbol. Several publishers may connect. Each one's ticks are taken in order, and busy ones take turns of up to 2,000 ticks, or fewer with over ten readers, with the readers served in between.
@@ -33,4 +34,6 @@
 - A publisher's refused line gets `error REASON, accepted N`. The ticks before it stand, and none after it is read. A last line with no line ending isn't published.
 - A client is disconnected after 60 s of silence before its first line or in the middle of one, or of leaving its socket full. Otherwise it may be quiet for any time.
 - A reader that closes its sending side has left.
-- At a shutdown, clients whose sockets have room get `error shutting down`, and updates that haven't been sent are lost.
+- At SIGTERM, no more ticks are accepted, and no more readers join. Each publisher gets `error shutting down, accepted N`, even in the middle of a line or before its first. A client on the readers' port that hasn't joined gets `error shutting down` at once.
+- Readers that have joined then get 5 s to catch up, under the usual rules. Each gets `error shutting down` as soon as it has been sent everything, or `error shutting down, updates lost` if updates still wait after the 5 s. Neither line needs credit.
+- A client whose socket is still full about 7.5 s after the signal is reset. The server exits with 0 once no client is left, and within 10 s of the signal.
