@@ -20,6 +20,8 @@ const max_freed_at_once = 4000
 // copy them all.
 pub shared port Feed = State {
   publish,
+  close,
+  is_closed,
   join,
   leave,
   grant,
@@ -37,6 +39,9 @@ pub type ReaderId = Int
 
 pub data TooManyHalts {}
 
+// The server is shutting down.
+pub data Closed {}
+
 // The reader fell too far behind. It's disconnected, since the alternative is to lose its updates.
 pub data Dropped {}
 
@@ -46,6 +51,7 @@ pub type State {
   leftovers: Leftovers = Leftovers(),
   next_id: ReaderId = 0,
   halted: Set<Symbol> = Set(),
+  is_open: Bool = true,
   published: ProofOnly<List<Message>> = proof_only([]),  // every tick that was accepted
 }
   claim every symbol: Symbol { @halted.has(symbol) == is_halted(symbol, @published) }
@@ -70,6 +76,11 @@ pub type State {
     @published == old @published and every id, before in old @readers {
       if @readers.get(id) is some(after) { after.offered == before.offered }
     }
+  }
+
+  // Once the feed has closed, it stays closed, and accepts no tick.
+  claim every method {
+    old @is_open or (not @is_open and @published == old @published)
   }
 
   // However many readers go, and for whatever reason, no call has much to free.
@@ -97,9 +108,22 @@ pub fn output_signal(id: ReaderId) -> tasks.Notify { output_added.derive(id) }
 // Is woken when `has_leftovers` becomes true.
 pub const reader_left = tasks.Notify.new()
 
-fn State.publish(edit self, symbol: Symbol, tick: Tick) fails TooManyHalts {
+// Is woken when `is_closed` becomes true.
+pub const closing = tasks.Notify.new()
+
+fn State.close(edit self) {
+  claim not @is_open and identical(@readers, old @readers)
+
+  @is_open = false
+  closing.wake_all()
+}
+
+fn State.is_closed(self) -> Bool { not @is_open }
+
+fn State.publish(edit self, symbol: Symbol, tick: Tick) fails Closed | TooManyHalts {
   claim fails
-    == (tick is :halt and old @halted.size >= @limits.halted and not (old @halted).has(symbol))
+    == (not old @is_open
+      or (tick is :halt and old @halted.size >= @limits.halted and not (old @halted).has(symbol)))
   claim if fails { identical(self, old self) }
   claim if succeeds {
     @published == old @published + [Message { symbol, update: :single(tick) }]
@@ -118,6 +142,7 @@ fn State.publish(edit self, symbol: Symbol, tick: Tick) fails TooManyHalts {
     }
   }
 
+  if not @is_open { fail Closed {} }
   match tick {
     :halt if @halted.size >= @limits.halted and not @halted.has(symbol) => fail TooManyHalts {}
     :halt => @halted.add(symbol)

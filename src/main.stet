@@ -14,6 +14,7 @@ import ./memory
 import ./pacing { Pace, Waiting }
 import ./publishing
 import ./reading
+import ./shutdown
 import ./wire
 
 data Options is cli.Cli {
@@ -33,12 +34,19 @@ fn main() {
   Options { publishers, readers } = cli.read<Options>("ticker")
   with Feed = feed.new(), Pace = pacing.new_allowance(), Waiting = pacing.new_line() {
     _ = tasks.all(
-      () => listen("readers", readers, reading.handle_connection, reading.watch_for_shutdown),
+      () => listen(
+        "readers",
+        readers,
+        reading.handle_connection,
+        shutdown.close_feed_at_signal,
+        "error shutting down\n",
+      ),
       () => listen(
         "publishers",
         publishers,
         publishing.handle_connection,
         memory.free_leftovers_in_background,
+        "error shutting down, accepted 0\n",
       ),
     )
   }
@@ -49,6 +57,7 @@ fn listen(
   address: net.Address,
   handle: concurrent fn(edit listener.Connection) fails listener.EndReason,
   background: concurrent fn(),
+  shutdown_line: Str,  // for a client that a shutdown turns away before it has been served
 ) {
   has_listened = listener.serve(
     address.host,
@@ -56,18 +65,18 @@ fn listen(
     listener_options,
     port => Console.line("listening for {clients} on {address.line_with_port(port)}"),
     handle,
-    send_goodbye,
+    (socket, reason) => send_goodbye(socket, reason, shutdown_line),
     background,
   )
   if not has_listened { tasks.quit(1) }
 }
 
-fn send_goodbye(socket: net.Conn, reason: listener.EndReason) {
+fn send_goodbye(socket: net.Conn, reason: listener.EndReason, shutdown_line: Str) {
   match reason {
     :full => _ = Net.write(socket, "error server full\n")
     :too_long => _ = Net.write(socket, "error line too long\n")
     :idle => _ = Net.write(socket, "error timed out\n")
-    :draining => _ = Net.write(socket, "error shutting down\n")
+    :draining => _ = Net.write(socket, shutdown_line)
     :stopped(_) | :closed | :aborted => {}
   }
 }

@@ -335,15 +335,45 @@ test "a line may have 256 bytes" {
   })
 }
 
+// Sends SIGTERM, and plays the clients meanwhile. Returns how long the server took to exit.
+fn shut_down(clients: fn()) -> Duration {
+  since = checkpoint()
+  (_, exited) = tasks.all(clients, () => {
+    send_sigterm()
+    checkpoint()
+  })
+
+  expect since.exit_codes() == [0]
+  Duration.from_ms(exited.at - since.at)
+}
+
 test "a shutdown tells idle clients, and doesn't wait for them" {
   with_server(() => {
     join("reader", 0)
-    publish("trade A 1 1\n")
-    since = checkpoint()
-    send_sigterm()
-    expect since.exit_codes() == [0]
-    expect checkpoint().at - since.at < 1000
-    for client in ["reader", "publisher"] { expect receive(client) == "error shutting down\n" }
+    publish("")
+    expect shut_down(() => {}) < 1s
+    expect last_words("reader", "") == "error shutting down\n"
+    expect last_words("publisher", "") == "error shutting down, accepted 0\n"
+  })
+}
+
+test "a shutdown gives a publisher its count at once, even in the middle of a line" {
+  (sent, count) = each(("", 0), ("hal", 0), ("halt A\nhalt B\n", 2), ("halt A\ntrade A 1 1", 1))
+  with_server(() => {
+    publish("halt C\n", "other")
+    expect send("publisher", sent) == ""
+    expect shut_down(() => {}) < 1s
+    expect last_words("publisher", "") == "error shutting down, accepted {count}\n"
+  })
+}
+
+test "a shutdown doesn't wait for a reader that hasn't joined" {
+  sent = each("", "credit 1")
+  with_server(() => {
+    connect_to("reader", 9001)
+    expect send("reader", sent) == ""
+    expect shut_down(() => {}) < 1s
+    expect last_words("reader", "") == "error shutting down\n"
   })
 }
 

@@ -29,6 +29,7 @@ pub fn make_room_for_tick() {
   // that. A large shortage is then made up over many ticks, and not in one long pause.
   var freed = 0
   while not has_room_for(Feed.total_lag()) and freed <= Feed.reader_count() {
+    if Feed.is_closed() { return }  // The tick will be refused.
     if not Feed.has_leftovers() and not Feed.drop_slowest() { return }
     freed += Feed.free_some_leftovers(Size.largest())
   }
@@ -43,7 +44,9 @@ pub fn make_room_for_reader() -> Bool {
   }
 
   while not has_room_for_reader() {
-    if not Feed.has_leftovers() or tasks.sleep(10ms) is not :woke { return false }
+    if not Feed.has_leftovers() or Feed.is_closed() or tasks.sleep(10ms) is not :woke {
+      return false
+    }
   }
 
   true

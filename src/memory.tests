@@ -60,3 +60,11 @@ test "readers that keep rejoining don't pile up the halts that they leave behind
   expect Feed.has_leftovers()
   expect make_room_for_reader() and not Feed.has_leftovers()
 }
+
+test "nobody is dropped to make room for a tick that a shutdown will refuse" {
+  _ = stall_readers(1)
+  runtime.simulate_memory_shortage(true)
+  Feed.close()
+  make_room_for_tick()
+  expect Feed.reader_count() == 1
+}

@@ -3,6 +3,7 @@ import server/listener
 import ./feed { Feed }
 import ./memory
 import ./pacing
+import ./shutdown
 import ./wire
 
 pub fn handle_connection(edit connection: listener.Connection) {
@@ -26,11 +27,20 @@ pub fn handle_connection(edit connection: listener.Connection) {
   // Nothing is published after a refusal, so `accepted` tells a publisher where to start again.
   claim before Feed.publish(_, _) { refuse never called and Feed.publish never failed }
 
+  // The count in a publisher's last line is that of its ticks that the feed took.
+  claim before refuse(_, _, count) {
+    count == Feed.publish.calls.size - if Feed.publish never failed { 0 } else { 1 }
+  }
+
   var accepted = 0
   loop {
     connection.mark_idle()
-    line = connection.read_line(wire.max_line_size) catch :too_long {
-      return refuse(edit connection, "line too long", accepted)
+    line = shutdown.read_line(edit connection) catch reason {
+      match reason {
+        :too_long => return refuse(edit connection, "line too long", accepted)
+        :draining => return refuse(edit connection, "shutting down", accepted)
+        else => fail reason
+      }
     }
 
     command = wire.parse_publisher_line(line) catch bad {
@@ -41,10 +51,14 @@ pub fn handle_connection(edit connection: listener.Connection) {
     match command {
       :publish(symbol, tick) => {
         // Only a shutdown cancels.
-        pacing.wait_for_turn() catch _ { fail listener.EndReason.draining }
+        pacing.wait_for_turn() catch _ { return refuse(edit connection, "shutting down", accepted) }
         memory.make_room_for_tick()
-        Feed.publish(symbol, tick) catch feed.TooManyHalts(_) {
-          return refuse(edit connection, "too many halted symbols", accepted)
+        Feed.publish(symbol, tick) catch e {
+          match e {
+            feed.TooManyHalts(_) =>
+              return refuse(edit connection, "too many halted symbols", accepted)
+            feed.Closed(_) => return refuse(edit connection, "shutting down", accepted)
+          }
         }
 
         accepted += 1

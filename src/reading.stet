@@ -6,6 +6,7 @@ import server/listener { EndReason }
 import ./feed { Dropped, Feed, ReaderId }
 import ./memory
 import ./reader { TooMuchCredit }
+import ./shutdown
 import ./wire { BadLine }
 
 // One read has to bring in more credit than a round of ticks can spend, even at a line for each.
@@ -13,8 +14,6 @@ const max_read_size = 32 << 10
 
 // And one turn has to send more than a round of the longest ticks, which comes to 166 KB.
 const max_turn_size = 256 << 10
-
-const shutdown_began = tasks.Notify.new()
 
 unique type Membership { id: ReaderId } cleanup Feed.leave(id)
 
@@ -34,6 +33,7 @@ pub fn handle_connection(edit connection: listener.Connection) {
 
 fn serve(edit connection: listener.Connection) {
   claim before Feed.join() { last memory.has_room_for_reader returned true }
+  claim before Feed.join() { last Feed.is_closed returned false }
   claim after Feed.join() returned id { Feed.leave(id) called }
 
   // A connection only acts for its own reader, and only grants what that reader asked for.
@@ -49,8 +49,10 @@ fn serve(edit connection: listener.Connection) {
 
   // A client only joins at its first grant, so a silent one costs the feed nothing.
   connection.mark_idle()
-  first_credit = wire.parse_reader_line(connection.read_line(wire.max_line_size))
-  if not memory.make_room_for_reader() { fail EndReason.full }
+  first_credit = wire.parse_reader_line(shutdown.read_line(edit connection))
+  has_room = memory.make_room_for_reader()
+  if Feed.is_closed() { fail EndReason.draining }
+  if not has_room { fail EndReason.full }
   membership = Membership { id: Feed.join() }
   Feed.grant(membership.id, first_credit)
   (id, socket, unread) = (membership.id, connection.socket, copy connection.buffered())
@@ -75,11 +77,11 @@ fn serve(edit connection: listener.Connection) {
 fn send_updates(edit connection: listener.Connection, id: ReaderId) {
   loop {
     connection.mark_idle()
-    has_news = tasks.cancel_on_wake(shutdown_began, () => {
-      feed.output_signal(id).wait_until(() => Feed.has_output(id) or listener.is_stopping())
+    has_news = tasks.cancel_on_wake(feed.closing, () => {
+      feed.output_signal(id).wait_until(() => Feed.has_output(id) or Feed.is_closed())
     })
 
-    if not has_news or listener.is_stopping() { fail EndReason.draining }
+    if not has_news or Feed.is_closed() { fail EndReason.draining }
     send_for_one_turn(edit connection, id) catch Dropped(_) { return }
   }
 }
@@ -107,12 +109,6 @@ fn take_lines(id: ReaderId) -> Text fails Dropped {
   }
 
   lines
-}
-
-// The listener only ends its own waits at a shutdown, so run this beside it to end the others.
-pub fn watch_for_shutdown() {
-  _ = Signal.wait_for_term()
-  shutdown_began.wake_all()
 }
 
 // This reads the socket itself, because the Connection is busy for as long as a send takes.
