@@ -377,6 +377,22 @@ test "a shutdown doesn't wait for a reader that hasn't joined" {
   })
 }
 
+test "a reader that's out of credit at a shutdown can still get the closing trades" {
+  with_server(() => {
+    join("reader", 1)
+    expect send("publisher", "trade A 10 100\n".repeat(1000) + "sync\n") == "accepted 1000\n"
+    expect receive("reader") == "trade A 10 100\n"
+    took = shut_down(() => {
+      expect last_words("publisher", "") == "error shutting down, accepted 1000\n"
+      wait(3s)
+      expect last_words("reader", "credit 1\n")
+        == "summary A volume=99900 last=10 high=10 low=10\nerror shutting down\n"
+    })
+
+    expect took < 4s
+  })
+}
+
 test "a reader that joins late is told which symbols are halted, and nothing older" {
   with_server(() => {
     publish("trade A 1 1\nhalt A\nhalt B\nhalt A\nresume B\n")
