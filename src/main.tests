@@ -2,7 +2,8 @@
 import tasks
 import server/scenarios { checkpoint, close, connect_to, send_sigterm, wait, write_bytes }
 import ./reader { Reader }
-import ./tick { Symbol }
+import ./tick { Symbol, Tick }
+import ./update { Message }
 import ./wire
 
 with scenarios
@@ -390,6 +391,84 @@ test "a reader that's out of credit at a shutdown can still get the closing trad
     })
 
     expect took < 4s
+  })
+}
+
+const closing_ticks = "trade A 10 5\ntrade A 12 5\nhalt A\ntrade A 11 1\nquote B 1 2\n"
+const first_turns = "summary A volume=10 last=12 high=12 low=10\nquote B 1 2\n"
+
+test "merging, halts and turns work as always in a shutdown" {
+  with_server(() => {
+    join("reader", 0)
+    publish(closing_ticks)
+    took = shut_down(() => {
+      wait(100ms)
+      expect last_words("reader", "credit 4\n")
+        == "{first_turns}halt A\ntrade A 11 1\nerror shutting down\n"
+    })
+
+    expect took < 1s
+  })
+}
+
+test "a reader that hasn't caught up 5 s after the signal is told that updates were lost" {
+  with_server(() => {
+    join("reader", 0)
+    publish(closing_ticks)
+    took = shut_down(() => {
+      wait(100ms)
+      var received = send("reader", "credit 2\n")
+      while not received.contains("error") {
+        received.add(write_bytes("reader", "credit 0\n", 500ms).bytes().utf8_lossy())
+      }
+
+      expect received == "{first_turns}error shutting down, updates lost\n"
+    })
+
+    expect 5s <= took < 5.5s
+  })
+}
+
+type Name = a | b | c
+type Ticks = List<(Name, Tick)> where it.size <= 8
+
+// The credit that a reader grants before the signal, and then some whole seconds after it.
+data Grants { early: Few, delay: Few, late: Few }
+
+// Reader is proved, so one that it has nothing waiting for has missed nothing.
+fn last_lines_for(ticks: Ticks, grants: Grants) -> Text {
+  var ideal = Reader(20_000)
+  ideal.grant(grants.early)
+  for (name, tick) in ticks { ideal.offer(name.name, tick) }
+  ideal.grant(grants.late)
+  updates = wire.format_messages(ideal.take_output())
+  "{updates}error shutting down{if ideal.lag() == 0 { "" } else { ", updates lost" }}\n"
+}
+
+test "each reader gets what its credit allows in a shutdown, and is told whether that was all" (
+  ticks: Ticks,
+  readers: [Grants; 3],
+) {
+  with_server(() => {
+    for i, grants in readers { join("reader-{i}", grants.early) }
+    publish(wire.format_messages(ticks.map(((name, tick)) => Message {
+      symbol: name.name,
+      update: :single(tick),
+    })))
+
+    took = shut_down(() => tasks.each_index(readers.size, i => {
+      wait(1s * (1 + readers[i].delay))
+      early = scenarios.write_bytes_until("reader-{i}", "", 200ms, _ => false)
+      late = if early.is_closed() {
+        ""
+      } else {
+        last_words("reader-{i}", "credit {readers[i].late}\n")
+      }
+
+      expect early.bytes().utf8_lossy() + late == last_lines_for(ticks, readers[i])
+    }))
+
+    expect took < 5.5s
   })
 }
 
