@@ -1,6 +1,6 @@
 // The state that all connections share. It hands each tick to every reader, and never waits.
 import tasks
-import ./digest { is_halted, updates_for }
+import ./digest { digest, is_halted, updates_for }
 import ./doubling { Doubling }
 import ./leftovers { Leftovers }
 import ./reader { Credit, Reader, TooMuchCredit, keeps_order }
@@ -27,6 +27,7 @@ pub shared port Feed = State {
   grant,
   has_output,
   take_output,
+  has_taken_all,
   reader_count,
   total_lag,
   halted_count,
@@ -303,4 +304,15 @@ fn State.take_output(edit self, id: ReaderId, max_count: Size = Size.largest()) 
 
   edit reader = @readers.get(id) else fail Dropped {}
   reader.take_output(max_count)
+}
+
+// Whether this reader has taken every update that it will ever be owed.
+fn State.has_taken_all(self, id: ReaderId) -> Bool {
+  claim if result {
+    not @is_open and @readers.get(id) is some(reader) and every symbol: Symbol {
+      digest(updates_for(symbol, reader.taken)) == digest(updates_for(symbol, reader.offered))
+    }
+  }
+
+  not @is_open and @readers.get(id) is some(reader) and reader.lag() == 0
 }

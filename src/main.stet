@@ -23,7 +23,8 @@ data Options is cli.Cli {
 }
 
 const listener_options: listener.Options = listener.Options {
-  shutdown_timeout: 4s,
+  shutdown_timeout: shutdown.time_limit,
+  close_wait: shutdown.catch_up_time,  // A paused reader may have yet to get its last lines.
   files_per_connection: 0,
   memory_per_connection: 96 << 10,  // for lines on their way in and out
   read_timeout: wire.max_silence,   // This still applies once the idle timeout is lifted.
@@ -49,6 +50,7 @@ fn main() {
         "error shutting down, accepted 0\n",
       ),
     )
+    tasks.quit(0)  // Returning would first free all that readers left, which can take seconds.
   }
 }
 

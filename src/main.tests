@@ -212,26 +212,23 @@ test "a shutdown cuts off a reader whose socket is full, with no error line" {
     join("stuck", 10_000)
     ticks = "trade A 1 3\n".repeat(10_000)
     publish(ticks)
-    since = checkpoint()
-    send_sigterm()
-    expect since.exit_codes() == [0]
-    expect checkpoint().at - since.at <= 4000
+    expect 5s < shut_down(() => {}) <= 8s
     expect_cut_off("stuck", ticks)
   })
 }
 
-test "a shutdown gives a reader whose socket is full a moment to read on" {
+test "a shutdown gives a reader whose socket is full 5 s to catch up, and a moment to hear why not" {
   with_server(() => {
-    join("paused", 10_000)
+    for reader in ["paused", "late"] { join(reader, 10_000) }
     ticks = "trade A 1 3\n".repeat(10_000)
     publish(ticks)
-    (_, received) = tasks.all(send_sigterm, () => {
-      wait(1s)
-      last_words("paused", "")
+    _ = shut_down(() => {
+      wait(4.5s)
+      expect last_words("paused", "") == "{ticks}error shutting down\n"
+      wait(1.5s)
+      updates = last_words("late", "").strip_suffix("error shutting down, updates lost\n")
+      expect updates is some(lines) and lines.ends_with("\n") and ticks.starts_with(lines)
     })
-
-    updates = received.strip_suffix("error shutting down\n")
-    expect updates is some(lines) and lines.ends_with("\n") and ticks.starts_with(lines)
   })
 }
 
@@ -469,6 +466,26 @@ test "each reader gets what its credit allows in a shutdown, and is told whether
     }))
 
     expect took < 5.5s
+  })
+}
+
+test "a reader gets just the ticks that were counted, when publishers race the signal" {
+  with_server(() => {
+    join("reader", 100)
+    for i in 0..2 { publish("trade A 1 1\n", "publisher-{i}") }
+    (replies, _) = simulate(
+      only: [],
+      () => tasks.all(
+        () => tasks.map_index(2, i => last_words("publisher-{i}", "trade A 1 1\ntrade A 1 1\n")),
+        send_sigterm,
+      ),
+    )
+
+    accepted = replies.sum(reply => {
+      reply.trim_prefix("error shutting down, accepted ").trim().to_int() else panic("no count")
+    })
+
+    expect last_words("reader", "") == "trade A 1 1\n".repeat(accepted) + "error shutting down\n"
   })
 }
 

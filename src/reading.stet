@@ -17,21 +17,45 @@ const max_turn_size = 256 << 10
 
 unique type Membership { id: ReaderId } cleanup Feed.leave(id)
 
+// How a shutdown ends for a reader that has joined.
+table Outcome | last_line: Str {
+  caught_up   | "error shutting down\n"
+  out_of_time | "error shutting down, updates lost\n"
+}
+
 pub fn handle_connection(edit connection: listener.Connection) {
-  serve(edit connection) catch e {
+  // The goodbye for `:draining` would tell a reader that had joined that it missed nothing.
+  claim if fails EndReason.draining { Feed.join never called }
+
+  outcome = serve(edit connection) catch e {
     match e {
-      BadLine(bad) => connection.send("error {bad.reason}\n")
-      TooMuchCredit(_) => connection.send("error too much credit\n")
+      BadLine(bad) => send(edit connection, "error {bad.reason}\n")
+      TooMuchCredit(_) => send(edit connection, "error too much credit\n")
       Dropped(_) => {
         Log.line("dropped a reader that was too far behind")
-        connection.send("error too far behind\n")
+        send(edit connection, "error too far behind\n")
       }
       EndReason(reason) => fail reason
     }
+
+    return
   }
+
+  send(edit connection, outcome.last_line)
 }
 
-fn serve(edit connection: listener.Connection) {
+// The listener doesn't promise that a send never fails with `:draining`.
+fn send(edit connection: listener.Connection, bytes: [u8]) {
+  connection.send(bytes) catch :draining { fail EndReason.aborted }
+}
+
+// This only returns in a shutdown.
+fn serve(edit connection: listener.Connection) -> Outcome {
+  // A reader is told that it missed nothing only if the feed has said so.
+  claim if succeeds and result is :caught_up {
+    last Feed.join returned id and Feed.has_taken_all(id) returned true
+  }
+
   claim before Feed.join() { last memory.has_room_for_reader returned true }
   claim before Feed.join() { last Feed.is_closed returned false }
   claim after Feed.join() returned id { Feed.leave(id) called }
@@ -57,11 +81,12 @@ fn serve(edit connection: listener.Connection) {
   Feed.grant(membership.id, first_credit)
   (id, socket, unread) = (membership.id, connection.socket, copy connection.buffered())
   connection.skip(unread.size)
-  connection.send("ready\n")
-  (_, ending) = tasks.all(
+  send(edit connection, "ready\n")
+  (outcome, ending) = tasks.all(
     () => {
-      send_updates(edit connection, id)
+      finished = send_updates(edit connection, id)
       tasks.cancel_siblings()
+      finished
     },
     () => {
       // Failing here would cut the other task off partway through a line, so let it finish.
@@ -70,19 +95,22 @@ fn serve(edit connection: listener.Connection) {
       reason
     },
   )
+  if outcome is some(known) { return known }
+  connection.mark_idle()
   fail ending
 }
 
-// Returns once the reader is no longer in the feed.
-fn send_updates(edit connection: listener.Connection, id: ReaderId) {
+// Returns none once the reader is no longer in the feed. The connection mustn't be marked as idle
+// here, or a shutdown wouldn't wait for it.
+fn send_updates(edit connection: listener.Connection, id: ReaderId) -> Outcome? {
   loop {
-    connection.mark_idle()
-    has_news = tasks.cancel_on_wake(feed.closing, () => {
-      feed.output_signal(id).wait_until(() => Feed.has_output(id) or Feed.is_closed())
+    if Feed.has_taken_all(id) { return :caught_up }
+    if shutdown.is_time_up() or tasks.is_canceled() { return :out_of_time }
+    _ = tasks.cancel_on_wake(feed.closing, () => {
+      feed.output_signal(id).wait_until(shutdown.time_left(), () => Feed.has_output(id))
     })
 
-    if not has_news or Feed.is_closed() { fail EndReason.draining }
-    send_for_one_turn(edit connection, id) catch Dropped(_) { return }
+    send_for_one_turn(edit connection, id) catch Dropped(_) { return none }
   }
 }
 
@@ -90,11 +118,11 @@ fn send_updates(edit connection: listener.Connection, id: ReaderId) {
 // brings. So this only uses it when the socket is full, and otherwise gives way by size.
 fn send_for_one_turn(edit connection: listener.Connection, id: ReaderId) {
   var total = 0
-  while total < max_turn_size {
+  while total < max_turn_size and not shutdown.is_time_up() {
     lines = take_lines(id)
     if lines.is_empty() { return }
     sent = if Net.write_some(connection.socket, lines) is :sent(size) { size } else { 0 }
-    if sent < lines.size { connection.send(lines.bytes[sent..]) }
+    if sent < lines.size { send(edit connection, lines.bytes[sent..]) }
     total += lines.size
   }
 
@@ -116,8 +144,11 @@ fn take_credit(socket: net.ConnId, id: ReaderId, take unread: List<u8>) -> never
   loop {
     var start = 0
     while unread[start..].find('\n') is some(size) {
-      Feed.grant(id, wire.parse_reader_line(checked_line(unread[start..start + size])))
+      credit = wire.parse_reader_line(checked_line(unread[start..start + size]))
       start += size + 1
+
+      // A grant can fill a whole outbox, and enough of those would hold up the exit.
+      if not shutdown.is_time_up() { Feed.grant(id, credit) }
     }
 
     unread.remove_range(0, start)
@@ -130,7 +161,7 @@ fn take_credit(socket: net.ConnId, id: ReaderId, take unread: List<u8>) -> never
       :timed_out => fail EndReason.idle
       :closed => fail EndReason.closed
       :malformed => fail EndReason.aborted
-      :canceled => fail Dropped {}  // In a shutdown, the other task's failure takes its place.
+      :canceled => fail Dropped {}  // In a shutdown, the other task's outcome takes its place.
     }
   }
 }

@@ -48,6 +48,13 @@ pub fn publishers_port() -> net.Port { settings.port("PORT") else panic("PORT is
 fn readers_port() -> net.Port { publishers_port() + 1 }
 
 pub fn with_server<R, E>(memory: Setting, scenario: fn() -> R fails E) -> R {
+  server = start_server(memory)
+  outcome = scenario()
+  stop(server)
+  outcome
+}
+
+pub fn start_server(memory: Setting) -> exec.Child {
   program = Env.get("PROGRAM") else panic("PROGRAM isn't set")
   command = exec.any_program(program, [
     "--publishers",
@@ -64,9 +71,11 @@ pub fn with_server<R, E>(memory: Setting, scenario: fn() -> R fails E) -> R {
     printed.extend(output.next() else panic("the server didn't listen"))
   }
 
-  outcome = scenario()
+  server
+}
+
+pub fn stop(server: exec.Child) {
   ensure(exec.stop(server, :term, 10s) is :exited(0), "the server didn't stop cleanly")
-  outcome
 }
 
 pub fn connect(port: net.Port) -> Client {
