@@ -48,6 +48,19 @@ On either port, the server closes the connection after a line of `error REASON`.
 - One that closes its sending side, or that starts by speaking HTTP, TLS or STUN, is just closed.
 - If the server is killed, is flooded with new connections or has to stop a connection's task, a client may get only a reset.
 
+## Stopping it
+
+At SIGTERM, no more ticks are accepted and no more readers join. Readers that have joined get up to 5 s to catch up, and can still grant credit. Each client's last line needs no credit:
+
+| Client | Last line | When |
+|-|-|-|
+| A publisher | `error shutting down, accepted N` | At once |
+| A reader that hasn't joined | `error shutting down` | At once |
+| A reader that missed nothing | `error shutting down` | As soon as it has been sent everything |
+| A reader with updates still waiting | `error shutting down, updates lost` | After 5 s |
+
+A client whose socket is still full after about 7.5 s is cut off with no last line, which can happen to one that reads as slowly as 100 KB a second. If a write fails during a shutdown, read on, since the last line may already have arrived. The server exits with 0 once no client is left, and within 10 s of the signal.
+
 ## What's proved, and what's tested
 
 Proved, of the updates that are handed to a reader's connection:
@@ -60,21 +73,24 @@ Proved, of the updates that are handed to a reader's connection:
 - A new reader starts with one halt for each symbol whose last halt had no resume after it, and with nothing else.
 - A reader that joins, grants credit, takes its updates, leaves or is dropped leaves every other reader exactly as it was. One is dropped to free memory only after a check of memory has failed, and the feed has said that no departed reader's updates remain. It's the one that has been furthest behind since it last caught up, and never one with nothing waiting.
 - However many readers leave or are dropped, no one step of the feed frees more than 4,000 of their updates.
+- Once the feed has closed for a shutdown, it accepts no tick. It only says that a reader has taken everything if it has closed, and what that reader took has all the volumes, highs, lows and halts since it joined.
 - No index, lookup or sum in this code fails, apart from counters that would take centuries to overflow. That the total of waiting updates is under 2^56 is checked at run time.
 
 Proved, of the connections:
 
-- A reader joins only after a check of memory has passed, and leaves the feed when its connection ends. Its connection takes only its own updates, and grants only the credit that was read from its lines.
-- A tick is published at most once, as it was parsed, and none is published after a refused line.
+- A reader joins only after a check of memory has passed and the feed was found open, and leaves the feed when its connection ends. Its connection takes only its own updates, and grants only the credit that was read from its lines.
+- A tick is published at most once, as it was parsed, and none is published after a refused line. The count for a refusal's line, or for a shutdown's on a connection that was being served, is that of its ticks that the feed accepted.
+- A joined reader's connection only counts it as having missed nothing if the feed has said that it has taken everything.
 
 The proofs stop at the parser on the way in, and at the outbox on the way out. These are only tested:
 
-- Reading and writing lines, that each good line is acted on, that credit counts as soon as it arrives, the count in `accepted N`, and that what's taken from an outbox reaches the socket.
+- Reading and writing lines, that each good line is acted on, that credit counts as soon as it arrives, the count in the reply to `sync`, and that what's taken from an outbox reaches the socket.
 - That an outbox is emptied in time, so that a reader that keeps up gets every tick. It depends on waking the connection and on the order in which tasks run, and is tested with up to 200 publishers that burst at once. A reader that takes lines more slowly than a long burst brings them does get summaries, whatever its credit.
 - That busy publishers take turns, and that a stuck reader holds nobody up. The feed does pause as a slow reader's tables grow, for up to about 0.2 s near the limit on lag.
 - That departed readers' updates do get freed, and that everyone is served between the steps.
 - That a reader over the limit on lag is dropped, that the checks of memory leave enough room, and that a reader that keeps up isn't dropped in place of one that doesn't.
-- The sizes of the limits, the timeouts, shutdown, and how a connection ends.
+- The sizes of the limits, the timeouts, and how a connection ends.
+- That a signal closes the feed, a shutdown's timing, the words of its last lines, and that a reader that has caught up isn't told that it lost updates. That the exit is within 10 s even with gigabytes waiting was only tried by hand.
 
 It runs on one core, and each reader, fast or slow, adds 0.1 to 0.25 µs to a tick. With 5,000 symbols, that came to about 3 million ticks a second for one reader, and 60,000 for a hundred.
 
@@ -86,6 +102,7 @@ Serving many readers at once takes time. When 500 readers, each with 5,000 symbo
 - src/backlog.stet has a reader's waiting updates, and src/reader.stet its credit. src/doubling.stet says when their tables grow.
 - src/feed.stet hands ticks to all readers, and src/memory.stet decides when the slowest must go. src/leftovers.stet holds departed readers' updates until they're freed.
 - src/pacing.stet makes publishers take turns, with each other and with the readers.
+- src/shutdown.stet closes the feed at a signal, and has a shutdown's time limits.
 - src/digest.stet says what updates mean, for the claims.
 - src/wire.stet has the lines, and src/publishing.stet and src/reading.stet the connections.
-- src/main.tests runs the server on a simulated network, src/reading.tests looks inside its feed, and test/load.stet and test/pauses.stet run the real build at its limits.
+- src/main.tests runs the server on a simulated network, src/reading.tests looks inside its feed, and the scripts in test/ run the real build at its limits. They need about 6 GB of memory.
