@@ -2,7 +2,7 @@
 // ticks merge, and the symbols take turns to send one update each.
 import ./digest { has_gained }
 import ./doubling { Doubling }
-import ./tick { Symbol, Tick }
+import ./tick { Symbol }
 import ./update { Message, Update, merge }
 
 // A symbol's waiting updates. Only the newest can still merge, and it's usually the only one.
@@ -31,8 +31,8 @@ pub spec fn Backlog.line(self) -> [Symbol] { @turns.items() }
 
 pub fn Backlog.new() -> Backlog { Backlog {} }
 
-pub fn Backlog.add(edit self, symbol: Symbol, tick: Tick, doubling: Doubling = Doubling(0)) {
-  claim has_gained((old self).waiting(symbol), tick, @waiting(symbol))
+pub fn Backlog.add(edit self, symbol: Symbol, update: Update, doubling: Doubling = Doubling(0)) {
+  claim has_gained((old self).waiting(symbol), update, @waiting(symbol))
   claim every other: Symbol {
     other == symbol or @waiting(other) == (old self).waiting(other)
   }
@@ -51,18 +51,18 @@ pub fn Backlog.add(edit self, symbol: Symbol, tick: Tick, doubling: Doubling = D
       @turns.reserve(@turns.size)
     }
 
-    @lanes[symbol] = Lane { newest: :single(tick) }
+    @lanes[symbol] = Lane { newest: update }
     @turns.push_back(symbol)
     @size += 1
     return
   }
 
-  if merge(lane.newest, tick) is some(merged) {
+  if update is :single(tick) and merge(lane.newest, tick) is some(merged) {
     lane.newest = merged
   } else {
     if doubling.is_due(lane.earlier.size) { lane.earlier.reserve(lane.earlier.size) }
     lane.earlier.push_back(lane.newest)
-    lane.newest = :single(tick)
+    lane.newest = update
     @size += 1
   }
 }

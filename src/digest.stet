@@ -1,25 +1,28 @@
 // What a list of one symbol's updates tells a reader, for claims to compare. Merging is right if it
 // leaves this unchanged. None of it runs, and it mustn't call the code that it judges.
-import ./tick { Price, Symbol, Tick }
+import ./tick { Price, Symbol }
 import ./update { Message, Range, Update }
 
-// All the trading between one halt or resume and the next. Its volume can't overflow.
+// All the trading between one boundary and the next. Its volume can't overflow.
 pub spec data Period { volume: Int, trades: Range?, bids: Range?, asks: Range? }
 
-// Each halt or resume, with the period that it ended, and then the period since the last of them.
+// Each boundary, with the period that it ended, and then the period since the last of them.
 pub spec data Digest { ended: List<(Period, Update)>, current: Period }
 
 pub spec fn digest(updates: [Update]) -> Digest {
   last = updates.last() else return Digest { ended: [], current: no_trading() }
   before = digest(updates[..updates.size - 1])
-  if is_status(last) {
+  if is_boundary(last) {
     Digest { ended: before.ended + [(before.current, last)], current: no_trading() }
   } else {
     Digest { ended: before.ended, current: joined(before.current, period_of(last)) }
   }
 }
 
-pub spec fn is_status(update: Update) -> Bool { update is :single(:halt) | :single(:resume) }
+// Nothing may merge into a boundary, or across one.
+pub spec fn is_boundary(update: Update) -> Bool {
+  update is :single(:halt) | :single(:resume) | :snapshot(_) | :unsubscribed
+}
 
 pub spec fn no_trading() -> Period { Period { volume: 0, trades: none, bids: none, asks: none } }
 
@@ -32,7 +35,7 @@ pub spec fn period_of(update: Update) -> Period {
       bids: only(bid),
       asks: only(ask),
     }
-    :single(:halt) | :single(:resume) => no_trading()
+    :single(:halt) | :single(:resume) | :snapshot(_) | :unsubscribed => no_trading()
     :merged(all) => Period {
       volume: all.volume,
       trades: all.trades,
@@ -65,21 +68,20 @@ pub spec fn spanning(first: Range?, second: Range?) -> Range? {
 
 // Whether `whole` says all that the other two do, and no more.
 pub spec fn stands_for(whole: Update, first: Update, second: Update) -> Bool {
-  not is_status(whole)
-    and not is_status(first)
-    and not is_status(second)
+  not is_boundary(whole)
+    and not is_boundary(first)
+    and not is_boundary(second)
     and period_of(whole) == joined(period_of(first), period_of(second))
 }
 
-// Whether `after` is `before` with the tick at its end, either alone or merged into the last
-// update.
-pub spec fn has_gained(before: [Update], tick: Tick, after: [Update]) -> Bool {
+// Whether `after` is `before` with `added` at its end, either alone or merged into the last update.
+pub spec fn has_gained(before: [Update], added: Update, after: [Update]) -> Bool {
   last = before.size - 1
-  after == before + [:single(tick)]
+  after == before + [added]
     or (last >= 0
       and after.size == before.size
       and after[..last] == before[..last]
-      and stands_for(after[last], before[last], :single(tick)))
+      and stands_for(after[last], before[last], added))
 }
 
 pub spec fn updates_for(symbol: Symbol, messages: [Message]) -> [Update] {
@@ -92,11 +94,13 @@ pub spec fn total_volume(updates: [Update]) -> Int {
   updates.sum(update => period_of(update).volume)
 }
 
-pub spec fn statuses(updates: [Update]) -> [Update] { updates.filter(update => is_status(update)) }
+pub spec fn boundaries(updates: [Update]) -> [Update] {
+  updates.filter(update => is_boundary(update))
+}
 
 // Whether the symbol has had a halt with no resume after it.
 pub spec fn is_halted(symbol: Symbol, messages: [Message]) -> Bool {
-  statuses(updates_for(symbol, messages)).last() is some(:single(:halt))
+  boundaries(updates_for(symbol, messages)).last() is some(:single(:halt))
 }
 
 pub spec fn traded_above(updates: [Update], level: Price) -> Bool {
@@ -120,7 +124,7 @@ pub proof fn digest_is_faithful(updates: [Update], level: Price) {
   spec ended = digest(updates).ended
   spec current = digest(updates).current
   claim total_volume(updates) == ended.sum(entry => entry.0.volume) + current.volume
-  claim statuses(updates) == ended.map(entry => entry.1)
+  claim boundaries(updates) == ended.map(entry => entry.1)
   claim traded_above(updates, level)
     == (is_above(current, level) or ended.any(entry => is_above(entry.0, level)))
   claim traded_below(updates, level)
@@ -147,14 +151,14 @@ pub proof fn digests_stay_equal(
   published: [Update],
   sent: [Update],
   before: [Update],
-  tick: Tick,
+  added: Update,
   after: [Update],
 ) {
-  require digest(sent + before) == digest(published), has_gained(before, tick, after)
-  claim digest(sent + after) == digest(published + [:single(tick)])
+  require digest(sent + before) == digest(published), has_gained(before, added, after)
+  claim digest(sent + after) == digest(published + [added])
 
-  if after != before + [:single(tick)] {
+  if after != before + [added] {
     last = before.size - 1
-    merging_keeps_the_digest(sent + before[..last], after[last], before[last], :single(tick))
+    merging_keeps_the_digest(sent + before[..last], after[last], before[last], added)
   }
 }

@@ -155,7 +155,7 @@ fn State.publish(edit self, symbol: Symbol, tick: Tick) fails Closed | TooManyHa
   var is_any_over_limit = false
   for id, edit reader in @readers {
     had_output = reader.has_output()
-    reader.offer(symbol, tick)
+    reader.offer(symbol, :single(tick))
     if reader.has_output() != had_output { output_signal(id).wake_all() }
     if reader.lag() > @limits.lag { is_any_over_limit = true }
   }
@@ -237,7 +237,7 @@ fn State.join(edit self) -> ReaderId {
         == if @halted.has(each) and not _rest.has(each) { [:single(:halt)] } else { [] }
     }
 
-    reader.offer(symbol, :halt)
+    reader.offer(symbol, :single(:halt))
   }
 
   id = @next_id

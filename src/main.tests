@@ -163,7 +163,10 @@ fn grant_both(edit ideal: Reader, edit received: Text, lines: Int, credit: Int) 
 
 fn publish_to_both(edit ideal: Reader, count: Int) {
   symbol: Symbol = "A".repeat(32)
-  for _ in 0..count { ideal.offer(symbol, :trade(1234567890.12345678, 1 << 50)) }
+  for _ in 0..count {
+    ideal.offer(symbol, :single(:trade(1234567890.12345678, 1 << 50)))
+  }
+
   publish("trade {symbol} 1234567890.12345678 {1 << 50}\n".repeat(count))
 }
 
@@ -436,7 +439,7 @@ data Grants { early: Few, delay: Few, late: Few }
 fn last_lines_for(ticks: Ticks, grants: Grants) -> Text {
   var ideal = Reader(20_000)
   ideal.grant(grants.early)
-  for (name, tick) in ticks { ideal.offer(name.name, tick) }
+  for (name, tick) in ticks { ideal.offer(name.name, :single(tick)) }
   ideal.grant(grants.late)
   updates = wire.format_messages(ideal.take_output())
   "{updates}error shutting down{if ideal.lag() == 0 { "" } else { ", updates lost" }}\n"

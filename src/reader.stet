@@ -2,13 +2,13 @@
 // connection empties. Ticks that can't enter it yet wait in the backlog.
 import ./backlog { Backlog }
 import ./digest {
-  digest, digest_is_faithful, digests_stay_equal, statuses, symbols_of, total_volume, traded_above,
-  traded_below, updates_for,
+  boundaries, digest, digest_is_faithful, digests_stay_equal, symbols_of, total_volume,
+  traded_above, traded_below, updates_for,
 }
 import ./doubling { Doubling }
 import ./leftovers { Unsent }
-import ./tick { Price, Symbol, Tick }
-import ./update { Message }
+import ./tick { Price, Symbol }
+import ./update { Message, Update }
 
 pub type Credit = Int where it >= 0
 
@@ -31,7 +31,7 @@ pub type Reader {
   pub readonly offered: ProofOnly<List<Message>> = proof_only([]),
   pub readonly taken: ProofOnly<List<Message>> = proof_only([]),  // all that `take_output` returned
 }
-  // For each symbol, what was sent and what still waits tell the same story as what was published.
+  // For each symbol, what was sent and what still waits tell the same story as what was offered.
   claim every symbol: Symbol {
     digest(updates_for(symbol, @taken + @outbox.items()) + @backlog.waiting(symbol))
       == digest(updates_for(symbol, @offered))
@@ -68,16 +68,15 @@ pub fn Reader.new(max_outbox_size: Size, doubling: Doubling = Doubling(0)) -> Re
   Reader { max_outbox_size, doubling }
 }
 
-pub fn Reader.offer(edit self, symbol: Symbol, tick: Tick) {
-  claim @offered == old @offered + [Message { symbol, update: :single(tick) }]
+pub fn Reader.offer(edit self, symbol: Symbol, update: Update) {
+  claim @offered == old @offered + [Message { symbol, update }]
   claim @grants == old @grants and @taken == old @taken
   claim (old self).lag() <= @lag() <= (old self).lag() + 1
 
-  // A reader that has credit and keeps reading gets the tick as it is, after those before it.
+  // A reader that has credit and keeps reading gets the update as it is, after those before it.
   // For any other, the symbol waits for its turn.
   claim if old @credit > 0 and old @outbox.size < @max_outbox_size {
-    @outbox.items() == (old @outbox).items() + [Message { symbol, update: :single(tick) }]
-      and @backlog.size == 0
+    @outbox.items() == (old @outbox).items() + [Message { symbol, update }] and @backlog.size == 0
   } else {
     @outbox.items() == (old @outbox).items() and @is_waiting(symbol)
   }
@@ -85,19 +84,19 @@ pub fn Reader.offer(edit self, symbol: Symbol, tick: Tick) {
   if @credit > 0 and @outbox.size < @max_outbox_size {
     @credit -= 1
     if @doubling.is_due(@outbox.size) { @outbox.reserve(@outbox.size) }
-    @outbox.push_back(Message { symbol, update: :single(tick) })
+    @outbox.push_back(Message { symbol, update })
   } else {
-    @backlog.add(symbol, tick, @doubling)
+    @backlog.add(symbol, update, @doubling)
   }
 
   @peak_lag = max(@peak_lag, @outbox.size + @backlog.size)
-  @offered = proof_only(@offered + [Message { symbol, update: :single(tick) }])
+  @offered = proof_only(@offered + [Message { symbol, update }])
   proof digests_stay_equal(
     updates_for(symbol, old @offered),
     updates_for(symbol, @taken + (old @outbox).items()),
     (old @backlog).waiting(symbol),
-    tick,
-    if @outbox.size > old @outbox.size { [:single(tick)] } else { @backlog.waiting(symbol) },
+    update,
+    if @outbox.size > old @outbox.size { [update] } else { @backlog.waiting(symbol) },
   )
 }
 
@@ -188,7 +187,7 @@ pub proof fn a_reader_that_caught_up_lost_nothing(reader: Reader, symbol: Symbol
   spec received = updates_for(symbol, reader.taken)
   spec published = updates_for(symbol, reader.offered)
   claim total_volume(received) == total_volume(published)
-  claim statuses(received) == statuses(published)
+  claim boundaries(received) == boundaries(published)
   claim traded_above(received, level) == traded_above(published, level)
   claim traded_below(received, level) == traded_below(published, level)
 

@@ -1,16 +1,17 @@
-import ./update { Range, Summary, Update }
+import ./tick { Tick }
+import ./update { Range, Summary }
 
 fn single(symbol: Symbol, tick: Tick) -> Message { Message { symbol, update: :single(tick) } }
 
 test "ticks go out one by one until the credit runs out" {
   var reader = Reader(100)
   reader.grant(2)
-  for volume in 1..=4 { reader.offer("A", :trade(5, volume)) }
+  for volume in 1..=4 { reader.offer("A", :single(:trade(5, volume))) }
   expect reader.take_output() == [single("A", :trade(5, 1)), single("A", :trade(5, 2))]
   expect not reader.has_output()
 
   reader.grant(2)
-  reader.offer("A", :trade(6, 1))
+  reader.offer("A", :single(:trade(6, 1)))
   summary = Summary { volume: 7, trades: Range { last: 5, high: 5, low: 5 } }
   expect reader.take_output().map(m => m.update) == [:merged(summary), :single(:trade(6, 1))]
 }
@@ -18,7 +19,7 @@ test "ticks go out one by one until the credit runs out" {
 test "ticks merge behind a full outbox, whatever the credit" {
   var reader = Reader(2)
   reader.grant(Int.max_value())
-  for _ in 0..1000 { reader.offer("A", :trade(5, 1)) }
+  for _ in 0..1000 { reader.offer("A", :single(:trade(5, 1))) }
   expect reader.take_output().size == 2
   summary = Summary { volume: 998, trades: Range { last: 5, high: 5, low: 5 } }
   expect reader.take_output() == [Message { symbol: "A", update: :merged(summary) }]
@@ -91,7 +92,7 @@ type Step =
   | read_some(Few)
 
 fn offer_both(edit reader: Reader, edit model: Model, name: Name, tick: Tick) {
-  reader.offer(name.name, tick)
+  reader.offer(name.name, :single(tick))
   model.offer(name.name, tick)
   model.send_what_it_can()
 }

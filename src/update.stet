@@ -1,15 +1,27 @@
 // What a reader is told about a symbol, and how ticks merge.
-import ./digest { is_status, period_of, stands_for }
+import ./digest { is_boundary, period_of, stands_for }
 import ./tick { Price, Symbol, Tick }
 
 pub data Message { symbol: Symbol, update: Update }
 
-// One tick as it was published, or several quotes and trades in one.
-pub type Update = single(Tick) | merged(Summary)
+pub type Update =
+  | single(Tick)      // one tick, as it was published
+  | merged(Summary)   // several quotes and trades in one
+  | snapshot(Totals)  // the start of a subscription
+  | unsubscribed      // the end of one
 
 // A range is none if none of the merged ticks had such a price.
 pub data Summary {
   volume: Int = 0,
+  trades: Range? = none,
+  bids: Range? = none,
+  asks: Range? = none,
+}
+
+// All of a symbol's quotes and trades since the server started. Unlike a summary, it can't be split
+// in two when its volume outgrows an Int.
+pub data Totals {
+  volume: i128 = 0,
   trades: Range? = none,
   bids: Range? = none,
   asks: Range? = none,
@@ -21,13 +33,14 @@ pub data Range { last: Price, high: Price, low: Price }
 pub fn merge(earlier: Update, tick: Tick) -> Update? {
   claim if result is some(whole) { stands_for(whole, earlier, :single(tick)) }
   claim (result is none)
-    == (is_status(earlier)
-      or is_status(:single(tick))
+    == (is_boundary(earlier)
+      or is_boundary(:single(tick))
       or period_of(earlier).volume + period_of(:single(tick)).volume > Int.max_value())
 
   summary = match earlier {
     :single(first) => try Summary {}.including(first)
     :merged(so_far) => so_far
+    :snapshot(_) | :unsubscribed => return none
   }
 
   :merged(try summary.including(tick))

@@ -1,7 +1,7 @@
 // The protocol's lines, which README.md describes.
 import ./reader { Credit }
 import ./tick { Price, Symbol, Tick, Volume }
-import ./update { Message, Range, Summary }
+import ./update { Message, Range }
 
 pub const max_line_size = 256
 pub const max_silence = 60s  // in the middle of a line
@@ -60,18 +60,25 @@ pub fn format_messages(messages: [Message]) -> Text {
       :single(:trade(price, volume)) => out.add("trade {symbol} {price_text(price)} {volume}\n")
       :single(:halt) => out.add("halt {symbol}\n")
       :single(:resume) => out.add("resume {symbol}\n")
-      :merged(summary) => add_summary(edit out, symbol, summary)
+      :merged(summary) => {
+        out.add("summary {symbol} volume={summary.volume}")
+        end_with_ranges(edit out, summary.trades, summary.bids, summary.asks)
+      }
+      :snapshot(totals) => {
+        out.add("snapshot {symbol} volume={totals.volume}")
+        end_with_ranges(edit out, totals.trades, totals.bids, totals.asks)
+      }
+      :unsubscribed => out.add("unsubscribed {symbol}\n")
     }
   }
 
   out
 }
 
-fn add_summary(edit out: Text, symbol: Str, summary: Summary) {
-  out.add("summary {symbol} volume={summary.volume}")
-  if summary.trades is some(range) { add_range(edit out, "", range) }
-  if summary.bids is some(range) { add_range(edit out, "bid_", range) }
-  if summary.asks is some(range) { add_range(edit out, "ask_", range) }
+fn end_with_ranges(edit out: Text, trades: Range?, bids: Range?, asks: Range?) {
+  if trades is some(range) { add_range(edit out, "", range) }
+  if bids is some(range) { add_range(edit out, "bid_", range) }
+  if asks is some(range) { add_range(edit out, "ask_", range) }
   out.add("\n")
 }
 

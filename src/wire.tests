@@ -1,3 +1,5 @@
+import ./update { Summary, Totals }
+
 test "each of a publisher's commands is read" {
   expect parse_publisher_line("quote ACME 9.99 10") == :publish("ACME", :quote(9.99, 10))
   expect parse_publisher_line("trade BRK.B 10.5 300") == :publish("BRK.B", :trade(10.5, 300))
@@ -53,4 +55,27 @@ test "a summary leaves out the prices that it doesn't have" {
     "summary A volume=10 last=0 high=100 low=-0.5",
     "summary B volume=0 bid_last=0 bid_high=100 bid_low=-0.5 ask_last=0 ask_high=100 ask_low=-0.5",
   ]
+}
+
+test "a snapshot has a summary's fields, and a volume of any size" {
+  range = Range { last: 2, high: 3, low: 1 }
+  totals = Totals { volume: i128(Int.max_value()) * 3, trades: range }
+  expect format_messages([
+    Message { symbol: "A", update: :snapshot(totals) },
+    Message { symbol: "B", update: :snapshot(Totals {}) },
+    Message { symbol: "B", update: :unsubscribed },
+  ]).lines()
+    == [
+      "snapshot A volume=27670116110564327421 last=2 high=3 low=1",
+      "snapshot B volume=0",
+      "unsubscribed B",
+    ]
+}
+
+test "the longest snapshot fits in 400 bytes" {
+  price: Price = -92233720368.54775807
+  range = Range { last: price, high: price, low: price }
+  totals = Totals { volume: i128.max_value(), trades: range, bids: range, asks: range }
+  expect format_messages([Message { symbol: "A".repeat(32), update: :snapshot(totals) }]).size
+    <= 400
 }
