@@ -1,7 +1,7 @@
 // What a list of one symbol's updates tells a reader, for claims to compare. Merging is right if it
 // leaves this unchanged. None of it runs, and it mustn't call the code that it judges.
 import ./tick { Price, Symbol }
-import ./update { Message, Range, Update }
+import ./update { Message, Range, Totals, Update }
 
 // All the trading between one boundary and the next. Its volume can't overflow.
 pub spec data Period { volume: Int, trades: Range?, bids: Range?, asks: Range? }
@@ -43,6 +43,17 @@ pub spec fn period_of(update: Update) -> Period {
       asks: all.asks,
     }
   }
+}
+
+pub spec fn period_in(totals: Totals) -> Period {
+  Period { volume: totals.volume, trades: totals.trades, bids: totals.bids, asks: totals.asks }
+}
+
+// What a screen shows if it starts again at each snapshot, and adds every other update to that.
+pub spec fn running_total(updates: [Update]) -> Period {
+  last = updates.last() else return no_trading()
+  if last is :snapshot(totals) { return period_in(totals) }
+  joined(running_total(updates[..updates.size - 1]), period_of(last))
 }
 
 pub spec fn only(price: Price) -> Range { Range { last: price, high: price, low: price } }

@@ -1,16 +1,18 @@
 // The state that all connections share. It hands each tick to every reader, and never waits.
 import tasks
-import ./digest { digest, is_halted, updates_for }
+import ./digest { digest, is_halted, period_in, running_total, updates_for }
 import ./doubling { Doubling }
 import ./leftovers { Leftovers }
+import ./market { Market }
 import ./reader { Credit, Reader, TooMuchCredit, keeps_order }
 import ./tick { Symbol, Tick }
 import ./update { Message }
 
 pub data Limits {
-  outbox: Size = 20_000,   // updates on their way to one reader, before its ticks start to merge
-  lag: Size = 1_000_000,   // updates that wait for one reader, before it's dropped
-  halted: Size = 100_000,  // symbols that are halted at once
+  outbox: Size = 20_000,      // updates on their way to one reader, before its ticks start to merge
+  lag: Size = 1_000_000,      // updates that wait for one reader, before it's dropped
+  halted: Size = 100_000,     // symbols that are halted at once
+  symbols: Size = 2_000_000,  // symbols that have ever been published
 }
 
 // Freeing this many updates takes a few milliseconds, during which nobody is served.
@@ -40,6 +42,8 @@ pub type ReaderId = Int
 
 pub data TooManyHalts {}
 
+pub data TooManySymbols {}
+
 // The server is shutting down.
 pub data Closed {}
 
@@ -52,10 +56,18 @@ pub type State {
   leftovers: Leftovers = Leftovers(),
   next_id: ReaderId = 0,
   halted: Set<Symbol> = Set(),
+  market: Market = Market(),
   is_open: Bool = true,
   published: ProofOnly<List<Message>> = proof_only([]),  // every tick that was accepted
 }
   claim every symbol: Symbol { @halted.has(symbol) == is_halted(symbol, @published) }
+  claim every symbol: Symbol {
+    period_in(@market.totals(symbol)) == running_total(updates_for(symbol, @published))
+  }
+  claim every symbol: Symbol {
+    @market.knows(symbol) == (updates_for(symbol, @published).size > 0)
+  }
+  claim @market.size() <= @limits.symbols
   claim every id, reader in @readers { id < @next_id and reader.max_outbox_size == @limits.outbox }
   claim every method { @limits == old @limits }
 
@@ -121,10 +133,12 @@ fn State.close(edit self) {
 
 fn State.is_closed(self) -> Bool { not @is_open }
 
-fn State.publish(edit self, symbol: Symbol, tick: Tick) fails Closed | TooManyHalts {
+fn State.publish(edit self, symbol: Symbol, tick: Tick)
+    fails Closed | TooManyHalts | TooManySymbols {
   claim fails
     == (not old @is_open
-      or (tick is :halt and old @halted.size >= @limits.halted and not (old @halted).has(symbol)))
+      or (tick is :halt and old @halted.size >= @limits.halted and not (old @halted).has(symbol))
+      or ((old @market).size() >= @limits.symbols and not (old @market).knows(symbol)))
   claim if fails { identical(self, old self) }
   claim if succeeds {
     @published == old @published + [Message { symbol, update: :single(tick) }]
@@ -144,6 +158,7 @@ fn State.publish(edit self, symbol: Symbol, tick: Tick) fails Closed | TooManyHa
   }
 
   if not @is_open { fail Closed {} }
+  if @market.size() >= @limits.symbols and not @market.knows(symbol) { fail TooManySymbols {} }
   match tick {
     :halt if @halted.size >= @limits.halted and not @halted.has(symbol) => fail TooManyHalts {}
     :halt => @halted.add(symbol)
@@ -151,6 +166,7 @@ fn State.publish(edit self, symbol: Symbol, tick: Tick) fails Closed | TooManyHa
     :quote(_, _) | :trade(_, _) => {}
   }
 
+  @market.record(symbol, tick)
   @published = proof_only(@published + [Message { symbol, update: :single(tick) }])
   var is_any_over_limit = false
   for id, edit reader in @readers {

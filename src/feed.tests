@@ -12,6 +12,18 @@ test "a halt over the limit is refused, and no reader hears of it" {
   expect state.take_output(id).map(message => message.symbol) == ["A", "A", "A", "C"]
 }
 
+test "a tick for one symbol too many is refused, and known symbols carry on" {
+  tick = each(Tick.trade(1, 1), Tick.quote(1, 2), Tick.halt, Tick.resume)
+  var state = new(Limits { symbols: 1 })
+  id = state.join()
+  state.grant(id, 100)
+  state.publish("A", tick)
+  expect state.publish("B", tick) fails TooManySymbols {}
+  state.publish("A", tick)
+  expect state.take_output(id).map(message => message.symbol) == ["A", "A"]
+  expect not state.halted.has("B")
+}
+
 test "ticks that merge never get a reader dropped, but too many halts do" {
   var state = new(Limits { lag: 2 })
   (slow, fast) = (state.join(), state.join())

@@ -57,6 +57,7 @@ pub fn handle_connection(edit connection: listener.Connection) {
           match e {
             feed.TooManyHalts(_) =>
               return refuse(edit connection, "too many halted symbols", accepted)
+            feed.TooManySymbols(_) => return refuse(edit connection, "too many symbols", accepted)
             feed.Closed(_) => return refuse(edit connection, "shutting down", accepted)
           }
         }

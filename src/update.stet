@@ -59,6 +59,20 @@ fn Summary.including(self, tick: Tick) -> Summary? {
   }
 }
 
+pub fn Totals.add(edit self, tick: Tick) {
+  match tick {
+    :quote(bid, ask) => {
+      @bids = extended(@bids, bid)
+      @asks = extended(@asks, ask)
+    }
+    :trade(price, volume) => {
+      @volume = @volume.checked_add(volume) else panic("this takes 2^64 trades")
+      @trades = extended(@trades, price)
+    }
+    :halt | :resume => {}
+  }
+}
+
 fn extended(range: Range?, price: Price) -> Range {
   before = range else return Range { last: price, high: price, low: price }
   Range { last: price, high: max(before.high, price), low: min(before.low, price) }
