@@ -53,6 +53,7 @@ pub data Dropped {}
 pub type State {
   limits: Limits,
   readers: Map<ReaderId, Reader> = Map(),
+  lag_sum: Size = 0,  // Every tick needs this, and mustn't visit every reader for it.
   leftovers: Leftovers = Leftovers(),
   next_id: ReaderId = 0,
   halted: Set<Symbol> = Set(),
@@ -69,6 +70,7 @@ pub type State {
   }
   claim @market.size() <= @limits.symbols
   claim every id, reader in @readers { id < @next_id and reader.max_outbox_size == @limits.outbox }
+  claim @lag_sum == lag_of(@readers)
   claim every method { @limits == old @limits }
 
   // No id is used twice, so a reader that has gone can't come back with a gap in its updates.
@@ -99,10 +101,12 @@ pub type State {
   // However many readers go, and for whatever reason, no call has much to free.
   claim every method except [take_output] { @held() >= (old self).held() - max_freed_at_once }
 
-// How many updates are in memory.
-spec fn State.held(self) -> Int {
-  @readers.values().sum(reader => reader.lag()) + @leftovers.size()
+spec fn lag_of(readers: Map<ReaderId, Reader>) -> Int {
+  readers.values().sum(reader => reader.lag())
 }
+
+// How many updates are in memory.
+spec fn State.held(self) -> Int { lag_of(@readers) + @leftovers.size() }
 
 // Whether all the other readers are just as they were, with none added or removed.
 spec fn changes_only(id: ReaderId, before: State, after: State) -> Bool {
@@ -170,8 +174,9 @@ fn State.publish(edit self, symbol: Symbol, tick: Tick)
   @published = proof_only(@published + [Message { symbol, update: :single(tick) }])
   var is_any_over_limit = false
   for id, edit reader in @readers {
-    had_output = reader.has_output()
+    (had_output, lag_before) = (reader.has_output(), reader.lag())
     reader.offer(symbol, :single(tick))
+    adjust(edit @lag_sum, reader.lag() - lag_before)
     if reader.has_output() != had_output { output_signal(id).wake_all() }
     if reader.lag() > @limits.lag { is_any_over_limit = true }
   }
@@ -203,14 +208,13 @@ spec fn drops_only_over_limit(before: State, after: State) -> Bool {
 fn State.reader_count(self) -> Size { @readers.size }
 
 fn State.total_lag(self) -> Size {
-  claim result == @readers.values().sum(reader => reader.lag())
+  claim result == lag_of(@readers)
 
-  var total: Size = 0
-  for _, reader in @readers {
-    total = Size.of(total + reader.lag()) else panic("these updates are all in memory")
-  }
+  @lag_sum
+}
 
-  total
+fn adjust(edit lag_sum: Size, change: Int) {
+  lag_sum = Size.of(i128(lag_sum) + change) else panic("these updates are all in memory")
 }
 
 fn State.halted_count(self) -> Size { @halted.size }
@@ -258,6 +262,7 @@ fn State.join(edit self) -> ReaderId {
 
   id = @next_id
   @next_id += 1
+  adjust(edit @lag_sum, reader.lag())
   @readers[id] = reader
   id
 }
@@ -267,6 +272,7 @@ fn State.leave(edit self, id: ReaderId) {
   claim @held() == (old self).held()
 
   reader = @readers.swap_remove(id) else return
+  adjust(edit @lag_sum, -reader.lag())
   @leftovers.add(reader.into_unsent())
   output_signal(id).wake_all()
   reader_left.wake_all()
@@ -319,7 +325,9 @@ fn State.take_output(edit self, id: ReaderId, max_count: Size = Size.largest()) 
   }
 
   edit reader = @readers.get(id) else fail Dropped {}
-  reader.take_output(max_count)
+  output = reader.take_output(max_count)
+  adjust(edit @lag_sum, -output.size)
+  output
 }
 
 // Whether this reader has taken every update that it will ever be owed.

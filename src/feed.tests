@@ -48,6 +48,7 @@ test "the slowest reader is dropped first, and one that has caught up never is" 
   for id in [fast, slow] { _ = state.take_output(id) }
   expect state.total_lag() == 5
   expect state.drop_slowest() and not state.readers.has(slowest)
+  expect state.total_lag() == 2
   expect state.drop_slowest() and not state.readers.has(slow)
   expect not state.drop_slowest() and state.readers.has(fast)
 }

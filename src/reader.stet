@@ -104,6 +104,7 @@ pub fn Reader.grant(edit self, credit: Credit) fails TooMuchCredit {
   claim fails == (old @credit + credit > Int.max_value())
   claim if succeeds { @grants == old @grants + [credit] } else { identical(self, old self) }
   claim @offered == old @offered and @taken == old @taken
+  claim @lag() == (old self).lag()
 
   @credit = @credit.checked_add(credit) else fail TooMuchCredit {}
   @grants = proof_only(@grants + [credit])
@@ -118,7 +119,7 @@ pub fn Reader.has_output(self) -> Bool { not @outbox.is_empty() }
 // Removes the oldest updates from the outbox, up to `max_count` of them.
 pub fn Reader.take_output(edit self, max_count: Size = Size.largest()) -> List<Message> {
   claim result == (old @outbox).items()[..min(max_count, old @outbox.size)]
-  claim @taken == old @taken + result
+  claim @taken == old @taken + result and @lag() == (old self).lag() - result.size
   claim @offered == old @offered and @grants == old @grants
 
   output = pop_oldest(edit @outbox, max_count)
