@@ -1,0 +1,109 @@
+// Who has subscribed to what. It's kept both ways, so that a tick only visits its own subscribers,
+// and a departure only its own symbols.
+import ./feed { ReaderId }
+import ./tick { Symbol }
+
+pub type Subscriptions {
+  by_reader: Map<ReaderId, Set<Symbol>> = Map(),
+  by_symbol: Map<Symbol, Set<ReaderId>> = Map(),
+  peak_symbols: Size = 0,  // the most that `by_symbol` has held since it last shrank
+
+  // Ending all of a reader's subscriptions takes long enough to hold up the feed, so those of
+  // readers that have gone are freed a few at a time.
+  pub readonly departed: Set<ReaderId> = Set(),
+}
+  claim every id: ReaderId {
+    every symbol: Symbol {
+      @has(id, symbol) == (@by_symbol.get(symbol) is some(ids) and ids.has(id))
+    }
+  }
+
+pub fn Subscriptions.new() -> Subscriptions { Subscriptions {} }
+
+pub spec fn Subscriptions.size(self) -> Int { @by_reader.values().sum(symbols => symbols.size) }
+
+pub fn Subscriptions.has(self, id: ReaderId, symbol: Symbol) -> Bool {
+  @by_reader.get(id) is some(symbols) and symbols.has(symbol)
+}
+
+pub fn Subscriptions.count_for(self, id: ReaderId) -> Size { @by_reader.get(id)?.size else 0 }
+
+// These may include readers that have departed.
+pub fn Subscriptions.readers_of(self, symbol: Symbol) -> read Set<ReaderId>? {
+  @by_symbol.get(symbol)
+}
+
+// Whether every subscription but this one is as it was.
+pub spec fn differ_only_in(
+  id: ReaderId,
+  symbol: Symbol,
+  a: Subscriptions,
+  b: Subscriptions,
+) -> Bool {
+  identical(a.departed, b.departed) and every reader: ReaderId {
+    every each: Symbol {
+      (reader == id and each == symbol) or a.has(reader, each) == b.has(reader, each)
+    }
+  }
+}
+
+pub fn Subscriptions.add(edit self, id: ReaderId, symbol: Symbol) {
+  claim @has(id, symbol) and differ_only_in(id, symbol, old self, self)
+  claim @size() >= (old self).size()
+
+  @by_reader.get_or_insert(id, Set()).add(symbol)
+  @by_symbol.get_or_insert(symbol, Set()).add(id)
+  @peak_symbols = max(@peak_symbols, @by_symbol.size)
+}
+
+pub fn Subscriptions.remove(edit self, id: ReaderId, symbol: Symbol) {
+  claim not @has(id, symbol) and differ_only_in(id, symbol, old self, self)
+  claim @size() >= (old self).size() - 1
+
+  if edit @by_reader.get(id) is some(symbols) {
+    symbols.swap_remove(symbol)
+    if symbols.is_empty() { @by_reader.swap_remove(id) }
+  }
+
+  if edit @by_symbol.get(symbol) is some(ids) {
+    ids.swap_remove(id)
+    if ids.size.is_power_of_two() { ids.shrink_to_fit() }
+    if ids.is_empty() { @by_symbol.swap_remove(symbol) }
+  }
+
+  // This table outlives the readers that made it grow, so it has to give their memory back.
+  if @by_symbol.size.is_power_of_two() and @by_symbol.size <= @peak_symbols / 4 {
+    @by_symbol.shrink_to_fit()
+    @peak_symbols = @by_symbol.size
+  }
+}
+
+// Leaves this reader's subscriptions for `free_departed`.
+pub fn Subscriptions.mark_departed(edit self, id: ReaderId) {
+  if @by_reader.has(id) { @departed.add(id) }
+}
+
+// Frees up to `max_count` of one departed reader's subscriptions, and returns how many.
+pub fn Subscriptions.free_departed(edit self, max_count: Size) -> Size {
+  claim result <= max_count and @size() >= (old self).size() - result
+  claim loses_only_departed(old self, self)
+
+  if @departed.is_empty() { return 0 }
+  id = @departed.key_at(0)
+  var freed = 0
+  while freed < max_count and @by_reader.get(id) is some(symbols) and not symbols.is_empty() {
+    @remove(id, symbols.key_at(symbols.size - 1))
+    freed += 1
+  }
+
+  if @count_for(id) == 0 { @departed.swap_remove(id) }
+  freed
+}
+
+pub spec fn loses_only_departed(before: Subscriptions, after: Subscriptions) -> Bool {
+  every id: ReaderId {
+    before.departed.has(id)
+      or (not after.departed.has(id)
+        and every symbol: Symbol { after.has(id, symbol) == before.has(id, symbol) })
+  }
+}

@@ -1,0 +1,23 @@
+import sim
+
+test "a subscription is found from its reader and from its symbol, until it's removed" {
+  var all = Subscriptions()
+  for (id, symbol) in [(1, "A"), (1, "B"), (2, "A"), (1, "A")] { all.add(id, symbol) }
+  expect all.count_for(1) == 2 and all.readers_of("A")?.keys() == [1, 2]
+  for symbol in ["A", "B", "C"] { all.remove(1, symbol) }
+  expect all.count_for(1) == 0 and all.readers_of("A")?.keys() == [2]
+  expect all.has(2, "A") and all.readers_of("B") is none
+}
+
+test "a departed reader's subscriptions are freed in steps, and leave no large table behind" {
+  var all = Subscriptions()
+  for i in 0..2500 { all.add(1, "S{i}") }
+  all.add(2, "S0")
+  all.mark_departed(1)
+  expect List.filled_by(4, _ => all.free_departed(1000)) == [1000, 1000, 500, 0]
+  expect all.departed.is_empty() and all.readers_of("S0")?.keys() == [2]
+
+  // A copy of a Map gets a hash table of the same size.
+  var copies = List<Subscriptions>()
+  expect sim.bytes_allocated(() => copies.push(all)) < 2000
+}
