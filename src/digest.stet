@@ -109,9 +109,15 @@ pub spec fn boundaries(updates: [Update]) -> [Update] {
   updates.filter(update => is_boundary(update))
 }
 
-// Whether the symbol has had a halt with no resume after it.
+// Whether the symbol has had a halt with no resume or other boundary after it.
 pub spec fn is_halted(symbol: Symbol, messages: [Message]) -> Bool {
   boundaries(updates_for(symbol, messages)).last() is some(:single(:halt))
+}
+
+// Whether both give the same volume, highs, lows and last prices, and agree on whether it's halted.
+pub spec fn shows_the_same(symbol: Symbol, a: [Message], b: [Message]) -> Bool {
+  running_total(updates_for(symbol, a)) == running_total(updates_for(symbol, b))
+    and is_halted(symbol, a) == is_halted(symbol, b)
 }
 
 pub spec fn traded_above(updates: [Update], level: Price) -> Bool {

@@ -1,30 +1,36 @@
-// The state that all connections share. It hands each tick to every reader, and never waits.
+// The state that all connections share. It hands each tick to the readers that want it, and never
+// waits.
 import tasks
-import ./digest { digest, is_halted, period_in, running_total, updates_for }
+import ./digest { digest, is_halted, period_in, running_total, shows_the_same, updates_for }
 import ./doubling { Doubling }
 import ./leftovers { Leftovers }
 import ./market { Market }
 import ./reader { Credit, Reader, TooMuchCredit, keeps_order }
+import ./subscriptions { Subscriptions }
 import ./tick { Symbol, Tick }
-import ./update { Message }
+import ./update { Message, Update }
 
 pub data Limits {
-  outbox: Size = 20_000,      // updates on their way to one reader, before its ticks start to merge
-  lag: Size = 1_000_000,      // updates that wait for one reader, before it's dropped
-  halted: Size = 100_000,     // symbols that are halted at once
+  outbox: Size = 20_000,  // updates on their way to one reader, before its ticks start to merge
+  lag: Size = 1_000_000,  // updates that wait for one reader, before it's dropped
+  halted: Size = 100_000,  // symbols that are halted at once
   symbols: Size = 2_000_000,  // symbols that have ever been published
+  subscriptions: Size = 100_000,  // that one reader has at once
 }
 
-// Freeing this many updates takes a few milliseconds, during which nobody is served.
+// Freeing this many updates or subscriptions takes a few milliseconds, during which nobody is
+// served.
 const max_freed_at_once = 4000
 
-// Every tick edits every reader, so the state is edited in place. In shared_state, each tick would
+// A tick may edit every reader, so the state is edited in place. In shared_state, each tick would
 // copy them all.
 pub shared port Feed = State {
   publish,
   close,
   is_closed,
   join,
+  subscribe,
+  unsubscribe,
   leave,
   grant,
   has_output,
@@ -40,9 +46,16 @@ pub shared port Feed = State {
 
 pub type ReaderId = Int
 
+// Which symbols a reader gets.
+pub type Scope = every_symbol | subscribed
+
 pub data TooManyHalts {}
 
 pub data TooManySymbols {}
+
+pub data TooManySubscriptions {}
+
+pub data GetsEverySymbol {}
 
 // The server is shutting down.
 pub data Closed {}
@@ -53,6 +66,8 @@ pub data Dropped {}
 pub type State {
   limits: Limits,
   readers: Map<ReaderId, Reader> = Map(),
+  unfiltered: Set<ReaderId> = Set(),  // the readers that get every symbol
+  subscriptions: Subscriptions = Subscriptions(),
   lag_sum: Size = 0,  // Every tick needs this, and mustn't visit every reader for it.
   leftovers: Leftovers = Leftovers(),
   next_id: ReaderId = 0,
@@ -71,6 +86,21 @@ pub type State {
   claim @market.size() <= @limits.symbols
   claim every id, reader in @readers { id < @next_id and reader.max_outbox_size == @limits.outbox }
   claim @lag_sum == lag_of(@readers)
+  claim every id in @unfiltered { @readers.has(id) }
+  claim every id in @subscriptions.departed { id < @next_id and not @readers.has(id) }
+  claim every id: ReaderId {
+    every symbol: Symbol {
+      if @subscriptions.has(id, symbol) { id < @next_id and not @unfiltered.has(id) }
+    }
+  }
+
+  // Whenever a reader subscribed, its latest snapshot and the ticks after it tell the whole story.
+  claim every id, reader in @readers {
+    every symbol: Symbol {
+      if @subscriptions.has(id, symbol) { shows_the_same(symbol, reader.offered, @published) }
+    }
+  }
+
   claim every method { @limits == old @limits }
 
   // No id is used twice, so a reader that has gone can't come back with a gap in its updates.
@@ -86,10 +116,21 @@ pub type State {
     }
   }
 
-  // Once a reader has joined, it's only offered what's published.
-  claim every method except [publish] {
-    @published == old @published and every id, before in old @readers {
+  // Once a reader has joined, it's only offered what's published, and the starts and ends of its
+  // subscriptions.
+  claim every method except [publish] { @published == old @published }
+  claim every method except [publish, subscribe, unsubscribe] {
+    every id, before in old @readers {
       if @readers.get(id) is some(after) { after.offered == before.offered }
+    }
+  }
+
+  // Nothing else changes which symbols a reader gets.
+  claim every method except [subscribe, unsubscribe] {
+    every id, _ in old @readers {
+      every symbol: Symbol {
+        not @readers.has(id) or @wants(id, symbol) == (old self).wants(id, symbol)
+      }
     }
   }
 
@@ -105,8 +146,12 @@ spec fn lag_of(readers: Map<ReaderId, Reader>) -> Int {
   readers.values().sum(reader => reader.lag())
 }
 
-// How many updates are in memory.
-spec fn State.held(self) -> Int { lag_of(@readers) + @leftovers.size() }
+// How many updates and subscriptions are in memory.
+spec fn State.held(self) -> Int { lag_of(@readers) + @leftovers.size() + @subscriptions.size() }
+
+spec fn State.wants(self, id: ReaderId, symbol: Symbol) -> Bool {
+  @unfiltered.has(id) or @subscriptions.has(id, symbol)
+}
 
 // Whether all the other readers are just as they were, with none added or removed.
 spec fn changes_only(id: ReaderId, before: State, after: State) -> Bool {
@@ -148,10 +193,13 @@ fn State.publish(edit self, symbol: Symbol, tick: Tick)
     @published == old @published + [Message { symbol, update: :single(tick) }]
   }
 
-  // Every reader is offered the tick once, and only one that's at the limit can be dropped.
+  // Every reader that wants the tick is offered it once, and only one that's at the limit can be
+  // dropped.
   claim if succeeds {
     every id, before in old @readers {
-      if @readers.get(id) is some(after) {
+      if @readers.get(id) is some(after) and not (old self).wants(id, symbol) {
+        identical(after, before)
+      } else if @readers.get(id) is some(after) {
         after.offered == before.offered + [Message { symbol, update: :single(tick) }]
           and after.grants == before.grants
           and after.taken == before.taken
@@ -172,16 +220,62 @@ fn State.publish(edit self, symbol: Symbol, tick: Tick)
 
   @market.record(symbol, tick)
   @published = proof_only(@published + [Message { symbol, update: :single(tick) }])
-  var is_any_over_limit = false
-  for id, edit reader in @readers {
-    (had_output, lag_before) = (reader.has_output(), reader.lag())
-    reader.offer(symbol, :single(tick))
-    adjust(edit @lag_sum, reader.lag() - lag_before)
-    if reader.has_output() != had_output { output_signal(id).wake_all() }
-    if reader.lag() > @limits.lag { is_any_over_limit = true }
+  var max_lag = offer_to_all(edit @readers, edit @lag_sum, @unfiltered, symbol, :single(tick))
+  if @subscriptions.readers_of(symbol) is some(ids) {
+    max_lag = max(max_lag, offer_to_all(edit @readers, edit @lag_sum, ids, symbol, :single(tick)))
   }
 
-  if is_any_over_limit { @drop_all_over_limit() }
+  if max_lag > @limits.lag { @drop_all_over_limit() }
+}
+
+// Returns the largest lag among those readers.
+fn offer_to_all(
+  edit readers: Map<ReaderId, Reader>,
+  edit lag_sum: Size,
+  ids: Set<ReaderId>,
+  symbol: Symbol,
+  update: Update,
+) -> Int {
+  var max_lag = 0
+  for id in ids {
+    edit reader = readers.get(id) else continue
+    offer(id, edit reader, edit lag_sum, symbol, update)
+    max_lag = max(max_lag, reader.lag())
+  }
+
+  max_lag
+}
+
+fn offer(id: ReaderId, edit reader: Reader, edit lag_sum: Size, symbol: Symbol, update: Update) {
+  (had_output, lag_before) = (reader.has_output(), reader.lag())
+  reader.offer(symbol, update)
+  adjust(edit lag_sum, reader.lag() - lag_before)
+  if reader.has_output() != had_output { output_signal(id).wake_all() }
+}
+
+// The snapshot is taken in the same call that starts the ticks, so none can fall between them.
+fn State.subscribe(edit self, id: ReaderId, symbol: Symbol)
+    fails Dropped | GetsEverySymbol | TooManySubscriptions {
+  edit reader = @readers.get(id) else fail Dropped {}
+  if @unfiltered.has(id) { fail GetsEverySymbol {} }
+  if not @is_open or @subscriptions.has(id, symbol) { return }
+  if @subscriptions.count_for(id) >= @limits.subscriptions { fail TooManySubscriptions {} }
+  @subscriptions.add(id, symbol)
+  offer(id, edit reader, edit @lag_sum, symbol, :snapshot(@market.totals(symbol)))
+  if @halted.has(symbol) {
+    offer(id, edit reader, edit @lag_sum, symbol, :single(:halt))
+  }
+
+  if reader.lag() > @limits.lag { @leave(id) }
+}
+
+fn State.unsubscribe(edit self, id: ReaderId, symbol: Symbol) fails Dropped | GetsEverySymbol {
+  edit reader = @readers.get(id) else fail Dropped {}
+  if @unfiltered.has(id) { fail GetsEverySymbol {} }
+  if not @is_open or not @subscriptions.has(id, symbol) { return }
+  @subscriptions.remove(id, symbol)
+  offer(id, edit reader, edit @lag_sum, symbol, :unsubscribed)
+  if reader.lag() > @limits.lag { @leave(id) }
 }
 
 fn State.drop_all_over_limit(edit self) {
@@ -240,27 +334,38 @@ fn State.drop_slowest(edit self) -> Bool {
   true
 }
 
-// A new reader starts with the halts that are in force, so that it doesn't take them for a lull.
-fn State.join(edit self) -> ReaderId {
+// A new reader of every symbol starts with the halts that are in force, so that it doesn't take
+// them for a lull.
+fn State.join(edit self, scope: Scope) -> ReaderId {
   claim not (old @readers).has(result) and changes_only(result, old self, self)
   claim @readers.get(result) is some(joined) and joined.grants == [] and joined.sent() == []
   claim every symbol: Symbol {
     updates_for(symbol, @readers[result].offered)
-      == if is_halted(symbol, @published) { [:single(:halt)] } else { [] }
+      == if scope is :every_symbol and is_halted(symbol, @published) {
+        [:single(:halt)]
+      } else {
+        []
+      }
   }
 
-  var reader = Reader(@limits.outbox, Doubling(@next_id))
-  for symbol in @halted {
-    // The prover can do without this, but only after a long search.
-    invariant every each: Symbol {
-      updates_for(each, reader.offered)
-        == if @halted.has(each) and not _rest.has(each) { [:single(:halt)] } else { [] }
-    }
-
-    reader.offer(symbol, :single(:halt))
-  }
+  claim every symbol: Symbol { @wants(result, symbol) == (scope is :every_symbol) }
 
   id = @next_id
+  var reader = Reader(@limits.outbox, Doubling(id))
+  if scope is :every_symbol {
+    for symbol in @halted {
+      // The prover can do without this, but only after a long search.
+      invariant every each: Symbol {
+        updates_for(each, reader.offered)
+          == if @halted.has(each) and not _rest.has(each) { [:single(:halt)] } else { [] }
+      }
+
+      reader.offer(symbol, :single(:halt))
+    }
+
+    @unfiltered.add(id)
+  }
+
   @next_id += 1
   adjust(edit @lag_sum, reader.lag())
   @readers[id] = reader
@@ -273,19 +378,28 @@ fn State.leave(edit self, id: ReaderId) {
 
   reader = @readers.swap_remove(id) else return
   adjust(edit @lag_sum, -reader.lag())
+  @unfiltered.swap_remove(id)
+  @subscriptions.mark_departed(id)
   @leftovers.add(reader.into_unsent())
   output_signal(id).wake_all()
   reader_left.wake_all()
 }
 
 // Whether any reader that has gone still holds memory.
-fn State.has_leftovers(self) -> Bool { not @leftovers.is_empty() }
+fn State.has_leftovers(self) -> Bool {
+  not @leftovers.is_empty() or not @subscriptions.departed.is_empty()
+}
 
-// Returns how many updates were freed.
+// Returns how many updates or subscriptions were freed.
 fn State.free_some_leftovers(edit self, max_count: Size) -> Size {
   claim result <= max_count and identical(@readers, old @readers)
 
-  @leftovers.free(min(max_count, max_freed_at_once))
+  count = min(max_count, max_freed_at_once)
+  if @subscriptions.departed.is_empty() {
+    @leftovers.free(count)
+  } else {
+    @subscriptions.free_departed(count)
+  }
 }
 
 fn State.grant(edit self, id: ReaderId, credit: Credit) fails Dropped | TooMuchCredit {

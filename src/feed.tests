@@ -2,7 +2,7 @@ import sim
 
 test "a halt over the limit is refused, and no reader hears of it" {
   var state = new(Limits { halted: 1 })
-  id = state.join()
+  id = state.join(:every_symbol)
   state.grant(id, 100)
   state.publish("A", :halt)
   expect state.publish("B", :halt) fails TooManyHalts {}
@@ -15,7 +15,7 @@ test "a halt over the limit is refused, and no reader hears of it" {
 test "a tick for one symbol too many is refused, and known symbols carry on" {
   tick = each(Tick.trade(1, 1), Tick.quote(1, 2), Tick.halt, Tick.resume)
   var state = new(Limits { symbols: 1 })
-  id = state.join()
+  id = state.join(:every_symbol)
   state.grant(id, 100)
   state.publish("A", tick)
   expect state.publish("B", tick) fails TooManySymbols {}
@@ -26,7 +26,7 @@ test "a tick for one symbol too many is refused, and known symbols carry on" {
 
 test "ticks that merge never get a reader dropped, but too many halts do" {
   var state = new(Limits { lag: 2 })
-  (slow, fast) = (state.join(), state.join())
+  (slow, fast) = (state.join(:every_symbol), state.join(:every_symbol))
   state.grant(fast, 1000)
   for tick in List.filled(100, Tick.trade(1, 1)) + [:halt, :resume] {
     expect not state.has_output(slow)
@@ -41,7 +41,8 @@ test "ticks that merge never get a reader dropped, but too many halts do" {
 
 test "the slowest reader is dropped first, and one that has caught up never is" {
   var state = new()
-  (fast, slowest, slow) = (state.join(), state.join(), state.join())
+  (fast, slowest, slow) =
+    (state.join(:every_symbol), state.join(:every_symbol), state.join(:every_symbol))
   state.grant(fast, 3)
   state.grant(slow, 1)
   for symbol in ["A", "B", "C"] { state.publish(symbol, :trade(1, 1)) }
@@ -55,12 +56,51 @@ test "the slowest reader is dropped first, and one that has caught up never is" 
 
 test "an outbox holds 20,000 updates, and ticks merge only beyond that" {
   var state = new()
-  id = state.join()
+  id = state.join(:every_symbol)
   state.grant(id, 1_000_000)
   for _ in 0..20_002 { state.publish("A", :trade(1, 1)) }
   expect state.take_output(id).map(message => message.update)
     == List.filled(20_000, :single(:trade(1, 1)))
   expect state.take_output(id) is [only] and only.update is :merged(summary) and summary.volume == 2
+}
+
+test "a subscription over the limit is refused, but not one that the reader already has" {
+  var state = new(Limits { subscriptions: 2, symbols: 1 })
+  id = state.join(:subscribed)
+  for symbol in ["A", "B", "A"] { state.subscribe(id, symbol) }
+  expect state.subscribe(id, "C") fails TooManySubscriptions {}
+  state.unsubscribe(id, "A")
+  expect state.subscribe(id, "C") succeeds
+
+  // None of those symbols has become known.
+  expect state.publish("D", :halt) succeeds
+}
+
+test "a snapshot, its halt and an unsubscribed line each count toward being too far behind" {
+  lag = each(0..=3)
+  var state = new(Limits { lag })
+  state.publish("A", :halt)
+  id = state.join(:subscribed)
+  state.subscribe(id, "A")
+  expect state.readers.has(id) == (lag >= 2)
+  if lag >= 2 { state.unsubscribe(id, "A") }
+  expect state.readers.has(id) == (lag == 3)
+}
+
+test "a departed subscriber's symbols go on to the others while they're freed" {
+  var state = new()
+  (leaves, stays) = (state.join(:subscribed), state.join(:subscribed))
+  for id in [leaves, stays] {
+    for symbol in ["A", "B"] { state.subscribe(id, symbol) }
+  }
+
+  state.leave(leaves)
+  for _ in 0..4 {
+    state.publish("A", :halt)
+    expect state.has_leftovers() and state.free_some_leftovers(1) == 1
+  }
+
+  expect not state.has_leftovers() and state.total_lag() == 2 + 4
 }
 
 type Count = Int where 1 <= it <= 30
@@ -81,7 +121,7 @@ test "a reader that keeps up outlasts one that fell further behind and hasn't ca
   joined_first: Bool,
 ) {
   var state = new()
-  (first, second) = (state.join(), state.join())
+  (first, second) = (state.join(:every_symbol), state.join(:every_symbol))
   (fast, laggard) = if joined_first { (first, second) } else { (second, first) }
   state.grant(fast, 1000)
   size = burst + extra + left
@@ -102,7 +142,7 @@ test "a reader that keeps up outlasts one that fell further behind and hasn't ca
 fn most_bytes_for_one_tick(pile: Pile, reader_count: Size) -> Int {
   var state = new(), most = 0
   for _ in 0..reader_count {
-    state.grant(state.join(), if pile is :outbox { 10_000 } else { 0 })
+    state.grant(state.join(:every_symbol), if pile is :outbox { 10_000 } else { 0 })
   }
 
   for i in 0..2500 {

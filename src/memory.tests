@@ -5,7 +5,7 @@ with Feed = feed.new()
 
 // Each of these readers has 9,000 updates waiting, which take three steps to free.
 fn stall_readers(count: Size) -> List<ReaderId> {
-  readers = List.filled_by(count, _ => Feed.join())
+  readers = List.filled_by(count, _ => Feed.join(:every_symbol))
   for _ in 0..9000 { Feed.publish("A", :halt) }
   readers
 }
@@ -33,7 +33,7 @@ test "in a shortage, a tick frees one step, and drops nobody until the departed 
 }
 
 test "in a shortage, a tick frees more updates than it adds" {
-  for _ in 0..100 { _ = Feed.join() }
+  for _ in 0..100 { _ = Feed.join(:every_symbol) }
   for _ in 0..3 { Feed.publish("A", :halt) }
   runtime.simulate_memory_shortage(true)
   make_room_for_tick()
@@ -56,7 +56,7 @@ test "a new reader waits for a departed one's memory, and is refused only if tha
 
 test "readers that keep rejoining don't pile up the halts that they leave behind" {
   for i in 0..5000 { Feed.publish("S{i}", :halt) }
-  Feed.leave(Feed.join())
+  Feed.leave(Feed.join(:every_symbol))
   expect Feed.has_leftovers()
   expect make_room_for_reader() and not Feed.has_leftovers()
 }

@@ -44,7 +44,7 @@ test "a busy publisher can't keep the others waiting" {
 // Otherwise the updates of readers that are keeping up could pass for a shortage of memory.
 test "about 20,000 updates at most wait for readers to run, however many readers there are" {
   (publisher_count, reader_count) = (each(1, 50), each(1, 10, 11, 333))
-  readers = List.filled_by(reader_count, _ => Feed.join())
+  readers = List.filled_by(reader_count, _ => Feed.join(:every_symbol))
   for id in readers { Feed.grant(id, 1_000_000) }
   peaks = tasks.cancel_when(
     () => tasks.map_index(publisher_count, _ => {

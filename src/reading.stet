@@ -56,9 +56,9 @@ fn serve(edit connection: listener.Connection) -> Outcome {
     last Feed.join returned id and Feed.has_taken_all(id) returned true
   }
 
-  claim before Feed.join() { last memory.has_room_for_reader returned true }
-  claim before Feed.join() { last Feed.is_closed returned false }
-  claim after Feed.join() returned id { Feed.leave(id) called }
+  claim before Feed.join(_) { last memory.has_room_for_reader returned true }
+  claim before Feed.join(_) { last Feed.is_closed returned false }
+  claim after Feed.join(_) returned id { Feed.leave(id) called }
 
   // A connection only acts for its own reader, and only grants what that reader asked for.
   claim before Feed.grant(id, credit) {
@@ -77,7 +77,7 @@ fn serve(edit connection: listener.Connection) -> Outcome {
   has_room = memory.make_room_for_reader()
   if Feed.is_closed() { fail EndReason.draining }
   if not has_room { fail EndReason.full }
-  membership = Membership { id: Feed.join() }
+  membership = Membership { id: Feed.join(:every_symbol) }
   Feed.grant(membership.id, first_credit)
   (id, socket, unread) = (membership.id, connection.socket, copy connection.buffered())
   connection.skip(unread.size)
