@@ -1,19 +1,23 @@
-// Handles a reader's connection. One task reads its credit while another sends its updates, so
+// Handles a reader's connection. One task reads its lines while another sends its updates, so
 // neither direction waits for the other, and nobody else waits for either.
 import net
 import tasks
 import server/listener { EndReason }
-import ./feed { Dropped, Feed, ReaderId }
+import ./feed { Dropped, Feed, GetsEverySymbol, ReaderId, Scope, TooManySubscriptions }
 import ./memory
 import ./reader { TooMuchCredit }
 import ./shutdown
-import ./wire { BadLine }
+import ./wire { BadLine, ReaderCommand }
 
 // One read has to bring in more credit than a round of ticks can spend, even at a line for each.
 const max_read_size = 32 << 10
 
 // And one turn has to send more than a round of the longest ticks, which comes to 166 KB.
 const max_turn_size = 256 << 10
+
+// The rest of a turn fits this many of the longest snapshots. If more were added before the next
+// turn, a reader that keeps up could fill its outbox just by subscribing.
+const max_changes_per_turn = 200
 
 unique type Membership { id: ReaderId } cleanup Feed.leave(id)
 
@@ -31,6 +35,8 @@ pub fn handle_connection(edit connection: listener.Connection) {
     match e {
       BadLine(bad) => send(edit connection, "error {bad.reason}\n")
       TooMuchCredit(_) => send(edit connection, "error too much credit\n")
+      GetsEverySymbol(_) => send(edit connection, "error already gets every symbol\n")
+      TooManySubscriptions(_) => send(edit connection, "error too many subscriptions\n")
       Dropped(_) => {
         Log.line("dropped a reader that was too far behind")
         send(edit connection, "error too far behind\n")
@@ -60,25 +66,40 @@ fn serve(edit connection: listener.Connection) -> Outcome {
   claim before Feed.join(_) { last Feed.is_closed returned false }
   claim after Feed.join(_) returned id { Feed.leave(id) called }
 
-  // A connection only acts for its own reader, and only grants what that reader asked for.
+  // A connection only acts for its own reader, and only does what that reader asked for.
   claim before Feed.grant(id, credit) {
     last Feed.join returned joined
       and joined == id
-      and last wire.parse_reader_line returned asked
+      and last wire.parse_reader_line returned :credit(asked)
       and asked == credit
+  }
+
+  claim before Feed.subscribe(id, symbol) {
+    last Feed.join returned joined
+      and joined == id
+      and last wire.parse_reader_line returned :subscribe(asked)
+      and asked == symbol
+  }
+
+  claim before Feed.unsubscribe(id, symbol) {
+    last Feed.join returned joined
+      and joined == id
+      and last wire.parse_reader_line returned :unsubscribe(asked)
+      and asked == symbol
   }
 
   claim before Feed.grant(_, _) { Feed.grant.calls.size < wire.parse_reader_line.calls.size }
   claim before Feed.take_output(id, _) { Feed.join returned id }
 
-  // A client only joins at its first grant, so a silent one costs the feed nothing.
+  // A client only joins at its first line, so a silent one costs the feed nothing.
   connection.mark_idle()
-  first_credit = wire.parse_reader_line(shutdown.read_line(edit connection))
+  first_command = wire.parse_reader_line(shutdown.read_line(edit connection))
+  scope: Scope = if first_command is :credit(_) { :every_symbol } else { :subscribed }
   has_room = memory.make_room_for_reader()
   if Feed.is_closed() { fail EndReason.draining }
   if not has_room { fail EndReason.full }
-  membership = Membership { id: Feed.join(:every_symbol) }
-  Feed.grant(membership.id, first_credit)
+  membership = Membership { id: Feed.join(scope) }
+  carry_out(membership.id, first_command)
   (id, socket, unread) = (membership.id, connection.socket, copy connection.buffered())
   connection.skip(unread.size)
   send(edit connection, "ready\n")
@@ -90,7 +111,7 @@ fn serve(edit connection: listener.Connection) -> Outcome {
     },
     () => {
       // Failing here would cut the other task off partway through a line, so let it finish.
-      reason = take_credit(socket, id, unread) catch e { e }
+      reason = take_commands(socket, id, unread) catch e { e }
       Feed.leave(id)
       reason
     },
@@ -140,15 +161,18 @@ fn take_lines(id: ReaderId) -> Text fails Dropped {
 }
 
 // This reads the socket itself, because the Connection is busy for as long as a send takes.
-fn take_credit(socket: net.ConnId, id: ReaderId, take unread: List<u8>) -> never {
+fn take_commands(socket: net.ConnId, id: ReaderId, take unread: List<u8>) -> never {
+  var changes = 0
   loop {
     var start = 0
     while unread[start..].find('\n') is some(size) {
-      credit = wire.parse_reader_line(checked_line(unread[start..start + size]))
+      command = wire.parse_reader_line(checked_line(unread[start..start + size]))
       start += size + 1
-
-      // A grant can fill a whole outbox, and enough of those would hold up the exit.
-      if not shutdown.is_time_up() { Feed.grant(id, credit) }
+      carry_out(id, command)
+      if command is not :credit(_) {
+        changes = (changes + 1) % max_changes_per_turn
+        if changes == 0 and tasks.sleep(0s) is not :woke { fail Dropped {} }
+      }
     }
 
     unread.remove_range(0, start)
@@ -162,6 +186,21 @@ fn take_credit(socket: net.ConnId, id: ReaderId, take unread: List<u8>) -> never
       :closed => fail EndReason.closed
       :malformed => fail EndReason.aborted
       :canceled => fail Dropped {}  // In a shutdown, the other task's outcome takes its place.
+    }
+  }
+}
+
+fn carry_out(id: ReaderId, command: ReaderCommand) {
+  match command {
+    // A grant can fill a whole outbox, and enough of those would hold up the exit.
+    :credit(credit) => if not shutdown.is_time_up() { Feed.grant(id, credit) }
+    :subscribe(symbol) => {
+      shutdown.close_feed_if_stopping()
+      Feed.subscribe(id, symbol)
+    }
+    :unsubscribe(symbol) => {
+      shutdown.close_feed_if_stopping()
+      Feed.unsubscribe(id, symbol)
     }
   }
 }

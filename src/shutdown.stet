@@ -16,6 +16,11 @@ pub fn close_feed_at_signal() {
   Feed.close()
 }
 
+// On a busy server, a connection may run between the signal and the task above.
+pub fn close_feed_if_stopping() {
+  if listener.is_stopping() and not Feed.is_closed() { Feed.close() }
+}
+
 // How much longer readers will be served. It counts from the signal itself, which a busy server may
 // be late to act on.
 pub fn time_left() -> Duration {

@@ -8,6 +8,8 @@ pub const max_silence = 60s  // in the middle of a line
 
 pub type PublisherCommand = publish(symbol: Symbol, tick: Tick) | sync
 
+pub type ReaderCommand = credit(Credit) | subscribe(Symbol) | unsubscribe(Symbol)
+
 // Why a line can't be read.
 pub table BadLine | reason: Str {
   unknown_command | "unknown command"
@@ -30,10 +32,13 @@ pub fn parse_publisher_line(line: [u8]) -> PublisherCommand fails BadLine {
   }
 }
 
-pub fn parse_reader_line(line: [u8]) -> Credit fails BadLine {
-  ["credit", word] = words_of(line) else fail BadLine.unknown_command
-  number = word.parse_digits(10) else fail BadLine.bad_credit
-  Credit.of(number) else fail BadLine.bad_credit
+pub fn parse_reader_line(line: [u8]) -> ReaderCommand fails BadLine {
+  match words_of(line) {
+    ["credit", credit] => :credit(parse_credit(credit))
+    ["subscribe", symbol] => :subscribe(parse_symbol(symbol))
+    ["unsubscribe", symbol] => :unsubscribe(parse_symbol(symbol))
+    else => fail BadLine.unknown_command
+  }
 }
 
 fn words_of(line: [u8]) -> List<Str> {
@@ -48,6 +53,11 @@ fn parse_price(word: Str) -> Price { Price.read(word) else fail BadLine.bad_pric
 fn parse_volume(word: Str) -> Volume {
   number = word.parse_digits(10) else fail BadLine.bad_volume
   Volume.of(number) else fail BadLine.bad_volume
+}
+
+fn parse_credit(word: Str) -> Credit {
+  number = word.parse_digits(10) else fail BadLine.bad_credit
+  Credit.of(number) else fail BadLine.bad_credit
 }
 
 // Returns a line for each message.

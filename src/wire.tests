@@ -34,11 +34,19 @@ test "a volume is a positive whole number" {
   expect parse_volume(each("0", "-1", "1.5", "9223372036854775808")) fails :bad_volume
 }
 
-test "a reader may only grant credit" {
-  expect parse_reader_line("credit 0") == 0
-  expect parse_reader_line("credit 9223372036854775807") == Int.max_value()
+test "a reader may grant credit" {
+  expect parse_reader_line("credit 0") == :credit(0)
+  expect parse_reader_line("credit 9223372036854775807") == :credit(Int.max_value())
   expect parse_reader_line(each("credit -1", "credit 9223372036854775808")) fails :bad_credit
   expect parse_reader_line(each("", "credit", "credit 1 2", "halt A")) fails :unknown_command
+}
+
+test "a reader may subscribe to one symbol on a line, or unsubscribe" {
+  expect parse_reader_line("subscribe BRK.B") == :subscribe("BRK.B")
+  expect parse_reader_line(" unsubscribe  A ") == :unsubscribe("A")
+  verb = each("subscribe", "unsubscribe")
+  expect parse_reader_line("{verb} {each("É", "A\x7f", "X".repeat(33))}") fails :bad_symbol
+  expect parse_reader_line("{verb}{each("", " A B")}") fails :unknown_command
 }
 
 test "a single tick goes out in the form that it came in" (symbol: Symbol, tick: Tick) {
