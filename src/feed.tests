@@ -1,4 +1,7 @@
 import sim
+import ./plain_reader { Model, small_outbox, sum_up }
+import ./tick { Price }
+import ./update { Summary, Totals }
 
 test "a halt over the limit is refused, and no reader hears of it" {
   var state = new(Limits { halted: 1 })
@@ -155,4 +158,117 @@ fn most_bytes_for_one_tick(pile: Pile, reader_count: Size) -> Int {
 test "one tick never does the growing for all stalled readers" {
   pile = each(Pile.all)
   expect most_bytes_for_one_tick(pile, 64) <= 8 * most_bytes_for_one_tick(pile, 1)
+}
+
+// A plain version of the feed. It keeps every tick, and works each snapshot out from them.
+type PlainFeed { ticks: List<Message> = [], screens: List<Screen> = [] }
+
+// `id` is that of the same reader in the real feed.
+type Screen { id: ReaderId, scope: Scope, symbols: List<Symbol> = [], model: Model = Model {} }
+
+fn PlainFeed.publish(edit self, symbol: Symbol, tick: Tick) {
+  @ticks.push(Message { symbol, update: :single(tick) })
+  for edit screen in @screens {
+    if screen.scope is :every_symbol or screen.symbols.has(symbol) {
+      screen.model.offer(symbol, :single(tick))
+    }
+  }
+}
+
+fn PlainFeed.subscribe(edit self, at: Int, symbol: Symbol) {
+  if @screens[at].symbols.has(symbol) { return }
+  history = @ticks.filter(tick => tick.symbol == symbol).map(tick => tick.update)
+  Summary { volume, trades, bids, asks } = sum_up(history)
+  edit screen = @screens[at]
+  screen.symbols.push(symbol)
+  screen.model.offer(symbol, :snapshot(Totals { volume, trades, bids, asks }))
+  if history.last_where(tick => tick is :single(:halt | :resume)) is some(:single(:halt)) {
+    screen.model.offer(symbol, :single(:halt))
+  }
+}
+
+fn Screen.unsubscribe(edit self, symbol: Symbol) {
+  at = @symbols.find(symbol) else return
+  @symbols.remove(at)
+  @model.offer(symbol, :unsubscribed)
+}
+
+type Name = a | b
+type SmallTick = quote(Price, Price) | trade(Price, u16) | halt | resume
+type Few = Int where 0 <= it <= 4
+
+// The first two screens are subscribers, and the third gets every symbol.
+type Subscriber = Int where 0 <= it <= 1
+type AnyScreen = Int where 0 <= it <= 2
+
+type Step =
+  | publish(Name, List<SmallTick>)
+  | subscribe(Subscriber, Name)
+  | unsubscribe(Subscriber, Name)
+  | grant(AnyScreen, Few)
+  | read(AnyScreen)
+  | reconnect(Subscriber)
+  | free(Few)
+
+fn SmallTick.to_tick(self) -> Tick {
+  match self {
+    :quote(bid, ask) => :quote(bid, ask)
+    :trade(price, volume) => :trade(price, Int(volume) + 1)
+    :halt => :halt
+    :resume => :resume
+  }
+}
+
+fn take_step(edit state: State, edit plain: PlainFeed, step: Step) {
+  match step {
+    :publish(name, ticks) => {
+      for tick in ticks {
+        state.publish(name.name, tick.to_tick())
+        plain.publish(name.name, tick.to_tick())
+        for edit screen in plain.screens { screen.model.send_what_it_can() }
+      }
+    }
+    :subscribe(at, name) => {
+      state.subscribe(plain.screens[at].id, name.name)
+      plain.subscribe(at, name.name)
+    }
+    :unsubscribe(at, name) => {
+      state.unsubscribe(plain.screens[at].id, name.name)
+      plain.screens[at].unsubscribe(name.name)
+    }
+    :grant(at, credit) => {
+      state.grant(plain.screens[at].id, credit)
+      plain.screens[at].model.credit += credit
+    }
+    :read(at) => {
+      edit screen = plain.screens[at]
+      expect state.take_output(screen.id) == replace(edit screen.model.outbox, [])
+    }
+    :reconnect(at) => {
+      state.leave(plain.screens[at].id)
+      plain.screens[at] = Screen { id: state.join(:subscribed), scope: :subscribed }
+    }
+    :free(count) => _ = state.free_some_leftovers(count)
+  }
+
+  for edit screen in plain.screens { screen.model.send_what_it_can() }
+}
+
+test "the feed agrees with the plain version" (steps: List<Step>) {
+  var state = new(Limits { outbox: small_outbox }), plain = PlainFeed {}
+  for scope in [Scope.subscribed, :subscribed, :every_symbol] {
+    plain.screens.push(Screen { id: state.join(scope), scope })
+  }
+
+  for step in steps { take_step(edit state, edit plain, step) }
+
+  while state.total_lag() > 0 {
+    for at in 0..=2 {
+      for step in [Step.grant(at, 3), :read(at)] { take_step(edit state, edit plain, step) }
+    }
+  }
+
+  expect plain.screens.all(
+    screen => screen.model.waiting.is_empty() and screen.model.outbox.is_empty()
+  )
 }

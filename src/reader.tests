@@ -1,3 +1,4 @@
+import ./plain_reader { Model, small_outbox }
 import ./tick { Tick }
 import ./update { Range, Summary }
 
@@ -31,53 +32,6 @@ test "credit that would overflow is refused" {
   expect reader.grant(1) fails TooMuchCredit {}
 }
 
-// A plain version of a Reader. It keeps every waiting tick, and sums them up only as it sends them.
-type Model {
-  credit: Int = 0,
-  outbox: List<Message> = [],
-  waiting: List<(Symbol, List<Tick>)> = [],  // in the order of their turns
-}
-
-const small_outbox = 3
-
-fn Model.offer(edit self, symbol: Symbol, tick: Tick) {
-  if @waiting.find_where(entry => entry.0 == symbol) is some(at) {
-    @waiting[at].1.push(tick)
-  } else {
-    @waiting.push((symbol, [tick]))
-  }
-}
-
-fn Model.send_what_it_can(edit self) {
-  while @credit > 0 and @outbox.size < small_outbox and not @waiting.is_empty() {
-    (symbol, ticks) = @waiting.remove(0)
-    count = max(1, ticks.find_where(tick => tick is :halt | :resume) else ticks.size)
-    @outbox.push(Message { symbol, update: sum_up(ticks[..count]) })
-    @credit -= 1
-    if count < ticks.size { @waiting.push((symbol, copy ticks[count..])) }
-  }
-}
-
-fn sum_up(ticks: [Tick]) -> Update {
-  if ticks is [only] { return :single(only) }
-  var volume = 0, prices = List<Price>(), bids = List<Price>(), asks = List<Price>()
-  for tick in ticks {
-    if tick is :trade(price, traded) {
-      prices.push(price)
-      volume += traded
-    } else if tick is :quote(bid, ask) {
-      bids.push(bid)
-      asks.push(ask)
-    }
-  }
-
-  :merged(Summary { volume, trades: range_of(prices), bids: range_of(bids), asks: range_of(asks) })
-}
-
-fn range_of(prices: [Price]) -> Range? {
-  Range { last: try prices.last(), high: try prices.max(), low: try prices.min() }
-}
-
 // With few symbols and little credit, ticks often wait and merge.
 type Name = a | b | c
 type Few = Int where 0 <= it <= 5
@@ -93,7 +47,7 @@ type Step =
 
 fn offer_both(edit reader: Reader, edit model: Model, name: Name, tick: Tick) {
   reader.offer(name.name, :single(tick))
-  model.offer(name.name, tick)
+  model.offer(name.name, :single(tick))
   model.send_what_it_can()
 }
 
