@@ -37,6 +37,7 @@ pub shared port Feed = State {
   take_output,
   has_taken_all,
   reader_count,
+  audience_size,
   total_lag,
   halted_count,
   drop_slowest,
@@ -237,8 +238,17 @@ fn offer_to_all(
   update: Update,
 ) -> Int {
   var max_lag = 0
-  for id in ids {
-    edit reader = readers.get(id) else continue
+  for i in 0..ids.size {
+    // With no subscribers, both tables are in the same order. Looking each reader up would make a
+    // tick about a fifth slower.
+    id = ids.key_at(i)
+    at = if i < readers.size and readers.key_at(i) == id {
+      i
+    } else {
+      readers.position(id) else continue
+    }
+
+    edit reader = readers.value_at(at)
     offer(id, edit reader, edit lag_sum, symbol, update)
     max_lag = max(max_lag, reader.lag())
   }
@@ -300,6 +310,11 @@ spec fn drops_only_over_limit(before: State, after: State) -> Bool {
 }
 
 fn State.reader_count(self) -> Size { @readers.size }
+
+// How many readers a tick of this symbol has to visit.
+fn State.audience_size(self, symbol: Symbol) -> Size {
+  @unfiltered.size + (@subscriptions.readers_of(symbol)?.size else 0)
+}
 
 fn State.total_lag(self) -> Size {
   claim result == lag_of(@readers)

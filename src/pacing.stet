@@ -6,11 +6,13 @@
 import semaphore { Semaphore }
 import tasks
 import ./feed { Feed }
+import ./tick { Symbol }
 
 // A tenth of an outbox, since a connection may need to run more than once to empty it.
 pub const ticks_per_round = 2000
 
-// A tick makes an update for each reader, so with over ten of them a round has fewer ticks.
+// A tick makes an update for each reader that wants it, so with over ten of those a round has fewer
+// ticks.
 const updates_per_round = 20_000
 
 pub shared port Pace = Allowance { spend, renew }
@@ -24,22 +26,22 @@ pub fn new_allowance() -> Allowance { Allowance {} }
 
 pub fn new_line() -> Semaphore { Semaphore.new(1) }
 
-fn Allowance.spend(edit self, reader_count: Size) -> Bool {
+fn Allowance.spend(edit self, audience_size: Size) -> Bool {
   if @ticks >= ticks_per_round or @updates >= updates_per_round { return false }
   @ticks += 1
-  @updates += min(reader_count, updates_per_round)
+  @updates += min(audience_size, updates_per_round)
   true
 }
 
 fn Allowance.renew(edit self) { self = Allowance {} }
 
-// Returns when the caller may publish one tick.
-pub fn wait_for_turn() fails tasks.CancelReason {
-  claim never uses Feed except [Feed.reader_count]
+// Returns when the caller may publish one tick of this symbol.
+pub fn wait_for_turn(symbol: Symbol) fails tasks.CancelReason {
+  claim never uses Feed except [Feed.audience_size]
 
-  if Pace.spend(Feed.reader_count()) { return }
+  if Pace.spend(Feed.audience_size(symbol)) { return }
   semaphore.with_permit(Waiting, () => {
-    while not Pace.spend(Feed.reader_count()) {
+    while not Pace.spend(Feed.audience_size(symbol)) {
       if tasks.sleep(0s) is not :woke { fail tasks.CancelReason.shutdown }
       Pace.renew()
     }

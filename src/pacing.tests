@@ -12,7 +12,7 @@ with Pace = new_allowance(), Waiting = new_line(), Runs = RunLog {}, Feed = feed
 fn publish_at_once(publisher_count: Size, ticks_each: Size) {
   tasks.each_index(publisher_count, publisher => {
     for _ in 0..ticks_each {
-      wait_for_turn()
+      wait_for_turn("A")
       Runs.add(publisher)
     }
   })
@@ -41,16 +41,30 @@ test "a busy publisher can't keep the others waiting" {
   }
 }
 
+test "subscribers to other symbols don't shorten a publisher's turn" {
+  for _ in 0..500 { Feed.subscribe(Feed.join(:subscribed), "B") }
+  publish_at_once(2, 2000)
+  expect Runs.all()[..2000].all(who => who == 0)
+}
+
 // Otherwise the updates of readers that are keeping up could pass for a shortage of memory.
 test "about 20,000 updates at most wait for readers to run, however many readers there are" {
   (publisher_count, reader_count) = (each(1, 50), each(1, 10, 11, 333))
-  readers = List.filled_by(reader_count, _ => Feed.join(:every_symbol))
-  for id in readers { Feed.grant(id, 1_000_000) }
+  scope = each(feed.Scope.all)
+  readers = List.filled_by(reader_count, _ => Feed.join(scope))
+  for id in readers {
+    Feed.grant(id, 1_000_000)
+    if scope is :subscribed {
+      Feed.subscribe(id, "A")
+      _ = Feed.take_output(id, max_count: 1)
+    }
+  }
+
   peaks = tasks.cancel_when(
     () => tasks.map_index(publisher_count, _ => {
       var peak = 0
       for _ in 0..2500 / publisher_count {
-        wait_for_turn()
+        wait_for_turn("A")
         Feed.publish("A", :trade(1, 1))
         peak = max(peak, Feed.total_lag())
       }

@@ -51,7 +51,10 @@ pub fn handle_connection(edit connection: listener.Connection) {
     match command {
       :publish(symbol, tick) => {
         // Only a shutdown cancels.
-        pacing.wait_for_turn() catch _ { return refuse(edit connection, "shutting down", accepted) }
+        pacing.wait_for_turn(symbol) catch _ {
+          return refuse(edit connection, "shutting down", accepted)
+        }
+
         memory.make_room_for_tick()
         Feed.publish(symbol, tick) catch e {
           match e {

@@ -11,7 +11,7 @@ pub type Client { socket: net.Conn, pub lines: listener.Connection }
 
 pub data Totals { volume: Int, high: Int, low: Int, last: Int }
 
-// Adds up each symbol's trades and summaries, whose prices have to be whole numbers.
+// Adds up each symbol's trades, summaries and snapshots, whose prices have to be whole numbers.
 pub fn totals(lines: Str) -> Map<Text, Totals> {
   var by_symbol = Map<Text, Totals>()
   for line in lines.lines() {
@@ -110,9 +110,11 @@ pub fn publish_at_once(bursts: [Text], expected_reply: Str) {
   }
 }
 
-pub fn join(credit: Int) -> Client {
+pub fn join(credit: Int) -> Client { join_with("credit {credit}\n") }
+
+pub fn join_with(lines: Str) -> Client {
   var reader = connect(readers_port())
-  reader.send("credit {credit}\n")
+  reader.send(lines)
   ensure(reader.next_line() == "ready\n", "a reader couldn't join")
   reader
 }

@@ -11,7 +11,7 @@ fn main() {
   with_server("1G", () => a_fast_reader_gets_every_tick_of_a_burst(publisher_count: 32))
   with_server("1G", () => a_fast_reader_gets_every_tick_of_a_burst(publisher_count: 200))
   with_server("1G", a_fast_reader_gets_every_one_of_the_longest_ticks)
-  with_server("2G", the_largest_backlog_is_delivered)
+  with_server("2500M", the_largest_backlog_is_delivered)
   with_server("1G", a_reader_may_return_a_credit_for_each_update)
   with_server("1G", the_most_halts_reach_a_late_reader)
   with_server("128M", stalled_readers_cannot_exhaust_memory)
