@@ -40,7 +40,7 @@ test "a halt and a resume each divide a symbol's ticks" {
 test "nothing merges into or across the start or the end of a subscription" {
   var backlog = Backlog()
   trade = Update.single(:trade(1, 1))
-  snapshot = Update.snapshot(Totals { volume: 7 })
+  snapshot = Update.snapshot(Box.of(Totals { volume: 7 }))
   for update in [snapshot, trade, trade, :unsubscribed, trade, snapshot, trade] {
     backlog.add("A", update)
   }

@@ -52,7 +52,7 @@ pub spec fn period_in(totals: Totals) -> Period {
 // What a screen shows if it starts again at each snapshot, and adds every other update to that.
 pub spec fn running_total(updates: [Update]) -> Period {
   last = updates.last() else return no_trading()
-  if last is :snapshot(totals) { return period_in(totals) }
+  if last is :snapshot(totals) { return period_in(totals.value) }
   joined(running_total(updates[..updates.size - 1]), period_of(last))
 }
 

@@ -271,7 +271,7 @@ fn State.subscribe(edit self, id: ReaderId, symbol: Symbol)
   if not @is_open or @subscriptions.has(id, symbol) { return }
   if @subscriptions.count_for(id) >= @limits.subscriptions { fail TooManySubscriptions {} }
   @subscriptions.add(id, symbol)
-  offer(id, edit reader, edit @lag_sum, symbol, :snapshot(@market.totals(symbol)))
+  offer(id, edit reader, edit @lag_sum, symbol, :snapshot(Box.of(@market.totals(symbol))))
   if @halted.has(symbol) {
     offer(id, edit reader, edit @lag_sum, symbol, :single(:halt))
   }

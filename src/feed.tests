@@ -181,7 +181,7 @@ fn PlainFeed.subscribe(edit self, at: Int, symbol: Symbol) {
   Summary { volume, trades, bids, asks } = sum_up(history)
   edit screen = @screens[at]
   screen.symbols.push(symbol)
-  screen.model.offer(symbol, :snapshot(Totals { volume, trades, bids, asks }))
+  screen.model.offer(symbol, :snapshot(Box.of(Totals { volume, trades, bids, asks })))
   if history.last_where(tick => tick is :single(:halt | :resume)) is some(:single(:halt)) {
     screen.model.offer(symbol, :single(:halt))
   }

@@ -4,11 +4,12 @@ import ./tick { Price, Symbol, Tick }
 
 pub data Message { symbol: Symbol, update: Update }
 
+// A snapshot is boxed, or it would make every waiting update larger.
 pub type Update =
-  | single(Tick)      // one tick, as it was published
-  | merged(Summary)   // several quotes and trades in one
-  | snapshot(Totals)  // the start of a subscription
-  | unsubscribed      // the end of one
+  | single(Tick)           // one tick, as it was published
+  | merged(Summary)        // several quotes and trades in one
+  | snapshot(Box<Totals>)  // the start of a subscription
+  | unsubscribed           // the end of one
 
 // A range is none if none of the merged ticks had such a price.
 pub data Summary {

@@ -69,8 +69,8 @@ test "a snapshot has a summary's fields, and a volume of any size" {
   range = Range { last: 2, high: 3, low: 1 }
   totals = Totals { volume: i128(Int.max_value()) * 3, trades: range }
   expect format_messages([
-    Message { symbol: "A", update: :snapshot(totals) },
-    Message { symbol: "B", update: :snapshot(Totals {}) },
+    Message { symbol: "A", update: :snapshot(Box.of(totals)) },
+    Message { symbol: "B", update: :snapshot(Box.of(Totals {})) },
     Message { symbol: "B", update: :unsubscribed },
   ]).lines()
     == [
@@ -84,6 +84,7 @@ test "the longest snapshot fits in 400 bytes" {
   price: Price = -92233720368.54775807
   range = Range { last: price, high: price, low: price }
   totals = Totals { volume: i128.max_value(), trades: range, bids: range, asks: range }
-  expect format_messages([Message { symbol: "A".repeat(32), update: :snapshot(totals) }]).size
-    <= 400
+  expect format_messages([
+    Message { symbol: "A".repeat(32), update: :snapshot(Box.of(totals)) },
+  ]).size <= 400
 }
