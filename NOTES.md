@@ -34,6 +34,7 @@ For a subscriber, rules 1 to 10 are about the ticks that were accepted during ea
 - A trade that would take a summary's volume past 2^63 - 1 starts a new update. Unspent credit past that number is an error.
 - A reader's outbox holds 20,000 updates that its socket hasn't taken yet. Beyond that, its ticks merge even if it has credit.
 - A reader gets `error too far behind` if more than 1,000,000 updates wait for it, which takes that many symbols, halts or changes of subscription. When memory is short (`STET_MEMORY` sets the limit), so does the one that has been furthest behind since it last caught up, and a new reader gets `error server full`. Neither happens until departed readers' memory has been freed, so a new reader may wait for its answer.
+- A reader is behind if updates wait for it because it's out of credit, or its outbox or its socket is full. For memory, those readers are dropped before any that keeps up.
 - Each port takes about 2,700 connections for each GB of that limit, if there are enough file descriptors. One more gets `error server full`.
 - A reader may have 100,000 subscriptions at once. One more gets `error too many subscriptions`, and one for which there's no memory gets `error server full`.
 - The server remembers up to 2,000,000 published symbols, and never forgets one. A tick for one more, or for a new one when there's no memory, gets `error too many symbols, accepted N`. Any accepted tick makes its symbol known, even a halt or a resume. Subscribing doesn't.

@@ -35,6 +35,7 @@ pub shared port Feed = State {
   grant,
   has_output,
   take_output,
+  set_socket_full,
   has_taken_all,
   reader_count,
   audience_size,
@@ -329,7 +330,8 @@ fn adjust(edit lag_sum: Size, change: Int) {
 fn State.halted_count(self) -> Size { @halted.size }
 
 // Drops the reader that has been furthest behind since it last caught up, and so holds the most
-// memory. Returns false if none is behind.
+// memory. One that keeps up goes last, since a single burst can bring it more updates than a
+// stalled subscriber ever holds. Returns false if none has anything waiting.
 fn State.drop_slowest(edit self) -> Bool {
   claim result == any _, reader in old @readers { reader.lag() > 0 }
   claim if result {
@@ -337,13 +339,20 @@ fn State.drop_slowest(edit self) -> Bool {
       not @readers.has(id)
         and changes_only(id, old self, self)
         and dropped.lag() > 0
-        and every _, reader in old @readers { reader.peak_lag <= dropped.peak_lag }
+        and every _, reader in old @readers {
+          if reader.is_behind() == dropped.is_behind() {
+            reader.peak_lag <= dropped.peak_lag
+          } else {
+            dropped.is_behind()
+          }
+        }
     }
   } else {
     identical(self, old self)
   }
 
-  slowest = @readers.keys().max_by(id => @readers[id].peak_lag) else return false
+  slowest = @readers.keys().max_by(id => (@readers[id].is_behind(), @readers[id].peak_lag))
+    else return false
   if @readers[slowest].lag() == 0 { return false }
   @leave(slowest)
   true
@@ -457,6 +466,12 @@ fn State.take_output(edit self, id: ReaderId, max_count: Size = Size.largest()) 
   output = reader.take_output(max_count)
   adjust(edit @lag_sum, -output.size)
   output
+}
+
+fn State.set_socket_full(edit self, id: ReaderId, is_full: Bool) {
+  claim changes_only(id, old self, self) and @readers.has(id) == (old @readers).has(id)
+
+  if edit @readers.get(id) is some(reader) { reader.set_socket_full(is_full) }
 }
 
 // Whether this reader has taken every update that it will ever be owed.

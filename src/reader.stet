@@ -19,6 +19,7 @@ pub type Reader {
   outbox: Deque<Message> = Deque(),
   backlog: Backlog = Backlog(),
   doubling: Doubling,
+  pub readonly is_socket_full: Bool = false,
 
   // A reader may grant any credit and then stop reading, so a full outbox also makes ticks wait.
   pub readonly max_outbox_size: Size,
@@ -113,6 +114,11 @@ pub fn Reader.grant(edit self, credit: Credit) fails TooMuchCredit {
 
 // How many updates are held for this reader.
 pub fn Reader.lag(self) -> Int { @outbox.size + @backlog.size }
+
+// Whether updates wait for the reader itself, and not just for its connection's turn to run.
+pub fn Reader.is_behind(self) -> Bool { @backlog.size > 0 or (@is_socket_full and @has_output()) }
+
+pub fn Reader.set_socket_full(edit self, is_full: Bool) { @is_socket_full = is_full }
 
 pub fn Reader.has_output(self) -> Bool { not @outbox.is_empty() }
 

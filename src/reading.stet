@@ -143,7 +143,12 @@ fn send_for_one_turn(edit connection: listener.Connection, id: ReaderId) {
     lines = take_lines(id)
     if lines.is_empty() { return }
     sent = if Net.write_some(connection.socket, lines) is :sent(size) { size } else { 0 }
-    if sent < lines.size { send(edit connection, lines.bytes[sent..]) }
+    if sent < lines.size {
+      Feed.set_socket_full(id, true)
+      send(edit connection, lines.bytes[sent..])
+      Feed.set_socket_full(id, false)
+    }
+
     total += lines.size
   }
 

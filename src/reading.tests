@@ -67,6 +67,19 @@ test "a stuck connection holds at most 32 KB of updates that the feed doesn't kn
   })
 }
 
+test "a stuck reader is dropped first, then a stalled subscriber, and last a reader in a burst" {
+  scenarios.run(serve_readers, () => {
+    for reader in ["stuck", "fast"] { _ = write_bytes(reader, "credit 100000\n", 1s) }
+    _ = write_bytes("stalled", "subscribe A\n", 1s)
+    for _ in 0..10_000 { Feed.publish("A", :trade(1, 1)) }
+    wait(1s)
+    _ = write_bytes("fast", "", 1s)
+    for _ in 0..100 { Feed.publish("A", :trade(1, 1)) }
+    expect Feed.drop_slowest() and Feed.total_lag() == 100 + 2
+    expect Feed.drop_slowest() and Feed.total_lag() == 100
+  })
+}
+
 // Otherwise a reader that keeps up would lose ground in each round, until its outbox was full.
 test "one turn can send a whole round of the longest ticks" {
   price: Price = -92233720368.54775807
