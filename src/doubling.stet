@@ -13,3 +13,8 @@ pub fn Doubling.new(reader_id: Int) -> Doubling {
 pub fn Doubling.is_due(self, size: Size) -> Bool {
   size >= @first_size and size % @first_size == 0 and (size / @first_size).is_power_of_two()
 }
+
+// How many more slots a table of this size takes for one more item, if it's left to double itself.
+pub fn slots_to_grow(size: Size) -> Int {
+  if size.is_power_of_two() { 2 * size } else { 0 }
+}

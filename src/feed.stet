@@ -41,6 +41,9 @@ pub shared port Feed = State {
   audience_size,
   total_lag,
   halted_count,
+  bytes_to_add_symbol,
+  bytes_to_subscribe,
+  is_any_behind,
   drop_slowest,
   has_leftovers,
   free_some_leftovers,
@@ -328,6 +331,24 @@ fn adjust(edit lag_sum: Size, change: Int) {
 }
 
 fn State.halted_count(self) -> Size { @halted.size }
+
+// How much the tables would grow, or none if a tick of this symbol wouldn't add it.
+fn State.bytes_to_add_symbol(self, symbol: Symbol) -> Int? {
+  if not @is_open or @market.knows(symbol) or @market.size() >= @limits.symbols { return none }
+  @market.bytes_to_grow()
+}
+
+// How much the tables would grow, or none if `subscribe` wouldn't add a subscription.
+fn State.bytes_to_subscribe(self, id: ReaderId, symbol: Symbol) -> Int? {
+  if not @is_open or not @readers.has(id) or @unfiltered.has(id) { return none }
+  if @subscriptions.has(id, symbol) or @subscriptions.count_for(id) >= @limits.subscriptions {
+    return none
+  }
+
+  @subscriptions.bytes_to_grow(id, symbol)
+}
+
+fn State.is_any_behind(self) -> Bool { @readers.any((_, reader) => reader.is_behind()) }
 
 // Drops the reader that has been furthest behind since it last caught up, and so holds the most
 // memory. One that keeps up goes last, since a single burst can bring it more updates than a

@@ -1,4 +1,5 @@
 // These tests run the real main on a simulated network and clock.
+import runtime
 import tasks
 import server/scenarios { checkpoint, close, connect_to, send_sigterm, wait, write_bytes }
 import ./reader { Reader }
@@ -609,5 +610,16 @@ test "no tick is missed or counted twice when subscribers race the publishers" {
         and volume_in(latest) == 202
         and latest.contains("halt A\n")
     }
+  })
+}
+
+test "with no memory, a new symbol and a subscription are refused, and known symbols carry on" {
+  with_server(() => {
+    join_with("reader", "unsubscribe A\ncredit 9\n")
+    for publisher in ["first", "second"] { publish("trade A 1 1\n", publisher) }
+    runtime.simulate_memory_shortage(true)
+    expect last_words("first", "halt A\nhalt B\n") == "error too many symbols, accepted 2\n"
+    expect send("second", "resume A\nsync\n") == "accepted 2\n"
+    expect last_words("reader", "subscribe A\n") == "error server full\n"
   })
 }

@@ -1,7 +1,10 @@
 // Every symbol that has been published, with the totals that its next snapshot will show.
 import ./digest { joined, period_in, period_of }
+import ./doubling { slots_to_grow }
 import ./tick { Symbol, Tick }
 import ./update { Totals }
+
+const bytes_per_slot = 40
 
 // The totals are boxed so that doubling the table takes little time, and little memory at once.
 pub type Market { by_symbol: Map<Symbol, Box<Totals>> = Map() }
@@ -9,6 +12,9 @@ pub type Market { by_symbol: Map<Symbol, Box<Totals>> = Map() }
 pub fn Market.new() -> Market { Market {} }
 
 pub fn Market.size(self) -> Size { @by_symbol.size }
+
+// What its table takes for one more symbol.
+pub fn Market.bytes_to_grow(self) -> Int { slots_to_grow(@by_symbol.size) * bytes_per_slot }
 
 pub fn Market.knows(self, symbol: Symbol) -> Bool { @by_symbol.has(symbol) }
 

@@ -1,7 +1,11 @@
-// When memory is short, it's the slowest readers who give way, and never the publisher.
+// When memory is short, it's the slowest readers who give way. Only after that is a new symbol or
+// a subscription refused.
+import runtime
 import tasks
 import server/config
-import ./feed { Feed }
+import ./feed { Feed, ReaderId, Scope }
+import ./pacing
+import ./tick { Symbol }
 
 // A little over what one update takes in an outbox or a backlog.
 const bytes_per_update = 256
@@ -36,14 +40,14 @@ pub fn make_room_for_tick() {
 }
 
 // Returns false if there's no room, even after departed readers have given theirs back.
-pub fn make_room_for_reader() -> Bool {
+pub fn make_room_for_reader(scope: Scope) -> Bool {
   // It frees as much as its halts will take, or readers that keep rejoining would fill the memory.
-  var owed = Feed.halted_count()
+  var owed = first_updates(scope)
   while owed > 0 and Feed.has_leftovers() and tasks.yield_now() {
     owed -= Feed.free_some_leftovers(owed)
   }
 
-  while not has_room_for_reader() {
+  while not has_room_for_reader(scope) {
     if not Feed.has_leftovers() or Feed.is_closed() or tasks.sleep(10ms) is not :woke {
       return false
     }
@@ -52,18 +56,74 @@ pub fn make_room_for_reader() -> Bool {
   true
 }
 
-fn has_room_for_reader() -> Bool {
+fn first_updates(scope: Scope) -> Size {
+  if scope is :every_symbol { Feed.halted_count() } else { 0 }
+}
+
+fn has_room_for_reader(scope: Scope) -> Bool {
   // The room has to cover the halts that the reader will start with, as well as all that waits.
   claim if result { config.has_memory_for_growth returned true }
   claim before config.has_memory_for_growth(bytes) {
     last Feed.total_lag returned lag
-      and last Feed.halted_count returned halts
-      and bytes >= (lag + halts) * bytes_per_update
+      and bytes >= lag * bytes_per_update
+      and (scope is :subscribed
+        or (last Feed.halted_count returned halts and bytes >= (lag + halts) * bytes_per_update))
   }
 
-  has_room_for(Feed.total_lag() + Feed.halted_count())
+  has_room_for(Feed.total_lag() + first_updates(scope))
 }
 
 fn has_room_for(updates: Int) -> Bool {
   updates.checked_mul(bytes_per_update) is some(bytes) and config.has_memory_for_growth(bytes)
+}
+
+// Returns false if the symbol is new, and there's no room for it. Symbols are never forgotten, so
+// they stop early enough to leave room for some subscriptions.
+pub fn make_room_for_symbol(symbol: Symbol) -> Bool {
+  make_room(() => {
+    bytes = Feed.bytes_to_add_symbol(symbol) else return true
+    has_room_to_keep(bytes, bytes_for_a_burst() * 3 / 2)
+  })
+}
+
+// Returns false if the subscription is new, and there's no room for it.
+pub fn make_room_for_subscription(id: ReaderId, symbol: Symbol) -> Bool {
+  make_room(() => {
+    bytes = Feed.bytes_to_subscribe(id, symbol) else return true
+    has_room_to_keep(bytes, bytes_for_a_burst())
+  })
+}
+
+// Refusing a reader whose first line subscribes would refuse that subscription too.
+pub fn make_room_for_subscriber() {
+  _ = make_room(() => Feed.is_closed() or has_room_for_reader(:subscribed))
+}
+
+// Drops the readers that are behind, slowest first, until there's room. Returns false if that isn't
+// enough. Other tasks run meanwhile, so what's needed may change.
+fn make_room(has_room: fn() -> Bool) -> Bool {
+  while not has_room() {
+    if not Feed.has_leftovers() {
+      if not Feed.is_any_behind() { return false }
+      _ = Feed.drop_slowest()
+    }
+
+    _ = Feed.free_some_leftovers(Size.largest())
+    _ = tasks.yield_now()  // A task is only canceled once it has no more need of room.
+  }
+
+  true
+}
+
+// Dropping readers can't win back what symbols and subscriptions keep. So they leave some memory
+// spare, or the next burst would pass for a shortage, and cost us the readers that keep up.
+fn has_room_to_keep(bytes: Int, spare: Int) -> Bool {
+  total = max(i128(Feed.total_lag()) * bytes_per_update, spare) + bytes
+  Int.of(total) is some(needed) and config.has_memory_for_growth(needed)
+}
+
+// This covers a round's updates and their room to double, unless the server is very small.
+fn bytes_for_a_burst() -> Int {
+  bytes = 2 * pacing.updates_per_round * bytes_per_update
+  if runtime.read(:memory_limit) is some(limit) { min(bytes, limit / 8) } else { bytes }
 }

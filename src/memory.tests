@@ -1,6 +1,3 @@
-import runtime
-import ./feed { ReaderId }
-
 with Feed = feed.new()
 
 // Each of these readers has 9,000 updates waiting, which take three steps to free.
@@ -45,11 +42,14 @@ test "a new reader waits for a departed one's memory, and is refused only if tha
   is_enough = each(false, true)
   for id in stall_readers(1) { Feed.leave(id) }
   runtime.simulate_memory_shortage(true)
-  (has_room, _) = tasks.all(make_room_for_reader, () => {
-    _ = tasks.sleep(1s)
-    while Feed.has_leftovers() { _ = Feed.free_some_leftovers(Size.largest()) }
-    runtime.simulate_memory_shortage(not is_enough)
-  })
+  (has_room, _) = tasks.all(
+    () => make_room_for_reader(:every_symbol),
+    () => {
+      _ = tasks.sleep(1s)
+      while Feed.has_leftovers() { _ = Feed.free_some_leftovers(Size.largest()) }
+      runtime.simulate_memory_shortage(not is_enough)
+    },
+  )
 
   expect has_room == is_enough
 }
@@ -58,7 +58,7 @@ test "readers that keep rejoining don't pile up the halts that they leave behind
   for i in 0..5000 { Feed.publish("S{i}", :halt) }
   Feed.leave(Feed.join(:every_symbol))
   expect Feed.has_leftovers()
-  expect make_room_for_reader() and not Feed.has_leftovers()
+  expect make_room_for_reader(:every_symbol) and not Feed.has_leftovers()
 }
 
 test "nobody is dropped to make room for a tick that a shutdown will refuse" {
@@ -67,4 +67,43 @@ test "nobody is dropped to make room for a tick that a shutdown will refuse" {
   Feed.close()
   make_room_for_tick()
   expect Feed.reader_count() == 1
+}
+
+type Addition = symbol | subscription | subscriber
+
+test "nothing new is refused until the readers that are behind have been dropped and freed" {
+  _ = stall_readers(2)
+  fast = Feed.join(:subscribed)
+  Feed.grant(fast, 10)
+  Feed.subscribe(fast, "A")
+  runtime.simulate_memory_shortage(true)
+  has_room = match each(Addition.all) {
+    :symbol => make_room_for_symbol("B")
+    :subscription => make_room_for_subscription(fast, "B")
+    :subscriber => {
+      make_room_for_subscriber()
+      make_room_for_reader(:subscribed)
+    }
+  }
+
+  expect not has_room and not Feed.has_leftovers() and Feed.reader_count() == 1
+  expect Feed.take_output(fast, max_count: 10).size == 2
+}
+
+test "no more readers are dropped than it takes to make room" {
+  _ = stall_readers(3)
+  expect make_room(() => Feed.reader_count() < 3 and not Feed.has_leftovers())
+  expect Feed.reader_count() == 2
+}
+
+test "a known symbol or a subscription that adds nothing needs no room, and drops nobody" {
+  stalled = stall_readers(1)[0]
+  subscriber = Feed.join(:subscribed)
+  Feed.subscribe(subscriber, "B")
+  runtime.simulate_memory_shortage(true)
+  expect make_room_for_symbol("A")
+  expect make_room_for_subscription(subscriber, "B") and make_room_for_subscription(stalled, "C")
+  Feed.close()
+  expect make_room_for_symbol("C") and make_room_for_subscription(subscriber, "C")
+  expect Feed.reader_count() == 2
 }

@@ -13,7 +13,7 @@ pub const ticks_per_round = 2000
 
 // A tick makes an update for each reader that wants it, so with over ten of those a round has fewer
 // ticks.
-const updates_per_round = 20_000
+pub const updates_per_round = 20_000
 
 pub shared port Pace = Allowance { spend, renew }
 

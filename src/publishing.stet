@@ -24,6 +24,8 @@ pub fn handle_connection(edit connection: listener.Connection) {
       and Feed.publish.calls.size < memory.make_room_for_tick.calls.size
   }
 
+  claim before Feed.publish(symbol, _) { last memory.make_room_for_symbol(symbol) returned true }
+
   // Nothing is published after a refusal, so `accepted` tells a publisher where to start again.
   claim before Feed.publish(_, _) { refuse never called and Feed.publish never failed }
 
@@ -53,6 +55,10 @@ pub fn handle_connection(edit connection: listener.Connection) {
         // Only a shutdown cancels.
         pacing.wait_for_turn(symbol) catch _ {
           return refuse(edit connection, "shutting down", accepted)
+        }
+
+        if not memory.make_room_for_symbol(symbol) {
+          return refuse(edit connection, "too many symbols", accepted)
         }
 
         memory.make_room_for_tick()

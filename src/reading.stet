@@ -19,6 +19,8 @@ const max_turn_size = 256 << 10
 // turn, a reader that keeps up could fill its outbox just by subscribing.
 const max_changes_per_turn = 200
 
+data NoRoomToSubscribe {}
+
 unique type Membership { id: ReaderId } cleanup Feed.leave(id)
 
 // How a shutdown ends for a reader that has joined.
@@ -37,6 +39,7 @@ pub fn handle_connection(edit connection: listener.Connection) {
       TooMuchCredit(_) => send(edit connection, "error too much credit\n")
       GetsEverySymbol(_) => send(edit connection, "error already gets every symbol\n")
       TooManySubscriptions(_) => send(edit connection, "error too many subscriptions\n")
+      NoRoomToSubscribe(_) => send(edit connection, "error server full\n")
       Dropped(_) => {
         Log.line("dropped a reader that was too far behind")
         send(edit connection, "error too far behind\n")
@@ -95,11 +98,18 @@ fn serve(edit connection: listener.Connection) -> Outcome {
   connection.mark_idle()
   first_command = wire.parse_reader_line(shutdown.read_line(edit connection))
   scope: Scope = if first_command is :credit(_) { :every_symbol } else { :subscribed }
-  has_room = memory.make_room_for_reader()
+  if first_command is :subscribe(_) { memory.make_room_for_subscriber() }
+  has_room = memory.make_room_for_reader(scope)
   if Feed.is_closed() { fail EndReason.draining }
   if not has_room { fail EndReason.full }
   membership = Membership { id: Feed.join(scope) }
-  carry_out(membership.id, first_command)
+
+  // The first line takes effect before `ready` is sent, since ticks may come during the send.
+  carry_out(membership.id, first_command) catch e {
+    send(edit connection, "ready\n")
+    fail e
+  }
+
   (id, socket, unread) = (membership.id, connection.socket, copy connection.buffered())
   connection.skip(unread.size)
   send(edit connection, "ready\n")
@@ -201,6 +211,7 @@ fn carry_out(id: ReaderId, command: ReaderCommand) {
     :credit(credit) => if not shutdown.is_time_up() { Feed.grant(id, credit) }
     :subscribe(symbol) => {
       shutdown.close_feed_if_stopping()
+      if not memory.make_room_for_subscription(id, symbol) { fail NoRoomToSubscribe {} }
       Feed.subscribe(id, symbol)
     }
     :unsubscribe(symbol) => {

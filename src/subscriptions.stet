@@ -1,7 +1,10 @@
 // Who has subscribed to what. It's kept both ways, so that a tick only visits its own subscribers,
 // and a departure only its own symbols.
+import ./doubling { slots_to_grow }
 import ./feed { ReaderId }
 import ./tick { Symbol }
+
+const bytes_per_slot = 60  // in `by_symbol`, whose slots are the largest
 
 pub type Subscriptions {
   by_reader: Map<ReaderId, Set<Symbol>> = Map(),
@@ -27,6 +30,13 @@ pub fn Subscriptions.has(self, id: ReaderId, symbol: Symbol) -> Bool {
 }
 
 pub fn Subscriptions.count_for(self, id: ReaderId) -> Size { @by_reader.get(id)?.size else 0 }
+
+// What the tables take for one more subscription of this reader's.
+pub fn Subscriptions.bytes_to_grow(self, id: ReaderId, symbol: Symbol) -> Int {
+  shared_slots = if @by_symbol.has(symbol) { 0 } else { slots_to_grow(@by_symbol.size) }
+  slots = shared_slots + slots_to_grow(@count_for(id))
+  slots.checked_mul(bytes_per_slot) else panic("half of these slots are in memory")
+}
 
 // These may include readers that have departed.
 pub fn Subscriptions.readers_of(self, symbol: Symbol) -> read Set<ReaderId>? {
