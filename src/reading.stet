@@ -216,6 +216,7 @@ fn carry_out(id: ReaderId, command: ReaderCommand) {
     }
     :unsubscribe(symbol) => {
       shutdown.close_feed_if_stopping()
+      memory.make_room_for_tick()  // Like a tick, this adds an update and can't be refused.
       Feed.unsubscribe(id, symbol)
     }
   }

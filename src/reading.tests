@@ -81,9 +81,9 @@ test "a stuck reader is dropped first, then a stalled subscriber, and last a rea
 }
 
 // Otherwise a reader that keeps up would lose ground in each round, until its outbox was full.
-test "one turn can send a whole round of the longest ticks" {
+test "one turn can send a whole round of the longest ticks, and of snapshots" {
   price: Price = -92233720368.54775807
   tick = each(Tick.quote(price, price), Tick.trade(price, Int.max_value()))
   line = wire.format_messages([Message { symbol: "A".repeat(32), update: :single(tick) }])
-  expect pacing.ticks_per_round * line.size < max_turn_size
+  expect pacing.ticks_per_round * line.size + max_changes_per_turn * 400 < max_turn_size
 }

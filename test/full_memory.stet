@@ -1,0 +1,82 @@
+// Fills the built server's memory with symbols and subscriptions.
+import tasks
+import ./clients {
+  Client, connect, ensure, join, join_with, publish, publishers_port, repeat_lines, with_server,
+}
+
+fn main() {
+  with_server("64M", symbols_are_refused_once_stalled_readers_have_gone)
+  with_server("64M", subscriptions_are_refused_until_others_have_left)
+  with_server("64M", unsubscribing_with_no_credit_cannot_exhaust_memory)
+}
+
+fn symbols_are_refused_once_stalled_readers_have_gone() {
+  var stalled = [join(0), join_with("subscribe S0\n")]
+  var fast = join(1_000_000), publisher = connect(publishers_port()), count = 0
+  loop {
+    publisher.send(repeat_lines(1000, i => "trade S{count + i} 1 1") + "sync\n")
+    reply = publisher.next_line()
+    accepted = reply.words().list().last()?.to_int() else panic("no count")
+    ticks = repeat_lines(accepted - count, i => "trade S{count + i} 1 1")
+    ensure(fast.lines.read_exact(ticks.size) == ticks.bytes, "the fast reader missed a tick")
+    if reply == "error too many symbols, accepted {accepted}\n" { break }
+    count += 1000
+    ensure(reply == "accepted {count}\n", "the reply to the publisher")
+  }
+
+  ensure(count > 100_000, "a symbol was refused by a server with room for it")
+  for edit reader in stalled {
+    ensure(reader.next_line() == "error too far behind\n", "a stalled reader wasn't told")
+  }
+
+  burst = "trade S0 1 1\n".repeat(10_000)
+  publish(burst, "accepted 10000\n")
+  ensure(fast.lines.read_exact(burst.size) == burst.bytes, "a known symbol didn't carry on")
+  var late = join_with("subscribe S0\ncredit 1\n")
+  ensure(late.next_line() == "snapshot S0 volume=10001 last=1 high=1 low=1\n", "a late snapshot")
+}
+
+const symbols_each = 5000
+
+// Adds subscribers with symbols of their own until one is refused, and returns the others. They
+// have caught up, and have no credit left.
+fn fill_with_subscribers(prefix: Str) -> List<Client> {
+  var readers = List<Client>()
+  loop {
+    lines = repeat_lines(symbols_each, i => "subscribe {prefix}{readers.size}.{i}")
+    var reader = join_with("unsubscribe A\ncredit {symbols_each}\n{lines}")
+    for _ in 0..symbols_each {
+      line = reader.next_line()
+      if line == "error server full\n" { return readers }
+      ensure(line.starts_with("snapshot "), "the reply to a subscription")
+    }
+
+    readers.push(reader)
+  }
+}
+
+fn subscriptions_are_refused_until_others_have_left() {
+  var stalled = join_with("subscribe A\n"), readers = fill_with_subscribers("A")
+  ensure(stalled.next_line() == "error too far behind\n", "a stalled reader wasn't told")
+  count = readers.size
+  ensure(count >= 10, "a subscription was refused by a server with room for it")
+  readers.clear()
+  _ = tasks.sleep(100ms)
+  ensure(fill_with_subscribers("B").size >= count - 1, "departed subscribers kept their memory")
+}
+
+// Each of these subscriptions turns into a waiting update, which takes more memory than it did.
+fn unsubscribing_with_no_credit_cannot_exhaust_memory() {
+  var readers = fill_with_subscribers("A")
+  for number, edit reader in readers {
+    reader.send(repeat_lines(symbols_each, i => "unsubscribe A{number}.{i}"))
+  }
+
+  _ = tasks.sleep(1s)
+  for number, edit reader in readers {
+    reader.send("credit 1\n")
+    line = reader.next_line()
+    is_told = line == "unsubscribed A{number}.0\n" or line == "error too far behind\n"
+    ensure(is_told, "a reader that unsubscribed was cut off")
+  }
+}
