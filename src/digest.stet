@@ -116,6 +116,7 @@ pub spec fn is_halted(symbol: Symbol, messages: [Message]) -> Bool {
 
 // Whether both give the same volume, highs, lows and last prices, and agree on whether it's halted.
 pub spec fn shows_the_same(symbol: Symbol, a: [Message], b: [Message]) -> Bool {
+  opaque
   running_total(updates_for(symbol, a)) == running_total(updates_for(symbol, b))
     and is_halted(symbol, a) == is_halted(symbol, b)
 }
@@ -153,6 +154,54 @@ pub proof fn digest_is_faithful(updates: [Update], level: Price) {
   }
 }
 
+spec fn total_of_ended(ended: [(Period, Update)]) -> Period {
+  last = ended.last() else return no_trading()
+  if last.1 is :snapshot(totals) { return period_in(totals.value) }
+  joined(total_of_ended(ended[..ended.size - 1]), last.0)
+}
+
+// So can the running total.
+proof fn digest_gives_the_total(updates: [Update]) {
+  claim running_total(updates)
+    == joined(total_of_ended(digest(updates).ended), digest(updates).current)
+
+  if updates.last() is some(last) {
+    spec before = digest(updates[..updates.size - 1])
+    digest_gives_the_total(updates[..updates.size - 1])
+    joining_is_associative(total_of_ended(before.ended), before.current, period_of(last))
+  }
+}
+
+pub proof fn equal_digests_show_the_same(symbol: Symbol, a: [Message], b: [Message]) {
+  require digest(updates_for(symbol, a)) == digest(updates_for(symbol, b))
+  claim shows_the_same(symbol, a, b)
+
+  digest_gives_the_total(updates_for(symbol, a))
+  digest_gives_the_total(updates_for(symbol, b))
+  digest_is_faithful(updates_for(symbol, a), 0)
+  digest_is_faithful(updates_for(symbol, b), 0)
+}
+
+// What one more message does to what a screen shows for a symbol.
+proof fn after_one_more(symbol: Symbol, messages: [Message], next: Message) {
+  spec total = running_total(updates_for(symbol, messages))
+  claim running_total(updates_for(symbol, messages + [next]))
+    == if next.symbol != symbol {
+      total
+    } else if next.update is :snapshot(totals) {
+      period_in(totals.value)
+    } else {
+      joined(total, period_of(next.update))
+    }
+
+  claim is_halted(symbol, messages + [next])
+    == if next.symbol == symbol and is_boundary(next.update) {
+      next.update is :single(:halt)
+    } else {
+      is_halted(symbol, messages)
+    }
+}
+
 proof fn joining_is_associative(a: Period, b: Period, c: Period) {
   claim joined(joined(a, b), c) == joined(a, joined(b, c))
 }
@@ -178,4 +227,45 @@ pub proof fn digests_stay_equal(
     last = before.size - 1
     merging_keeps_the_digest(sent + before[..last], after[last], before[last], added)
   }
+}
+
+pub proof fn a_tick_keeps_them_the_same(
+  symbol: Symbol,
+  before: [Message],
+  after: [Message],
+  published: [Message],
+  tick: Message,
+) {
+  require shows_the_same(symbol, before, published)
+  require after == before + [tick] or (after == before and tick.symbol != symbol)
+  claim shows_the_same(symbol, after, published + [tick])
+
+  after_one_more(symbol, before, tick)
+  after_one_more(symbol, published, tick)
+}
+
+// What a subscription starts with.
+pub spec fn opening(symbol: Symbol, totals: Totals, has_halt: Bool) -> [Message] {
+  [Message { symbol, update: :snapshot(Box.of(totals)) }]
+    + if has_halt { [Message { symbol, update: :single(:halt) }] } else { [] }
+}
+
+pub proof fn an_opening_catches_up(
+  symbol: Symbol,
+  totals: Totals,
+  before: [Message],
+  published: [Message],
+  each: Symbol,
+) {
+  require period_in(totals) == running_total(updates_for(symbol, published))
+  require each == symbol or shows_the_same(each, before, published)
+  claim shows_the_same(
+    each,
+    before + opening(symbol, totals, is_halted(symbol, published)),
+    published,
+  )
+
+  spec snapshot = Message { symbol, update: :snapshot(Box.of(totals)) }
+  after_one_more(each, before, snapshot)
+  after_one_more(each, before + [snapshot], Message { symbol, update: :single(:halt) })
 }

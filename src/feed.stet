@@ -1,7 +1,10 @@
 // The state that all connections share. It hands each tick to the readers that want it, and never
 // waits.
 import tasks
-import ./digest { digest, is_halted, period_in, running_total, shows_the_same, updates_for }
+import ./digest {
+  a_tick_keeps_them_the_same, an_opening_catches_up, digest, equal_digests_show_the_same, is_halted,
+  opening, period_in, running_total, shows_the_same, updates_for,
+}
 import ./doubling { Doubling }
 import ./leftovers { Leftovers }
 import ./market { Market }
@@ -165,6 +168,25 @@ spec fn changes_only(id: ReaderId, before: State, after: State) -> Bool {
   }
 }
 
+// Whether every reader gets the same symbols as it did, apart from this reader and this symbol.
+spec fn wants_no_other_change(id: ReaderId, symbol: Symbol, before: State, after: State) -> Bool {
+  every reader: ReaderId {
+    every each: Symbol {
+      (reader == id and each == symbol) or after.wants(reader, each) == before.wants(reader, each)
+    }
+  }
+}
+
+// Whether this reader has been offered these messages, and nothing else has happened to it.
+spec fn was_offered(messages: [Message], before: Reader, after: Reader) -> Bool {
+  after.offered == before.offered + messages
+    and after.grants == before.grants
+    and after.taken == before.taken
+    and after.max_outbox_size == before.max_outbox_size
+    and before.lag() <= after.lag() <= before.lag() + messages.size
+    and keeps_order(before, after)
+}
+
 pub fn new(limits: Limits = Limits {}) -> State { State { limits } }
 
 const output_added = tasks.Notify.new()
@@ -230,6 +252,31 @@ fn State.publish(edit self, symbol: Symbol, tick: Tick)
     max_lag = max(max_lag, offer_to_all(edit @readers, edit @lag_sum, ids, symbol, :single(tick)))
   }
 
+  spec message = Message { symbol, update: :single(tick) }
+  prove every id, before in old @readers {
+    @readers.get(id) is some(after)
+      and if @unfiltered.has(id) or @subscriptions.has(id, symbol) {
+        was_offered([message], before, after)
+      } else {
+        identical(after, before)
+      }
+  }
+
+  prove every id, _ in @readers { (old @readers).has(id) }
+  prove every id, reader in @readers {
+    every each: Symbol {
+      if @subscriptions.has(id, each) { shows_the_same(each, reader.offered, @published) }
+    }
+  } by {
+    a_tick_keeps_them_the_same(
+      each,
+      (old @readers)[id].offered,
+      reader.offered,
+      old @published,
+      message,
+    )
+  }
+
   if max_lag > @limits.lag { @drop_all_over_limit() }
 }
 
@@ -241,8 +288,24 @@ fn offer_to_all(
   symbol: Symbol,
   update: Update,
 ) -> Int {
+  proved require lag_sum == lag_of(readers)
+  claim lag_sum == lag_of(readers) and lag_sum >= old lag_sum
+  claim every id: ReaderId {
+    is_offered_if(ids.has(id), Message { symbol, update }, (old readers).get(id), readers.get(id))
+  }
+
   var max_lag = 0
   for i in 0..ids.size {
+    invariant lag_sum == lag_of(readers) and lag_sum >= old lag_sum
+    invariant every each: ReaderId {
+      is_offered_if(
+        ids.keys()[..i].has(each),
+        Message { symbol, update },
+        (old readers).get(each),
+        readers.get(each),
+      )
+    }
+
     // With no subscribers, both tables are in the same order. Looking each reader up would make a
     // tick about a fifth slower.
     id = ids.key_at(i)
@@ -260,7 +323,18 @@ fn offer_to_all(
   max_lag
 }
 
+spec fn is_offered_if(is_wanted: Bool, message: Message, before: Reader?, after: Reader?) -> Bool {
+  if is_wanted and before is some(was) {
+    after is some(now) and was_offered([message], was, now)
+  } else {
+    identical(after, before)
+  }
+}
+
 fn offer(id: ReaderId, edit reader: Reader, edit lag_sum: Size, symbol: Symbol, update: Update) {
+  claim was_offered([Message { symbol, update }], old reader, reader)
+  claim lag_sum - reader.lag() == old lag_sum - (old reader).lag()
+
   (had_output, lag_before) = (reader.has_output(), reader.lag())
   reader.offer(symbol, update)
   adjust(edit lag_sum, reader.lag() - lag_before)
@@ -270,6 +344,28 @@ fn offer(id: ReaderId, edit reader: Reader, edit lag_sum: Size, symbol: Symbol, 
 // The snapshot is taken in the same call that starts the ticks, so none can fall between them.
 fn State.subscribe(edit self, id: ReaderId, symbol: Symbol)
     fails Dropped | GetsEverySymbol | TooManySubscriptions {
+  spec is_subscriber = (old @readers).has(id) and not (old @unfiltered).has(id)
+  spec is_new = old @is_open and not (old self).wants(id, symbol)
+  claim succeeds
+    == (is_subscriber
+      and (not is_new or (old @subscriptions).count_for(id) < @limits.subscriptions))
+  claim if succeeds and is_new {
+    changes_only(id, old self, self)
+      and wants_no_other_change(id, symbol, old self, self)
+      and if @readers.get(id) is some(after) {
+        @wants(id, symbol)
+          and was_offered(
+            opening(symbol, @market.totals(symbol), is_halted(symbol, @published)),
+            (old @readers)[id],
+            after,
+          )
+      } else {
+        (old @readers)[id].lag() + 2 > @limits.lag
+      }
+  } else {
+    identical(self, old self)
+  }
+
   edit reader = @readers.get(id) else fail Dropped {}
   if @unfiltered.has(id) { fail GetsEverySymbol {} }
   if not @is_open or @subscriptions.has(id, symbol) { return }
@@ -280,10 +376,39 @@ fn State.subscribe(edit self, id: ReaderId, symbol: Symbol)
     offer(id, edit reader, edit @lag_sum, symbol, :single(:halt))
   }
 
+  prove reader.offered
+    == (old @readers)[id].offered
+      + opening(symbol, @market.totals(symbol), is_halted(symbol, @published))
+  prove every each: Symbol {
+    if @subscriptions.has(id, each) { shows_the_same(each, reader.offered, @published) }
+  } by {
+    an_opening_catches_up(
+      symbol,
+      @market.totals(symbol),
+      (old @readers)[id].offered,
+      @published,
+      each,
+    )
+  }
+
   if reader.lag() > @limits.lag { @leave(id) }
 }
 
 fn State.unsubscribe(edit self, id: ReaderId, symbol: Symbol) fails Dropped | GetsEverySymbol {
+  claim succeeds == ((old @readers).has(id) and not (old @unfiltered).has(id))
+  claim if succeeds and old @is_open and (old self).wants(id, symbol) {
+    changes_only(id, old self, self)
+      and wants_no_other_change(id, symbol, old self, self)
+      and if @readers.get(id) is some(after) {
+        not @wants(id, symbol)
+          and was_offered([Message { symbol, update: :unsubscribed }], (old @readers)[id], after)
+      } else {
+        (old @readers)[id].lag() >= @limits.lag
+      }
+  } else {
+    identical(self, old self)
+  }
+
   edit reader = @readers.get(id) else fail Dropped {}
   if @unfiltered.has(id) { fail GetsEverySymbol {} }
   if not @is_open or not @subscriptions.has(id, symbol) { return }
@@ -420,6 +545,12 @@ fn State.join(edit self, scope: Scope) -> ReaderId {
 fn State.leave(edit self, id: ReaderId) {
   claim not @readers.has(id) and changes_only(id, old self, self)
   claim @held() == (old self).held()
+  claim every reader: ReaderId {
+    every symbol: Symbol {
+      (reader == id and (old @unfiltered).has(id))
+        or @wants(reader, symbol) == (old self).wants(reader, symbol)
+    }
+  }
 
   reader = @readers.swap_remove(id) else return
   adjust(edit @lag_sum, -reader.lag())
@@ -504,4 +635,16 @@ fn State.has_taken_all(self, id: ReaderId) -> Bool {
   }
 
   not @is_open and @readers.get(id) is some(reader) and reader.lag() == 0
+}
+
+// The promise from a subscriber's side, about what it has actually taken, merged or not.
+pub proof fn a_subscriber_that_caught_up_has_the_true_totals(
+  state: State,
+  id: ReaderId,
+  symbol: Symbol,
+) {
+  require state.readers.has(id), state.readers[id].lag() == 0, state.subscriptions.has(id, symbol)
+  claim shows_the_same(symbol, state.readers[id].taken, state.published)
+
+  equal_digests_show_the_same(symbol, state.readers[id].taken, state.readers[id].offered)
 }

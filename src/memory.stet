@@ -80,6 +80,15 @@ fn has_room_for(updates: Int) -> Bool {
 // Returns false if the symbol is new, and there's no room for it. Symbols are never forgotten, so
 // they stop early enough to leave room for some subscriptions.
 pub fn make_room_for_symbol(symbol: Symbol) -> Bool {
+  claim result
+    or (last Feed.has_leftovers returned false and last Feed.is_any_behind returned false)
+  claim result or last has_room_to_keep returned false
+  claim before Feed.drop_slowest() {
+    last has_room_to_keep returned false
+      and last Feed.has_leftovers returned false
+      and last Feed.is_any_behind returned true
+  }
+
   make_room(() => {
     bytes = Feed.bytes_to_add_symbol(symbol) else return true
     has_room_to_keep(bytes, bytes_for_a_burst() * 3 / 2)
@@ -88,6 +97,15 @@ pub fn make_room_for_symbol(symbol: Symbol) -> Bool {
 
 // Returns false if the subscription is new, and there's no room for it.
 pub fn make_room_for_subscription(id: ReaderId, symbol: Symbol) -> Bool {
+  claim result
+    or (last Feed.has_leftovers returned false and last Feed.is_any_behind returned false)
+  claim result or last has_room_to_keep returned false
+  claim before Feed.drop_slowest() {
+    last has_room_to_keep returned false
+      and last Feed.has_leftovers returned false
+      and last Feed.is_any_behind returned true
+  }
+
   make_room(() => {
     bytes = Feed.bytes_to_subscribe(id, symbol) else return true
     has_room_to_keep(bytes, bytes_for_a_burst())
@@ -96,6 +114,12 @@ pub fn make_room_for_subscription(id: ReaderId, symbol: Symbol) -> Bool {
 
 // Refusing a reader whose first line subscribes would refuse that subscription too.
 pub fn make_room_for_subscriber() {
+  claim before Feed.drop_slowest() {
+    last has_room_for_reader returned false
+      and last Feed.has_leftovers returned false
+      and last Feed.is_any_behind returned true
+  }
+
   _ = make_room(() => Feed.is_closed() or has_room_for_reader(:subscribed))
 }
 

@@ -82,6 +82,7 @@ fn serve(edit connection: listener.Connection) -> Outcome {
       and joined == id
       and last wire.parse_reader_line returned :subscribe(asked)
       and asked == symbol
+      and last memory.make_room_for_subscription(id, symbol) returned true
   }
 
   claim before Feed.unsubscribe(id, symbol) {

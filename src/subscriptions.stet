@@ -40,6 +40,8 @@ pub fn Subscriptions.bytes_to_grow(self, id: ReaderId, symbol: Symbol) -> Int {
 
 // These may include readers that have departed.
 pub fn Subscriptions.readers_of(self, symbol: Symbol) -> read Set<ReaderId>? {
+  claim every id: ReaderId { @has(id, symbol) == (result is some(ids) and ids.has(id)) }
+
   @by_symbol.get(symbol)
 }
 
