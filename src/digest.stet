@@ -177,7 +177,7 @@ pub proof fn equal_digests_show_the_same(symbol: Symbol, a: [Message], b: [Messa
   claim shows_the_same(symbol, a, b)
 
   digest_gives_the_total(updates_for(symbol, a))
-  digest_gives_the_total(updates_for(symbol, b))
+  digest_gives_the_total(updates_for(symbol, b))  // Both totals come from the one digest.
   digest_is_faithful(updates_for(symbol, a), 0)
   digest_is_faithful(updates_for(symbol, b), 0)
 }
