@@ -497,9 +497,9 @@ fn State.drop_slowest(edit self) -> Bool {
     identical(self, old self)
   }
 
+  if @lag_sum == 0 { return false }  // In a lasting shortage, every tick gets here.
   slowest = @readers.keys().max_by(id => (@readers[id].is_behind(), @readers[id].peak_lag))
     else return false
-  if @readers[slowest].lag() == 0 { return false }
   @leave(slowest)
   true
 }
