@@ -1,6 +1,6 @@
 # Conflating price ticker
 
-A TCP price feed that gives fast readers every tick, and slow readers merged updates that keep the high, the low and the traded volume. Each reader grants credit for as many updates as it can take. When that runs out, each symbol's waiting ticks merge, and when it returns, the symbols take turns. Nothing is saved to disk.
+A TCP price feed that gives fast readers every tick, and slow readers merged updates that keep the high, the low and the traded volume. Each reader grants credit for as many updates as it can take. When that runs out, each symbol's waiting ticks merge, and when it returns, the symbols take turns. A reader gets either every symbol, or just those that it subscribes to, each starting with a snapshot. Nothing is saved to disk.
 
 ## Running it
 
@@ -26,6 +26,23 @@ That prints:
     quote TINY 0.01 0.02
     halt ACME
 
+A subscriber that connects now can choose ACME alone:
+
+    exec 5<>/dev/tcp/127.0.0.1/7001
+    printf '%s\n' 'subscribe ACME' 'credit 10' >&5; head -n 3 <&5
+    printf '%s\n' 'trade TINY 0.02 7' 'resume ACME' 'trade ACME 11 5' sync >&4; head -n 1 <&4
+    echo 'unsubscribe ACME' >&5; head -n 3 <&5
+
+That prints:
+
+    ready
+    snapshot ACME volume=175 last=9.25 high=12.5 low=9.25
+    halt ACME
+    accepted 8
+    resume ACME
+    trade ACME 11 5
+    unsubscribed ACME
+
 ## The protocol
 
 A client's lines have at most 256 bytes, and end in LF or CR LF. A symbol is 1 to 32 printable ASCII characters with no spaces. A price is an exact decimal of up to 8 places, within about ±92 billion. A volume is a whole number from 1 to 2^63 - 1.
@@ -37,10 +54,20 @@ A client's lines have at most 256 bytes, and end in LF or CR LF. A symbol is 1 t
 | `halt SYMBOL`, `resume SYMBOL` | None |
 | `sync` | `accepted N`, the number of ticks accepted on this connection |
 
-A reader sends only `credit N`, which adds to its credit. It may send as many as it likes, even while its socket is full. The first one, which may be 0, joins the feed and is answered with `ready`. After that, each of these lines spends one credit:
+| A reader sends | Effect |
+|-|-|
+| `credit N` | Adds to its credit. N may be 0 |
+| `subscribe SYMBOL` | It gets a snapshot, a `halt` if the symbol is halted, and then the symbol's ticks. Does nothing while it's subscribed |
+| `unsubscribe SYMBOL` | It gets what was already waiting for the symbol, and then `unsubscribed`. Does nothing while it isn't subscribed |
+
+It may send as many as it likes, even while its socket is full. The first one joins the feed, and is answered with `ready`. If that's `credit`, the reader gets every symbol and no snapshots, and either of the other lines gets `error already gets every symbol`. Otherwise it joins with no credit and no symbols.
+
+After `ready`, each of these lines spends one credit:
 
 - A `quote`, `trade`, `halt` or `resume`, in the form above.
 - `summary SYMBOL volume=V …`, which stands for two or more quotes and trades. If it has trades, it goes on with `last=`, `high=` and `low=`. If it has quotes, it goes on with `bid_last=`, `bid_high=`, `bid_low=`, `ask_last=`, `ask_high=` and `ask_low=`. It can take up to 400 bytes.
+- `snapshot SYMBOL volume=V …`, with a summary's fields, for all of the symbol's quotes and trades since the server started. V can pass 2^63 - 1. With nothing to cover, it's `snapshot SYMBOL volume=0`.
+- `unsubscribed SYMBOL`.
 
 On either port, the server closes the connection after a line of `error REASON`. NOTES.md has the limits. A connection can also end with no such line:
 
@@ -50,7 +77,7 @@ On either port, the server closes the connection after a line of `error REASON`.
 
 ## Stopping it
 
-At SIGTERM, no more ticks are accepted and no more readers join. Readers that have joined get up to 5 s to catch up, and can still grant credit. Each client's last line needs no credit:
+At SIGTERM, no more ticks are accepted and no more readers join. Readers that have joined get up to 5 s to catch up, and can still grant credit. A subscriber's `subscribe` or `unsubscribe` is ignored. Each client's last line needs no credit:
 
 | Client | Last line | When |
 |-|-|-|
@@ -65,20 +92,23 @@ A client whose socket is still full after about 7.5 s is cut off with no last li
 
 Proved, of the updates that are handed to a reader's connection:
 
-- Once a reader has caught up, each symbol's volumes add up exactly to what was published since it joined.
-- It gets each symbol's halts and resumes in order, as messages of their own. Between any two, it gets the same volume as was published there, and the same high, low and last trade, bid and ask.
+- Once a reader has caught up, each symbol's volumes add up exactly to what was published since it joined, or for a subscriber, during its subscriptions.
+- While a subscriber is subscribed and caught up, its latest snapshot and the updates after it give exactly the symbol's volume, highs, lows and last prices since the server started, and whether it's halted.
+- A tick that's accepted while a subscriber isn't subscribed to its symbol leaves that subscriber exactly as it was. Subscribing adds only a snapshot and any halt, and unsubscribing only `unsubscribed`. Repeating either, or doing it once the feed has closed, changes nothing.
+- It gets each symbol's halts, resumes, snapshots and `unsubscribed` lines in order, as messages of their own. Between any two, it gets the same volume as was published there, and the same high, low and last trade, bid and ask.
 - It never gets more updates than it gave credit for, and nothing waits while it has credit and room in its outbox. A tick that arrives then goes out unmerged, after those before it.
 - While a symbol waits, no other symbol is sent twice, whatever is published, granted or read meanwhile. Its turn comes within one credit for each symbol that's waiting. Updates that were already in the outbox still arrive first.
-- An accepted tick is offered once to every reader. Only one that's already at the limit on lag can be dropped instead.
-- A new reader starts with one halt for each symbol whose last halt had no resume after it, and with nothing else.
-- A reader that joins, grants credit, takes its updates, leaves or is dropped leaves every other reader exactly as it was. One is dropped to free memory only after a check of memory has failed, and the feed has said that no departed reader's updates remain. It's the one that has been furthest behind since it last caught up, and never one with nothing waiting.
-- However many readers leave or are dropped, no one step of the feed frees more than 4,000 of their updates.
-- Once the feed has closed for a shutdown, it accepts no tick. It only says that a reader has taken everything if it has closed, and what that reader took has all the volumes, highs, lows and halts since it joined.
-- No index, lookup or sum in this code fails, apart from counters that would take centuries to overflow. That the total of waiting updates is under 2^56 is checked at run time.
+- An accepted tick is offered once to every reader that wants it. Only one that's already at the limit on lag can be dropped instead.
+- A new reader of every symbol starts with one halt for each symbol whose last halt had no resume after it, and with nothing else. A subscriber starts with nothing.
+- A reader that joins, grants credit, subscribes, unsubscribes, takes its updates, leaves or is dropped leaves every other reader exactly as it was. One is dropped to free memory only after a check of memory has failed, and the feed has said that no departed reader's updates remain. Readers whose updates wait for credit, for room in the outbox or for a socket that was reported full go before the others. Among them, it's the one that has been furthest behind since it last caught up, and it's never one with nothing waiting.
+- The check of room for a new symbol or subscription only fails after the feed has said that no reader is behind, and that departed readers have left nothing.
+- However many readers leave or are dropped, no one step of the feed frees more than 4,000 of their updates and subscriptions.
+- Once the feed has closed for a shutdown, it accepts no tick. It only says that a reader has taken everything if it has closed, and what that reader took has all the volumes, highs, lows and halts since it joined, or during its subscriptions.
+- No index, lookup or sum in this code fails, apart from counters that would take centuries to overflow. That the total of waiting updates is under 2^56, and that a symbol's total volume and a table's size in bytes don't overflow, is checked at run time.
 
 Proved, of the connections:
 
-- A reader joins only after a check of memory has passed and the feed was found open, and leaves the feed when its connection ends. Its connection takes only its own updates, and grants only the credit that was read from its lines.
+- A reader joins only after a check of memory has passed and the feed was found open, and leaves the feed when its connection ends. Its connection takes only its own updates, and only grants, subscribes and unsubscribes as was read from its lines.
 - A tick is published at most once, as it was parsed, and none is published after a refused line. The count for a refusal's line, or for a shutdown's on a connection that was being served, is that of its ticks that the feed accepted.
 - A joined reader's connection only counts it as having missed nothing if the feed has said that it has taken everything.
 
@@ -87,12 +117,15 @@ The proofs stop at the parser on the way in, and at the outbox on the way out. T
 - Reading and writing lines, that each good line is acted on, that credit counts as soon as it arrives, the count in the reply to `sync`, and that what's taken from an outbox reaches the socket.
 - That an outbox is emptied in time, so that a reader that keeps up gets every tick. It depends on waking the connection and on the order in which tasks run, and is tested with up to 200 publishers that burst at once. A reader that takes lines more slowly than a long burst brings them does get summaries, whatever its credit.
 - That busy publishers take turns, and that a stuck reader holds nobody up. The feed does pause as a slow reader's tables grow, for up to about 0.2 s near the limit on lag.
-- That departed readers' updates do get freed, and that everyone is served between the steps.
+- That departed readers' updates and subscriptions do get freed, and that everyone is served between the steps. The table of all subscribed symbols grows and shrinks in one step, which took up to 0.2 s with 4 million of them.
+- That readers that don't want a tick don't slow it down.
 - That a reader over the limit on lag is dropped, that the checks of memory leave enough room, and that a reader that keeps up isn't dropped in place of one that doesn't.
 - The sizes of the limits, the timeouts, and how a connection ends.
 - That a signal closes the feed, a shutdown's timing, the words of its last lines, and that a reader that has caught up isn't told that it lost updates. That the exit is within 10 s even with gigabytes waiting was only tried by hand.
 
-It runs on one core, and each reader, fast or slow, adds 0.1 to 0.25 µs to a tick. With 5,000 symbols, that came to about 3 million ticks a second for one reader, and 60,000 for a hundred.
+It runs on one core, and each reader that wants a tick, fast or slow, adds 0.1 to 0.25 µs to it. With 5,000 symbols, that came to nearly 3 million ticks a second for one reader of every symbol, 60,000 for a hundred, and about 2 million for 500 stalled subscribers with 20 symbols each.
+
+A known symbol takes about 200 bytes for good, and a subscription up to about 350. Only 70% of the memory limit is used for data, so allow about 600 MB for 2,000,000 symbols, besides what the readers need.
 
 Serving many readers at once takes time. When 500 readers, each with 5,000 symbols waiting, all granted ample credit together, a publisher waited 1.6 s.
 
@@ -100,9 +133,10 @@ Serving many readers at once takes time. When 500 readers, each with 5,000 symbo
 
 - src/tick.stet and src/update.stet have the ticks, and how they merge.
 - src/backlog.stet has a reader's waiting updates, and src/reader.stet its credit. src/doubling.stet says when their tables grow.
-- src/feed.stet hands ticks to all readers, and src/memory.stet decides when the slowest must go. src/leftovers.stet holds departed readers' updates until they're freed.
+- src/market.stet has each symbol's totals, and src/subscriptions.stet who wants which symbol.
+- src/feed.stet hands ticks to the readers that want them, and src/memory.stet decides when the slowest must go. src/leftovers.stet holds departed readers' updates until they're freed.
 - src/pacing.stet makes publishers take turns, with each other and with the readers.
 - src/shutdown.stet closes the feed at a signal, and has a shutdown's time limits.
 - src/digest.stet says what updates mean, for the claims.
 - src/wire.stet has the lines, and src/publishing.stet and src/reading.stet the connections.
-- src/main.tests runs the server on a simulated network, src/reading.tests looks inside its feed, and the scripts in test/ run the real build at its limits. They need about 6 GB of memory.
+- src/main.tests runs the server on a simulated network, src/reading.tests looks inside its feed, and the scripts in test/ run the real build at its limits. They need about 7 GB of memory.
