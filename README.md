@@ -123,7 +123,7 @@ The proofs stop at the parser on the way in, and at the outbox on the way out. T
 - The sizes of the limits, the timeouts, and how a connection ends.
 - That a signal closes the feed, a shutdown's timing, the words of its last lines, and that a reader that has caught up isn't told that it lost updates. That the exit is within 10 s even with gigabytes waiting was only tried by hand.
 
-It runs on one core, and each reader that wants a tick, fast or slow, adds 0.1 to 0.25 µs to it. With 5,000 symbols, that came to nearly 3 million ticks a second for one reader of every symbol, 60,000 for a hundred, and about 2 million for 500 stalled subscribers with 20 symbols each.
+It runs on one core, and each reader that wants a tick, fast or slow, adds 0.1 to 0.3 µs to it. With 5,000 symbols, that came to about 2.5 million ticks a second for one reader of every symbol, 45,000 for a hundred, and 1.6 million for 500 stalled subscribers with 20 symbols each.
 
 A known symbol takes about 200 bytes for good, and a subscription up to about 350. Only 70% of the memory limit is used for data, so allow about 600 MB for 2,000,000 symbols, besides what the readers need.
 
