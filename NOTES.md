@@ -1,7 +1,8 @@
 # Notes
 
 ## Open questions
-- Is a reader that has credit and keeps reading "behind" while a burst is on its way to it? We take it that it isn't, because of rule 6, so a new symbol or a subscription is refused before such a reader is dropped.
+- A `newday`'s snapshot is to be a subscriber's "next update" for the symbol. What if earlier updates still wait for it? We send those first, since dropping them would break rules 1 to 3, and sending them afterward would break rule 11.
+- Should a `halt` follow a `newday`'s snapshot if the symbol is halted? We send one, which spends a second credit. Without it, the latest snapshot and the updates after it would show a halted symbol as trading, against rule 11.
 
 ## Rules that must always hold
 For a subscriber, rules 1 to 10 are about the ticks that were accepted during each of its subscriptions.
@@ -16,13 +17,16 @@ For a subscriber, rules 1 to 10 are about the ticks that were accepted during ea
 8. Many stalled readers going at once pause my feed for about as long at a stretch as one does.
 9. I'm never dropped for memory that a departed reader has yet to give back.
 10. If I had joined and my last line is exactly `error shutting down`, my volumes, highs, lows and halts cover every tick that was accepted since I joined.
-11. While I'm subscribed and caught up, my latest snapshot and the updates after it give exactly the symbol's volume, highs, lows and last prices since the server started, and whether it's halted. No tick is missed or counted twice, whenever I subscribed.
+11. While I'm subscribed and caught up, my latest snapshot and the updates after it give exactly the symbol's volume, highs, lows and last prices for its trading day, and whether it's halted. No tick is missed or counted twice, whenever I subscribed.
 12. As a subscriber, I never get, or spend credit on, a tick that was accepted while I wasn't subscribed to its symbol, except through a snapshot and its halt.
+13. A snapshot covers exactly the quotes and trades of its symbol's trading day, up to the moment when it was taken, and nothing from an earlier day. That day began at the symbol's latest `newday`, or else when the server started.
+14. A `newday` for one symbol changes no other symbol's totals.
 
 ## Other rules
 - Several publishers may connect. Each one's ticks are taken in order, and busy ones take turns of up to 2,000 ticks, or fewer if those go to over ten readers each, with the readers served in between. Readers that don't want a tick don't slow it down.
 - A reader whose first line is `credit` gets every symbol and no snapshots, so if it reconnects, it starts again from zero. One whose first line is `subscribe` or `unsubscribe` is a subscriber, and joins with no credit and no symbols.
 - Each subscription starts with a snapshot, and then a `halt` if the symbol is halted. It ends with `unsubscribed`, behind whatever was waiting. Both are updates like any other, and nothing merges into or across one.
+- A `newday` is a tick, and is counted and refused as a `resume` is. It reaches subscribers only, as an empty snapshot, and those never merge, even with each other. It counts as two ticks of a publisher's turn.
 - A summary keeps three ranges: those of the trade price, the bid and the ask.
 - A halt or a resume needs credit. It waits behind its own symbol's earlier ticks, and goes out on that symbol's turn.
 - Quotes and trades during a halt are passed on, between the halt and the resume.
@@ -33,11 +37,11 @@ For a subscriber, rules 1 to 10 are about the ticks that were accepted during ea
 - Symbols are case-sensitive. Prices may be zero or negative, are never rounded, and go out without trailing zeros.
 - A trade that would take a summary's volume past 2^63 - 1 starts a new update. Unspent credit past that number is an error.
 - A reader's outbox holds 20,000 updates that its socket hasn't taken yet. Beyond that, its ticks merge even if it has credit.
-- A reader gets `error too far behind` if more than 1,000,000 updates wait for it, which takes that many symbols, halts or changes of subscription. When memory is short (`STET_MEMORY` sets the limit), so does the one that has been furthest behind since it last caught up, and a new reader gets `error server full`. Neither happens until departed readers' memory has been freed, so a new reader may wait for its answer.
-- A reader is behind if updates wait for it because it's out of credit, or its outbox or its socket is full. For memory, those readers are dropped before any that keeps up.
+- A reader gets `error too far behind` if more than 1,000,000 updates wait for it, which takes that many symbols, halts, new days or changes of subscription. When memory is short (`STET_MEMORY` sets the limit), so does the one that has been furthest behind since it last caught up, and a new reader gets `error server full`. Neither happens until departed readers' memory has been freed, so a new reader may wait for its answer.
+- A reader is behind if updates wait for it because it's out of credit, or its outbox or its socket is full. One that has credit and keeps reading isn't, even in a burst. For memory, readers that are behind are dropped before any that keeps up.
 - Each port takes about 2,700 connections for each GB of that limit, if there are enough file descriptors. One more gets `error server full`.
 - A reader may have 100,000 subscriptions at once. One more gets `error too many subscriptions`, and one for which there's no memory gets `error server full`.
-- The server remembers up to 2,000,000 published symbols, and never forgets one. A tick for one more, or for a new one when there's no memory, gets `error too many symbols, accepted N`. Any accepted tick makes its symbol known, even a halt or a resume. Subscribing doesn't.
+- The server remembers up to 2,000,000 published symbols, and never forgets one. A tick for one more, or for a new one when there's no memory, gets `error too many symbols, accepted N`. Any accepted tick makes its symbol known, even a halt, a resume or a `newday`. Subscribing doesn't.
 - No symbol or subscription is refused for memory until the readers that are behind have been dropped, slowest first, and their memory freed. That can include the reader that's subscribing. Subscriptions leave up to 10 MB spare for the readers that keep up, and symbols up to 15 MB.
 - At most 100,000 symbols can be halted at once. One more halt is refused.
 - A publisher's refused line gets `error REASON, accepted N`. The ticks before it stand, and none after it is read. A last line with no line ending isn't published.
