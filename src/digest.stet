@@ -21,7 +21,7 @@ pub spec fn digest(updates: [Update]) -> Digest {
 
 // Nothing may merge into a boundary, or across one.
 pub spec fn is_boundary(update: Update) -> Bool {
-  update is :single(:halt) | :single(:resume) | :snapshot(_) | :unsubscribed
+  update is :single(:halt | :resume | :new_day) | :snapshot(_) | :unsubscribed
 }
 
 pub spec fn no_trading() -> Period { Period { volume: 0, trades: none, bids: none, asks: none } }
@@ -35,7 +35,7 @@ pub spec fn period_of(update: Update) -> Period {
       bids: only(bid),
       asks: only(ask),
     }
-    :single(:halt) | :single(:resume) | :snapshot(_) | :unsubscribed => no_trading()
+    :single(:halt | :resume | :new_day) | :snapshot(_) | :unsubscribed => no_trading()
     :merged(all) => Period {
       volume: all.volume,
       trades: all.trades,
@@ -49,10 +49,11 @@ pub spec fn period_in(totals: Totals) -> Period {
   Period { volume: totals.volume, trades: totals.trades, bids: totals.bids, asks: totals.asks }
 }
 
-// What a screen shows if it starts again at each snapshot, and adds every other update to that.
+// What a screen shows if it starts again at each snapshot or new day, and adds every other update.
 pub spec fn running_total(updates: [Update]) -> Period {
   last = updates.last() else return no_trading()
   if last is :snapshot(totals) { return period_in(totals.value) }
+  if last is :single(:new_day) { return no_trading() }
   joined(running_total(updates[..updates.size - 1]), period_of(last))
 }
 

@@ -242,12 +242,16 @@ fn State.publish(edit self, symbol: Symbol, tick: Tick)
     :halt if @halted.size >= @limits.halted and not @halted.has(symbol) => fail TooManyHalts {}
     :halt => @halted.add(symbol)
     :resume => @halted.swap_remove(symbol)
-    :quote(_, _) | :trade(_, _) => {}
+    :quote(_, _) | :trade(_, _) | :new_day => {}
   }
 
   @market.record(symbol, tick)
   @published = proof_only(@published + [Message { symbol, update: :single(tick) }])
-  var max_lag = offer_to_all(edit @readers, edit @lag_sum, @unfiltered, symbol, :single(tick))
+  var max_lag = 0
+  if tick is not :new_day {
+    max_lag = offer_to_all(edit @readers, edit @lag_sum, @unfiltered, symbol, :single(tick))
+  }
+
   if @subscriptions.readers_of(symbol) is some(ids) {
     max_lag = max(max_lag, offer_to_all(edit @readers, edit @lag_sum, ids, symbol, :single(tick)))
   }

@@ -16,14 +16,15 @@ test "a halt over the limit is refused, and no reader hears of it" {
 }
 
 test "a tick for one symbol too many is refused, and known symbols carry on" {
-  tick = each(Tick.trade(1, 1), Tick.quote(1, 2), Tick.halt, Tick.resume)
+  tick = each(Tick.trade(1, 1), Tick.quote(1, 2), Tick.halt, Tick.resume, Tick.new_day)
   var state = new(Limits { symbols: 1 })
   id = state.join(:every_symbol)
   state.grant(id, 100)
   state.publish("A", tick)
   expect state.publish("B", tick) fails TooManySymbols {}
   state.publish("A", tick)
-  expect state.take_output(id).map(message => message.symbol) == ["A", "A"]
+  expect state.take_output(id).map(message => message.symbol)
+    == if tick is :new_day { [] } else { ["A", "A"] }
   expect not state.halted.has("B")
 }
 
@@ -169,7 +170,7 @@ type Screen { id: ReaderId, scope: Scope, symbols: List<Symbol> = [], model: Mod
 fn PlainFeed.publish(edit self, symbol: Symbol, tick: Tick) {
   @ticks.push(Message { symbol, update: :single(tick) })
   for edit screen in @screens {
-    if screen.scope is :every_symbol or screen.symbols.has(symbol) {
+    if (screen.scope is :every_symbol and tick is not :new_day) or screen.symbols.has(symbol) {
       screen.model.offer(symbol, :single(tick))
     }
   }
@@ -178,7 +179,8 @@ fn PlainFeed.publish(edit self, symbol: Symbol, tick: Tick) {
 fn PlainFeed.subscribe(edit self, at: Int, symbol: Symbol) {
   if @screens[at].symbols.has(symbol) { return }
   history = @ticks.filter(tick => tick.symbol == symbol).map(tick => tick.update)
-  Summary { volume, trades, bids, asks } = sum_up(history)
+  day_start = history.find_last_where(tick => tick is :single(:new_day)) else 0
+  Summary { volume, trades, bids, asks } = sum_up(history[day_start..])
   edit screen = @screens[at]
   screen.symbols.push(symbol)
   screen.model.offer(symbol, :snapshot(Box.of(Totals { volume, trades, bids, asks })))
@@ -194,7 +196,7 @@ fn Screen.unsubscribe(edit self, symbol: Symbol) {
 }
 
 type Name = a | b
-type SmallTick = quote(Price, Price) | trade(Price, u16) | halt | resume
+type SmallTick = quote(Price, Price) | trade(Price, u16) | halt | resume | new_day
 type Few = Int where 0 <= it <= 4
 
 // The first two screens are subscribers, and the third gets every symbol.
@@ -216,6 +218,7 @@ fn SmallTick.to_tick(self) -> Tick {
     :trade(price, volume) => :trade(price, Int(volume) + 1)
     :halt => :halt
     :resume => :resume
+    :new_day => :new_day
   }
 }
 

@@ -433,6 +433,11 @@ test "a reader that hasn't caught up 5 s after the signal is told that updates w
 type Name = a | b | c
 type Ticks = List<(Name, Tick)> where it.size <= 8
 
+fn line_to_publish(symbol: Symbol, tick: Tick) -> Text {
+  if tick is :new_day { return "newday {symbol}\n" }
+  wire.format_messages([Message { symbol, update: :single(tick) }])
+}
+
 // The credit that a reader grants before the signal, and then some whole seconds after it.
 data Grants { early: Few, delay: Few, late: Few }
 
@@ -440,7 +445,10 @@ data Grants { early: Few, delay: Few, late: Few }
 fn last_lines_for(ticks: Ticks, grants: Grants) -> Text {
   var ideal = Reader(20_000)
   ideal.grant(grants.early)
-  for (name, tick) in ticks { ideal.offer(name.name, :single(tick)) }
+  for (name, tick) in ticks {
+    if tick is not :new_day { ideal.offer(name.name, :single(tick)) }
+  }
+
   ideal.grant(grants.late)
   updates = wire.format_messages(ideal.take_output())
   "{updates}error shutting down{if ideal.lag() == 0 { "" } else { ", updates lost" }}\n"
@@ -452,11 +460,7 @@ test "each reader gets what its credit allows in a shutdown, and is told whether
 ) {
   with_server(() => {
     for i, grants in readers { join("reader-{i}", grants.early) }
-    publish(wire.format_messages(ticks.map(((name, tick)) => Message {
-      symbol: name.name,
-      update: :single(tick),
-    })))
-
+    publish(ticks.map(((name, tick)) => line_to_publish(name.name, tick)).join(""))
     took = shut_down(() => tasks.each_index(readers.size, i => {
       wait(1s * (1 + readers[i].delay))
       early = scenarios.write_bytes_until("reader-{i}", "", 200ms, _ => false)
@@ -621,5 +625,100 @@ test "with no memory, a new symbol and a subscription are refused, and known sym
     expect last_words("first", "halt A\nhalt B\n") == "error too many symbols, accepted 2\n"
     expect send("second", "resume A\nsync\n") == "accepted 2\n"
     expect last_words("reader", "subscribe A\n") == "error server full\n"
+  })
+}
+
+test "a snapshot counts from its own symbol's latest new day" {
+  with_server(() => {
+    ticks = "trade A 10 100\nquote A 9 11\ntrade B 7 1\nnewday A\ntrade A 12 5\n"
+    expect send("publisher", "{ticks}sync\n") == "accepted 5\n"
+    connect_to("reader", 9001)
+    expect send("reader", "subscribe A\nsubscribe B\ncredit 5\n").lines() == [
+      "ready",
+      "snapshot A volume=5 last=12 high=12 low=12",
+      "snapshot B volume=1 last=7 high=7 low=7",
+    ]
+  })
+}
+
+test "each new day clears the screens that are subscribed to its symbol" {
+  with_server(() => {
+    connect_to("reader", 9001)
+    expect send("reader", "subscribe A\ncredit 10\n") == "ready\nsnapshot A volume=0\n"
+    publish("trade A 10 5\nnewday A\nnewday B\ntrade A 11 1\nnewday A\nnewday A\n")
+    expect receive("reader").lines() == [
+      "trade A 10 5",
+      "snapshot A volume=0",
+      "trade A 11 1",
+      "snapshot A volume=0",
+      "snapshot A volume=0",
+    ]
+  })
+}
+
+test "a new day's snapshot waits for credit, and the day's ticks merge behind it" {
+  with_server(() => {
+    publish("trade A 10 5\n")
+    connect_to("reader", 9001)
+    expect send("reader", "subscribe A\ncredit 1\n")
+      == "ready\nsnapshot A volume=5 last=10 high=10 low=10\n"
+    publish("newday A\ntrade A 8 1\ntrade A 9 2\n")
+    expect receive("reader") == ""
+    expect send("reader", "credit 5\n")
+      == "snapshot A volume=0\nsummary A volume=3 last=9 high=9 low=8\n"
+  })
+}
+
+test "a slow subscriber gets the rest of the old day before the new day's snapshot" {
+  with_server(() => {
+    publish("trade A 10 5\n")
+    join_with("reader", "subscribe A\n")
+    publish("trade A 50 1\ntrade A 2 2\nhalt A\nresume A\nnewday A\nnewday A\ntrade A 9 4\n")
+    expect send("reader", "credit 10\n").lines() == [
+      "snapshot A volume=5 last=10 high=10 low=10",
+      "summary A volume=3 last=2 high=50 low=2",
+      "halt A",
+      "resume A",
+      "snapshot A volume=0",
+      "snapshot A volume=0",
+      "trade A 9 4",
+    ]
+  })
+}
+
+test "a reader of every symbol sees nothing of a new day, and its ticks merge across one" {
+  with_server(() => {
+    join("fast", 2)
+    join("slow", 0)
+    publish("trade A 10 5\nnewday A\ntrade A 11 1\n")
+    expect receive("fast") == "trade A 10 5\ntrade A 11 1\n"
+    expect send("slow", "credit 5\n") == "summary A volume=6 last=11 high=11 low=10\n"
+  })
+}
+
+test "a halted symbol stays halted on its new day" {
+  with_server(() => {
+    publish("trade A 10 5\nhalt A\nnewday A\n")
+    for reader in ["subscriber", "other"] { connect_to(reader, 9001) }
+    expect send("subscriber", "subscribe A\ncredit 5\n") == "ready\nsnapshot A volume=0\nhalt A\n"
+    expect send("other", "credit 5\n") == "ready\nhalt A\n"
+  })
+}
+
+test "a new day needs one good symbol, and has to come from a publisher" {
+  with_server(() => {
+    expect last_words("first", "newday A\nnewday\n") == "error unknown command, accepted 1\n"
+    expect last_words("second", "newday {"X".repeat(33)}\n") == "error bad symbol, accepted 0\n"
+    expect last_words("third", "newday A B\n") == "error unknown command, accepted 0\n"
+    connect_to("reader", 9001)
+    expect last_words("reader", "newday A\n") == "error unknown command\n"
+  })
+}
+
+test "with no memory, a new day is refused only for a new symbol" {
+  with_server(() => {
+    publish("newday A\n")
+    runtime.simulate_memory_shortage(true)
+    expect last_words("publisher", "newday A\nnewday B\n") == "error too many symbols, accepted 2\n"
   })
 }

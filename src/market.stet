@@ -1,5 +1,5 @@
 // Every symbol that has been published, with the totals that its next snapshot will show.
-import ./digest { joined, period_in, period_of }
+import ./digest { joined, no_trading, period_in, period_of }
 import ./doubling { slots_to_grow }
 import ./tick { Symbol, Tick }
 import ./update { Totals }
@@ -24,7 +24,12 @@ pub fn Market.totals(self, symbol: Symbol) -> Totals {
 
 pub fn Market.record(edit self, symbol: Symbol, tick: Tick) {
   claim period_in(@totals(symbol))
-    == joined(period_in((old self).totals(symbol)), period_of(:single(tick)))
+    == if tick is :new_day {
+      no_trading()
+    } else {
+      joined(period_in((old self).totals(symbol)), period_of(:single(tick)))
+    }
+
   claim every other: Symbol {
     other == symbol or @totals(other) == (old self).totals(other)
   }

@@ -22,3 +22,18 @@ test "a total volume can pass the largest Int" {
   for _ in 0..3 { market.record("A", :trade(1, Int.max_value())) }
   expect "{market.totals("A").volume}" == "27670116110564327421"
 }
+
+test "a new day clears all of its own symbol's totals, and no other's" {
+  var market = Market()
+  for symbol in ["A", "B"] {
+    for tick in [Tick.trade(10, 5), :quote(1, 4)] { market.record(symbol, tick) }
+  }
+
+  before = market.totals("B")
+  for symbol in ["A", "C"] {
+    market.record(symbol, :new_day)
+    expect market.totals(symbol) == Totals {} and market.knows(symbol)
+  }
+
+  expect market.totals("B") == before
+}

@@ -11,4 +11,9 @@ pub type Price = Decimal(8)
 
 pub type Volume = Int where it >= 1
 
-pub type Tick = quote(bid: Price, ask: Price) | trade(price: Price, volume: Volume) | halt | resume
+pub type Tick =
+  | quote(bid: Price, ask: Price)
+  | trade(price: Price, volume: Volume)
+  | halt
+  | resume
+  | new_day  // clears the symbol's totals, and goes to its subscribers as an empty snapshot

@@ -19,8 +19,8 @@ pub data Summary {
   asks: Range? = none,
 }
 
-// All of a symbol's quotes and trades since the server started. Unlike a summary, it can't be split
-// in two when its volume outgrows an Int.
+// All of a symbol's quotes and trades in its trading day. Unlike a summary, it can't be split in
+// two when its volume outgrows an Int.
 pub data Totals {
   volume: i128 = 0,
   trades: Range? = none,
@@ -47,7 +47,7 @@ pub fn merge(earlier: Update, tick: Tick) -> Update? {
   :merged(try summary.including(tick))
 }
 
-// Returns none for a halt or a resume, and for a trade that would make the volume overflow.
+// Returns none for a tick with no prices, and for a trade that would make the volume overflow.
 fn Summary.including(self, tick: Tick) -> Summary? {
   match tick {
     :quote(bid, ask) => Summary { ..self, bids: extended(@bids, bid), asks: extended(@asks, ask) }
@@ -56,7 +56,7 @@ fn Summary.including(self, tick: Tick) -> Summary? {
       volume: try @volume.checked_add(volume),
       trades: extended(@trades, price),
     }
-    :halt | :resume => none
+    :halt | :resume | :new_day => none
   }
 }
 
@@ -71,6 +71,7 @@ pub fn Totals.add(edit self, tick: Tick) {
       @trades = extended(@trades, price)
     }
     :halt | :resume => {}
+    :new_day => self = Totals {}
   }
 }
 

@@ -27,6 +27,7 @@ pub fn parse_publisher_line(line: [u8]) -> PublisherCommand fails BadLine {
       :publish(parse_symbol(symbol), :trade(parse_price(price), parse_volume(volume)))
     ["halt", symbol] => :publish(parse_symbol(symbol), :halt)
     ["resume", symbol] => :publish(parse_symbol(symbol), :resume)
+    ["newday", symbol] => :publish(parse_symbol(symbol), :new_day)
     ["sync"] => :sync
     else => fail BadLine.unknown_command
   }
@@ -70,6 +71,7 @@ pub fn format_messages(messages: [Message]) -> Text {
       :single(:trade(price, volume)) => out.add("trade {symbol} {price_text(price)} {volume}\n")
       :single(:halt) => out.add("halt {symbol}\n")
       :single(:resume) => out.add("resume {symbol}\n")
+      :single(:new_day) => out.add("snapshot {symbol} volume=0\n")
       :merged(summary) => {
         out.add("summary {symbol} volume={summary.volume}")
         end_with_ranges(edit out, summary.trades, summary.bids, summary.asks)

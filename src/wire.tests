@@ -5,6 +5,7 @@ test "each of a publisher's commands is read" {
   expect parse_publisher_line("trade BRK.B 10.5 300") == :publish("BRK.B", :trade(10.5, 300))
   expect parse_publisher_line("halt ACME") == :publish("ACME", :halt)
   expect parse_publisher_line(" resume  ACME ") == :publish("ACME", :resume)
+  expect parse_publisher_line("newday ACME") == :publish("ACME", :new_day)
   expect parse_publisher_line("sync") == :sync
 }
 
@@ -49,10 +50,17 @@ test "a reader may subscribe to one symbol on a line, or unsubscribe" {
   expect parse_reader_line("{verb}{each("", " A B")}") fails :unknown_command
 }
 
-test "a single tick goes out in the form that it came in" (symbol: Symbol, tick: Tick) {
+test "a single tick goes out in the form that it came in, but a new day as a snapshot" (
+  symbol: Symbol,
+  tick: Tick,
+) {
   line = format_messages([Message { symbol, update: :single(tick) }])
   expect line.ends_with("\n")
-  expect parse_publisher_line(line.trim_suffix("\n")) == :publish(symbol, tick)
+  if tick is :new_day {
+    expect line == format_messages([Message { symbol, update: :snapshot(Box.of(Totals {})) }])
+  } else {
+    expect parse_publisher_line(line.trim_suffix("\n")) == :publish(symbol, tick)
+  }
 }
 
 test "a summary leaves out the prices that it doesn't have" {
