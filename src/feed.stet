@@ -254,6 +254,11 @@ fn State.publish(edit self, symbol: Symbol, tick: Tick)
 
   if @subscriptions.readers_of(symbol) is some(ids) {
     max_lag = max(max_lag, offer_to_all(edit @readers, edit @lag_sum, ids, symbol, :single(tick)))
+
+    // A screen starts again at a snapshot, so without this it would show the symbol as trading.
+    if tick is :new_day and @halted.has(symbol) {
+      max_lag = offer_to_all(edit @readers, edit @lag_sum, ids, symbol, :single(:halt))
+    }
   }
 
   spec message = Message { symbol, update: :single(tick) }

@@ -91,6 +91,17 @@ test "a snapshot, its halt and an unsubscribed line each count toward being too 
   expect state.readers.has(id) == (lag == 3)
 }
 
+test "a new day's snapshot and its halt count toward being too far behind, for subscribers only" {
+  lag = each(2..=4)
+  var state = new(Limits { lag, halted: 1 })
+  state.publish("A", :halt)
+  (subscriber, other) = (state.join(:subscribed), state.join(:every_symbol))
+  state.subscribe(subscriber, "A")
+  state.publish("A", :new_day)
+  expect state.readers.has(subscriber) == (lag == 4)
+  expect state.readers[other].lag() == 1
+}
+
 test "a departed subscriber's symbols go on to the others while they're freed" {
   var state = new()
   (leaves, stays) = (state.join(:subscribed), state.join(:subscribed))
@@ -169,24 +180,32 @@ type Screen { id: ReaderId, scope: Scope, symbols: List<Symbol> = [], model: Mod
 
 fn PlainFeed.publish(edit self, symbol: Symbol, tick: Tick) {
   @ticks.push(Message { symbol, update: :single(tick) })
+  repeats_halt = tick is :new_day and @has_halt(symbol)
   for edit screen in @screens {
     if (screen.scope is :every_symbol and tick is not :new_day) or screen.symbols.has(symbol) {
       screen.model.offer(symbol, :single(tick))
+      if repeats_halt { screen.model.offer(symbol, :single(:halt)) }
     }
   }
 }
 
+fn PlainFeed.history(self, symbol: Symbol) -> List<Update> {
+  @ticks.filter(tick => tick.symbol == symbol).map(tick => tick.update)
+}
+
+fn PlainFeed.has_halt(self, symbol: Symbol) -> Bool {
+  @history(symbol).last_where(tick => tick is :single(:halt | :resume)) is some(:single(:halt))
+}
+
 fn PlainFeed.subscribe(edit self, at: Int, symbol: Symbol) {
   if @screens[at].symbols.has(symbol) { return }
-  history = @ticks.filter(tick => tick.symbol == symbol).map(tick => tick.update)
+  history = @history(symbol)
   day_start = history.find_last_where(tick => tick is :single(:new_day)) else 0
   Summary { volume, trades, bids, asks } = sum_up(history[day_start..])
   edit screen = @screens[at]
   screen.symbols.push(symbol)
   screen.model.offer(symbol, :snapshot(Box.of(Totals { volume, trades, bids, asks })))
-  if history.last_where(tick => tick is :single(:halt | :resume)) is some(:single(:halt)) {
-    screen.model.offer(symbol, :single(:halt))
-  }
+  if @has_halt(symbol) { @screens[at].model.offer(symbol, :single(:halt)) }
 }
 
 fn Screen.unsubscribe(edit self, symbol: Symbol) {

@@ -705,6 +705,18 @@ test "a halted symbol stays halted on its new day" {
   })
 }
 
+test "a new day's snapshot is followed by a halt, for as long as the symbol is halted" {
+  with_server(() => {
+    join("other", 10)
+    connect_to("subscriber", 9001)
+    expect send("subscriber", "subscribe A\ncredit 3\n") == "ready\nsnapshot A volume=0\n"
+    publish("halt A\nnewday A\nresume A\nnewday A\n")
+    expect receive("subscriber") == "halt A\nsnapshot A volume=0\n"
+    expect send("subscriber", "credit 10\n") == "halt A\nresume A\nsnapshot A volume=0\n"
+    expect receive("other") == "halt A\nresume A\n"
+  })
+}
+
 test "a new day needs one good symbol, and has to come from a publisher" {
   with_server(() => {
     expect last_words("first", "newday A\nnewday\n") == "error unknown command, accepted 1\n"
