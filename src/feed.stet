@@ -449,9 +449,10 @@ spec fn drops_only_over_limit(before: State, after: State) -> Bool {
 
 fn State.reader_count(self) -> Size { @readers.size }
 
-// How many readers a tick of this symbol has to visit.
-fn State.audience_size(self, symbol: Symbol) -> Size {
-  @unfiltered.size + (@subscriptions.readers_of(symbol)?.size else 0)
+// How many readers this tick has to visit.
+fn State.audience_size(self, symbol: Symbol, tick: Tick) -> Size {
+  subscribers = @subscriptions.readers_of(symbol)?.size else 0
+  if tick is :new_day { subscribers } else { @unfiltered.size + subscribers }
 }
 
 fn State.total_lag(self) -> Size {

@@ -5,7 +5,7 @@ import tasks
 import server/config
 import ./feed { Feed, ReaderId, Scope }
 import ./pacing
-import ./tick { Symbol }
+import ./tick { Symbol, UpdatesPerTick }
 
 // A little over what one update takes in an outbox or a backlog.
 const bytes_per_update = 256
@@ -19,7 +19,7 @@ pub fn free_leftovers_in_background() {
 
 // One tick can make several stalled readers' tables double. There has to be room for that, and not
 // only for the tick.
-pub fn make_room_for_tick() {
+pub fn make_room_for_tick(updates_each: UpdatesPerTick = 1) {
   claim before Feed.drop_slowest() { last has_room_for returned false }
 
   // Nobody is dropped for memory that a departed reader has yet to give back.
@@ -29,10 +29,10 @@ pub fn make_room_for_tick() {
       and after Feed.free_some_leftovers(_) returned _ { has_room_for called }
   }
 
-  // A tick adds one update at most for each reader, so it can go ahead once it has freed more than
-  // that. A large shortage is then made up over many ticks, and not in one long pause.
+  // A tick can go ahead once it has freed more than it could add. A large shortage is then
+  // made up over many ticks, and not in one long pause.
   var freed = 0
-  while not has_room_for(Feed.total_lag()) and freed <= Feed.reader_count() {
+  while not has_room_for(Feed.total_lag()) and freed <= updates_each * Feed.reader_count() {
     if Feed.is_closed() { return }  // The tick will be refused.
     if not Feed.has_leftovers() and not Feed.drop_slowest() { return }
     freed += Feed.free_some_leftovers(Size.largest())

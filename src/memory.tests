@@ -1,3 +1,5 @@
+import ./tick { Tick }
+
 with Feed = feed.new()
 
 // Each of these readers has 9,000 updates waiting, which take three steps to free.
@@ -36,6 +38,18 @@ test "in a shortage, a tick frees more updates than it adds" {
   make_room_for_tick()
   Feed.publish("A", :halt)
   expect Feed.total_lag() < 300 and not Feed.has_leftovers()
+}
+
+test "in a shortage, a halted symbol's new day frees more than it adds" {
+  Feed.publish("A", :halt)
+  for _ in 0..100 { Feed.subscribe(Feed.join(:subscribed), "A") }
+  for _ in 0..8 { Feed.publish("A", :halt) }
+  runtime.simulate_memory_shortage(true)
+  make_room_for_tick(Tick.new_day.max_updates())
+  Feed.publish("A", :new_day)
+
+  // Each reader had ten updates and one subscription.
+  expect Feed.total_lag() + Feed.reader_count() < 1100 and not Feed.has_leftovers()
 }
 
 test "a new reader waits for a departed one's memory, and is refused only if that isn't enough" {

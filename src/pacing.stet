@@ -6,7 +6,7 @@
 import semaphore { Semaphore }
 import tasks
 import ./feed { Feed }
-import ./tick { Symbol }
+import ./tick { Symbol, Tick, UpdatesPerTick }
 
 // A tenth of an outbox, since a connection may need to run more than once to empty it.
 pub const ticks_per_round = 2000
@@ -26,22 +26,23 @@ pub fn new_allowance() -> Allowance { Allowance {} }
 
 pub fn new_line() -> Semaphore { Semaphore.new(1) }
 
-fn Allowance.spend(edit self, audience_size: Size) -> Bool {
-  if @ticks >= ticks_per_round or @updates >= updates_per_round { return false }
-  @ticks += 1
-  @updates += min(audience_size, updates_per_round)
+// A tick that can make two updates for a reader counts as two ticks.
+fn Allowance.spend(edit self, updates_each: UpdatesPerTick, audience_size: Size) -> Bool {
+  if @ticks + updates_each > ticks_per_round or @updates >= updates_per_round { return false }
+  @ticks += updates_each
+  @updates += updates_each * min(audience_size, updates_per_round)
   true
 }
 
 fn Allowance.renew(edit self) { self = Allowance {} }
 
-// Returns when the caller may publish one tick of this symbol.
-pub fn wait_for_turn(symbol: Symbol) fails tasks.CancelReason {
+// Returns when the caller may publish this tick.
+pub fn wait_for_turn(symbol: Symbol, tick: Tick) fails tasks.CancelReason {
   claim never uses Feed except [Feed.audience_size]
 
-  if Pace.spend(Feed.audience_size(symbol)) { return }
+  if Pace.spend(tick.max_updates(), Feed.audience_size(symbol, tick)) { return }
   semaphore.with_permit(Waiting, () => {
-    while not Pace.spend(Feed.audience_size(symbol)) {
+    while not Pace.spend(tick.max_updates(), Feed.audience_size(symbol, tick)) {
       if tasks.sleep(0s) is not :woke { fail tasks.CancelReason.shutdown }
       Pace.renew()
     }

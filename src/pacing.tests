@@ -9,10 +9,10 @@ fn RunLog.all(self) -> List<Int?> { @runs }
 
 with Pace = new_allowance(), Waiting = new_line(), Runs = RunLog {}, Feed = feed.new()
 
-fn publish_at_once(publisher_count: Size, ticks_each: Size) {
+fn publish_at_once(publisher_count: Size, ticks_each: Size, tick: Tick = :trade(1, 1)) {
   tasks.each_index(publisher_count, publisher => {
     for _ in 0..ticks_each {
-      wait_for_turn("A")
+      wait_for_turn("A", tick)
       Runs.add(publisher)
     }
   })
@@ -47,6 +47,33 @@ test "subscribers to other symbols don't shorten a publisher's turn" {
   expect Runs.all()[..2000].all(who => who == 0)
 }
 
+test "readers of every symbol don't shorten a turn of new days" {
+  for _ in 0..500 { _ = Feed.join(:every_symbol) }
+  publish_at_once(2, 1000, :new_day)
+  expect Runs.all()[..1000].all(who => who == 0)
+}
+
+test "a round of a halted symbol's new days brings no more updates than one of trades" {
+  (reader_count, updates_in_a_round) = each((1, 2000), (100, 20_000))
+  Feed.publish("A", :halt)
+  for _ in 0..reader_count { Feed.subscribe(Feed.join(:subscribed), "A") }
+  lag_before = Feed.total_lag()
+  (_, lag_after_a_round) = tasks.all(
+    () => {
+      for _ in 0..updates_in_a_round / reader_count {
+        wait_for_turn("A", :new_day)
+        Feed.publish("A", :new_day)
+      }
+    },
+    () => {
+      while Feed.total_lag() == lag_before and tasks.sleep(0s) is :woke {}
+      Feed.total_lag()
+    },
+  )
+
+  expect lag_after_a_round - lag_before == updates_in_a_round
+}
+
 // Otherwise the updates of readers that are keeping up could pass for a shortage of memory.
 test "about 20,000 updates at most wait for readers to run, however many readers there are" {
   (publisher_count, reader_count) = (each(1, 50), each(1, 10, 11, 333))
@@ -64,7 +91,7 @@ test "about 20,000 updates at most wait for readers to run, however many readers
     () => tasks.map_index(publisher_count, _ => {
       var peak = 0
       for _ in 0..2500 / publisher_count {
-        wait_for_turn("A")
+        wait_for_turn("A", :trade(1, 1))
         Feed.publish("A", :trade(1, 1))
         peak = max(peak, Feed.total_lag())
       }

@@ -53,7 +53,7 @@ pub fn handle_connection(edit connection: listener.Connection) {
     match command {
       :publish(symbol, tick) => {
         // Only a shutdown cancels.
-        pacing.wait_for_turn(symbol) catch _ {
+        pacing.wait_for_turn(symbol, tick) catch _ {
           return refuse(edit connection, "shutting down", accepted)
         }
 
@@ -61,7 +61,7 @@ pub fn handle_connection(edit connection: listener.Connection) {
           return refuse(edit connection, "too many symbols", accepted)
         }
 
-        memory.make_room_for_tick()
+        memory.make_room_for_tick(tick.max_updates())
         Feed.publish(symbol, tick) catch e {
           match e {
             feed.TooManyHalts(_) =>

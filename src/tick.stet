@@ -17,3 +17,10 @@ pub type Tick =
   | halt
   | resume
   | new_day  // clears the symbol's totals, and goes to its subscribers as an empty snapshot
+
+pub type UpdatesPerTick = Int where 1 <= it <= 2
+
+// The most updates that one reader can get for this tick. A new day may bring a halt with it.
+pub fn Tick.max_updates(self) -> UpdatesPerTick {
+  if self is :new_day { 2 } else { 1 }
+}
