@@ -102,6 +102,14 @@ test "a new day's snapshot and its halt count toward being too far behind, for s
   expect state.readers[other].lag() == 1
 }
 
+test "a new day is refused once the feed has closed, and clears nothing" {
+  var state = new()
+  state.publish("A", :trade(1, 5))
+  state.close()
+  expect state.publish("A", :new_day) fails Closed {}
+  expect state.market.totals("A").volume == 5
+}
+
 test "a departed subscriber's symbols go on to the others while they're freed" {
   var state = new()
   (leaves, stays) = (state.join(:subscribed), state.join(:subscribed))

@@ -734,3 +734,24 @@ test "with no memory, a new day is refused only for a new symbol" {
     expect last_words("publisher", "newday A\nnewday B\n") == "error too many symbols, accepted 2\n"
   })
 }
+
+test "subscribers agree on the day's volume and its halt when they race its start" {
+  with_server(() => {
+    publish("trade A 5 1000\nhalt A\n")
+    for i in 0..3 { connect_to("reader-{i}", 9001) }
+    received = simulate(only: [], () => tasks.map_index(4, i => {
+      if i < 2 { return send("reader-{i}", "subscribe A\ncredit {3 * i}\n") }
+      publish("trade A 5 100\nnewday A\ntrade A 5 1\n", "publisher-{i}")
+      ""
+    }))
+
+    volume = volume_in(send("reader-2", "subscribe A\ncredit 1\n"))
+    expect 1 <= volume <= 2  // Only the trades of 1 can come after both new days.
+    for i in 0..2 {
+      everything = received[i] + send("reader-{i}", "credit 100\n")
+      expect everything.split_text("snapshot").last() is some(latest)
+        and volume_in("snapshot{latest}") == volume
+        and latest.count("halt A\n") == 1
+    }
+  })
+}
