@@ -1,6 +1,6 @@
 // What a list of one symbol's updates tells a reader, for claims to compare. Merging is right if it
 // leaves this unchanged. None of it runs, and it mustn't call the code that it judges.
-import ./tick { Price, Symbol }
+import ./tick { Price, Symbol, Tick }
 import ./update { Message, Range, Totals, Update }
 
 // All the trading between one boundary and the next. Its volume can't overflow.
@@ -110,16 +110,22 @@ pub spec fn boundaries(updates: [Update]) -> [Update] {
   updates.filter(update => is_boundary(update))
 }
 
-// Whether the symbol has had a halt with no resume or other boundary after it.
-pub spec fn is_halted(symbol: Symbol, messages: [Message]) -> Bool {
+// Whether the symbol has had a halt with no resume after it, in any trading day.
+pub spec fn is_halted(symbol: Symbol, published: [Message]) -> Bool {
+  updates_for(symbol, published).filter(update => update is :single(:halt | :resume)).last()
+    is some(:single(:halt))
+}
+
+// Whether a screen has had a halt with no resume, snapshot or other boundary after it.
+pub spec fn shows_a_halt(symbol: Symbol, messages: [Message]) -> Bool {
   boundaries(updates_for(symbol, messages)).last() is some(:single(:halt))
 }
 
 // Whether both give the same volume, highs, lows and last prices, and agree on whether it's halted.
-pub spec fn shows_the_same(symbol: Symbol, a: [Message], b: [Message]) -> Bool {
+pub spec fn shows_the_same(symbol: Symbol, screen: [Message], published: [Message]) -> Bool {
   opaque
-  running_total(updates_for(symbol, a)) == running_total(updates_for(symbol, b))
-    and is_halted(symbol, a) == is_halted(symbol, b)
+  running_total(updates_for(symbol, screen)) == running_total(updates_for(symbol, published))
+    and shows_a_halt(symbol, screen) == is_halted(symbol, published)
 }
 
 pub spec fn traded_above(updates: [Update], level: Price) -> Bool {
@@ -158,6 +164,7 @@ pub proof fn digest_is_faithful(updates: [Update], level: Price) {
 spec fn total_of_ended(ended: [(Period, Update)]) -> Period {
   last = ended.last() else return no_trading()
   if last.1 is :snapshot(totals) { return period_in(totals.value) }
+  if last.1 is :single(:new_day) { return no_trading() }
   joined(total_of_ended(ended[..ended.size - 1]), last.0)
 }
 
@@ -173,14 +180,36 @@ proof fn digest_gives_the_total(updates: [Update]) {
   }
 }
 
-pub proof fn equal_digests_show_the_same(symbol: Symbol, a: [Message], b: [Message]) {
+pub proof fn equal_digests_show_the_same(
+  symbol: Symbol,
+  a: [Message],
+  b: [Message],
+  published: [Message],
+) {
   require digest(updates_for(symbol, a)) == digest(updates_for(symbol, b))
-  claim shows_the_same(symbol, a, b)
+  claim shows_the_same(symbol, a, published) == shows_the_same(symbol, b, published)
 
   digest_gives_the_total(updates_for(symbol, a))
   digest_gives_the_total(updates_for(symbol, b))  // Both totals come from the one digest.
   digest_is_faithful(updates_for(symbol, a), 0)
   digest_is_faithful(updates_for(symbol, b), 0)
+}
+
+// Whatever came before a new day, a running total has just the volume, the high and the low of
+// the trades since, and is what it would be if the server had started then.
+pub proof fn a_total_covers_only_its_own_day(earlier: [Update], today: [Update], level: Price) {
+  require every update in today { update is :single(tick) and tick is not :new_day }
+
+  spec total = running_total(earlier + [:single(:new_day)] + today)
+  claim total == running_total(today)
+  claim total.volume == total_volume(today)
+  claim is_above(total, level) == traded_above(today, level)
+  claim is_below(total, level) == traded_below(today, level)
+
+  if today.last() is some(last) {
+    prove today == today[..today.size - 1] + [last]
+    a_total_covers_only_its_own_day(earlier, today[..today.size - 1], level)
+  }
 }
 
 // What one more message does to what a screen shows for a symbol.
@@ -191,12 +220,21 @@ proof fn after_one_more(symbol: Symbol, messages: [Message], next: Message) {
       total
     } else if next.update is :snapshot(totals) {
       period_in(totals.value)
+    } else if next.update is :single(:new_day) {
+      no_trading()
     } else {
       joined(total, period_of(next.update))
     }
 
-  claim is_halted(symbol, messages + [next])
+  claim shows_a_halt(symbol, messages + [next])
     == if next.symbol == symbol and is_boundary(next.update) {
+      next.update is :single(:halt)
+    } else {
+      shows_a_halt(symbol, messages)
+    }
+
+  claim is_halted(symbol, messages + [next])
+    == if next.symbol == symbol and next.update is :single(:halt | :resume) {
       next.update is :single(:halt)
     } else {
       is_halted(symbol, messages)
@@ -230,6 +268,15 @@ pub proof fn digests_stay_equal(
   }
 }
 
+// What a subscriber gets for a tick.
+pub spec fn for_a_subscriber(tick: Message, has_halt: Bool) -> [Message] {
+  if tick.update is :single(:new_day) and has_halt {
+    [tick, Message { symbol: tick.symbol, update: :single(:halt) }]
+  } else {
+    [tick]
+  }
+}
+
 pub proof fn a_tick_keeps_them_the_same(
   symbol: Symbol,
   before: [Message],
@@ -237,11 +284,13 @@ pub proof fn a_tick_keeps_them_the_same(
   published: [Message],
   tick: Message,
 ) {
-  require shows_the_same(symbol, before, published)
-  require after == before + [tick] or (after == before and tick.symbol != symbol)
+  require shows_the_same(symbol, before, published), tick.update is :single(_)
+  require after == before + for_a_subscriber(tick, is_halted(tick.symbol, published))
+    or (after == before and tick.symbol != symbol)
   claim shows_the_same(symbol, after, published + [tick])
 
   after_one_more(symbol, before, tick)
+  after_one_more(symbol, before + [tick], Message { symbol: tick.symbol, update: :single(:halt) })
   after_one_more(symbol, published, tick)
 }
 

@@ -2,8 +2,8 @@
 // waits.
 import tasks
 import ./digest {
-  a_tick_keeps_them_the_same, an_opening_catches_up, digest, equal_digests_show_the_same, is_halted,
-  opening, period_in, running_total, shows_the_same, updates_for,
+  a_tick_keeps_them_the_same, an_opening_catches_up, digest, equal_digests_show_the_same,
+  for_a_subscriber, is_halted, opening, period_in, running_total, shows_the_same, updates_for,
 }
 import ./doubling { Doubling }
 import ./leftovers { Leftovers }
@@ -124,7 +124,7 @@ pub type State {
     }
   }
 
-  // Once a reader has joined, it's only offered what's published, and the starts and ends of its
+  // Once a reader has joined, it's only offered what ticks bring it, and the starts and ends of its
   // subscriptions.
   claim every method except [publish] { @published == old @published }
   claim every method except [publish, subscribe, unsubscribe] {
@@ -159,6 +159,17 @@ spec fn State.held(self) -> Int { lag_of(@readers) + @leftovers.size() + @subscr
 
 spec fn State.wants(self, id: ReaderId, symbol: Symbol) -> Bool {
   @unfiltered.has(id) or @subscriptions.has(id, symbol)
+}
+
+// What this reader gets if the tick is accepted now.
+spec fn State.owed(self, id: ReaderId, tick: Message) -> [Message] {
+  if @subscriptions.has(id, tick.symbol) {
+    for_a_subscriber(tick, is_halted(tick.symbol, @published))
+  } else if @unfiltered.has(id) and tick.update is not :single(:new_day) {
+    [tick]
+  } else {
+    []
+  }
 }
 
 // Whether all the other readers are just as they were, with none added or removed.
@@ -211,27 +222,33 @@ fn State.is_closed(self) -> Bool { not @is_open }
 
 fn State.publish(edit self, symbol: Symbol, tick: Tick)
     fails Closed | TooManyHalts | TooManySymbols {
+  spec message = Message { symbol, update: :single(tick) }
   claim fails
     == (not old @is_open
       or (tick is :halt and old @halted.size >= @limits.halted and not (old @halted).has(symbol))
       or ((old @market).size() >= @limits.symbols and not (old @market).knows(symbol)))
   claim if fails { identical(self, old self) }
-  claim if succeeds {
-    @published == old @published + [Message { symbol, update: :single(tick) }]
+  claim if succeeds { @published == old @published + [message] }
+
+  // No tick changes another symbol's totals, and a new day halts or resumes nothing.
+  claim every other: Symbol {
+    other == symbol or @market.totals(other) == (old @market).totals(other)
   }
 
-  // Every reader that wants the tick is offered it once, and only one that's at the limit can be
-  // dropped.
+  claim if tick is :new_day { identical(@halted, old @halted) }
+
+  // Every reader that wants the tick is offered it once, and only one that it could take over the
+  // limit can be dropped.
   claim if succeeds {
     every id, before in old @readers {
-      if @readers.get(id) is some(after) and not (old self).wants(id, symbol) {
+      if @readers.get(id) is some(after) and (old self).owed(id, message).size == 0 {
         identical(after, before)
       } else if @readers.get(id) is some(after) {
-        after.offered == before.offered + [Message { symbol, update: :single(tick) }]
+        after.offered == before.offered + (old self).owed(id, message)
           and after.grants == before.grants
           and after.taken == before.taken
       } else {
-        before.lag() >= @limits.lag
+        before.lag() + (old self).owed(id, message).size > @limits.lag
       }
     }
   }
@@ -261,11 +278,10 @@ fn State.publish(edit self, symbol: Symbol, tick: Tick)
     }
   }
 
-  spec message = Message { symbol, update: :single(tick) }
   prove every id, before in old @readers {
     @readers.get(id) is some(after)
-      and if @unfiltered.has(id) or @subscriptions.has(id, symbol) {
-        was_offered([message], before, after)
+      and if (old self).owed(id, message).size > 0 {
+        was_offered((old self).owed(id, message), before, after)
       } else {
         identical(after, before)
       }
@@ -656,5 +672,10 @@ pub proof fn a_subscriber_that_caught_up_has_the_true_totals(
   require state.readers.has(id), state.readers[id].lag() == 0, state.subscriptions.has(id, symbol)
   claim shows_the_same(symbol, state.readers[id].taken, state.published)
 
-  equal_digests_show_the_same(symbol, state.readers[id].taken, state.readers[id].offered)
+  equal_digests_show_the_same(
+    symbol,
+    state.readers[id].taken,
+    state.readers[id].offered,
+    state.published,
+  )
 }
