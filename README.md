@@ -52,7 +52,8 @@ A client's lines have at most 256 bytes, and end in LF or CR LF. A symbol is 1 t
 | `quote SYMBOL BID ASK` | None |
 | `trade SYMBOL PRICE VOLUME` | None |
 | `halt SYMBOL`, `resume SYMBOL` | None |
-| `sync` | `accepted N`, the number of ticks accepted on this connection |
+| `newday SYMBOL` | None |
+| `sync` | `accepted N`, the number of ticks accepted on this connection. Each of the lines above is a tick |
 
 | A reader sends | Effect |
 |-|-|
@@ -66,7 +67,7 @@ After `ready`, each of these lines spends one credit:
 
 - A `quote`, `trade`, `halt` or `resume`, in the form above.
 - `summary SYMBOL volume=V …`, which stands for two or more quotes and trades. If it has trades, it goes on with `last=`, `high=` and `low=`. If it has quotes, it goes on with `bid_last=`, `bid_high=`, `bid_low=`, `ask_last=`, `ask_high=` and `ask_low=`. It can take up to 400 bytes.
-- `snapshot SYMBOL volume=V …`, with a summary's fields, for all of the symbol's quotes and trades since the server started. V can pass 2^63 - 1. With nothing to cover, it's `snapshot SYMBOL volume=0`.
+- `snapshot SYMBOL volume=V …`, with a summary's fields, for all of the symbol's quotes and trades in its trading day so far. V can pass 2^63 - 1. With nothing to cover, it's `snapshot SYMBOL volume=0`.
 - `unsubscribed SYMBOL`.
 
 On either port, the server closes the connection after a line of `error REASON`. NOTES.md has the limits. A connection can also end with no such line:
@@ -74,6 +75,14 @@ On either port, the server closes the connection after a line of `error REASON`.
 - A client that leaves its socket full for 60 s, or through a shutdown, is reset. What it got may stop partway through a line, so ignore a last line that has no ending.
 - One that closes its sending side, or that starts by speaking HTTP, TLS or STUN, is just closed.
 - If the server is killed, is flooded with new connections or has to stop a connection's task, a client may get only a reset.
+
+## A new trading day
+
+A symbol's trading day runs from its latest `newday SYMBOL`, or else from the server's start. A publisher may send that line at any time, and each one takes effect. It's counted and refused just as a `resume` is, and makes its symbol known.
+
+- It clears that symbol's totals, and no other's. It doesn't halt or resume the symbol.
+- Each reader that's subscribed to the symbol gets `snapshot SYMBOL volume=0`, behind any of that symbol's updates that were already waiting. As with any snapshot, a `halt` follows if the symbol is halted, and each spends one credit. Then come the new day's ticks.
+- A reader of every symbol gets no line for it, so its summaries can span two days.
 
 ## Stopping it
 
@@ -93,12 +102,14 @@ A client whose socket is still full after about 7.5 s is cut off with no last li
 Proved, of the updates that are handed to a reader's connection:
 
 - Once a reader has caught up, each symbol's volumes add up exactly to what was published since it joined, or for a subscriber, during its subscriptions.
-- While a subscriber is subscribed and caught up, its latest snapshot and the updates after it give exactly the symbol's volume, highs, lows and last prices since the server started, and whether it's halted.
+- While a subscriber is subscribed and caught up, its latest snapshot and the updates after it give exactly the symbol's volume, highs, lows and last prices for its trading day, and whether it's halted.
+- A snapshot covers exactly the quotes and trades of its symbol's trading day up to when it was taken, and nothing from an earlier day.
+- A `newday` changes no other symbol's totals, halts or resumes nothing, and gives a reader of every symbol nothing. Each of its symbol's subscribers is offered just one empty snapshot, and a halt if the symbol is halted.
 - A tick that's accepted while a subscriber isn't subscribed to its symbol leaves that subscriber exactly as it was. Subscribing adds only a snapshot and any halt, and unsubscribing only `unsubscribed`. Repeating either, or doing it once the feed has closed, changes nothing.
 - It gets each symbol's halts, resumes, snapshots and `unsubscribed` lines in order, as messages of their own. Between any two, it gets the same volume as was published there, and the same high, low and last trade, bid and ask.
 - It never gets more updates than it gave credit for, and nothing waits while it has credit and room in its outbox. A tick that arrives then goes out unmerged, after those before it.
 - While a symbol waits, no other symbol is sent twice, whatever is published, granted or read meanwhile. Its turn comes within one credit for each symbol that's waiting. Updates that were already in the outbox still arrive first.
-- An accepted tick is offered once to every reader that wants it. Only one that's already at the limit on lag can be dropped instead.
+- An accepted tick is offered once to every reader that wants it. Only one that it could take over the limit on lag can be dropped instead.
 - A new reader of every symbol starts with one halt for each symbol whose last halt had no resume after it, and with nothing else. A subscriber starts with nothing.
 - A reader that joins, grants credit, subscribes, unsubscribes, takes its updates, leaves or is dropped leaves every other reader exactly as it was. One is dropped to free memory only after a check of memory has failed, and the feed has said that no departed reader's updates remain. Readers whose updates wait for credit, for room in the outbox or for a socket that was reported full go before the others. Among them, it's the one that has been furthest behind since it last caught up, and it's never one with nothing waiting.
 - The check of room for a new symbol or subscription only fails after the feed has said that no reader is behind, and that departed readers have left nothing.
