@@ -207,7 +207,6 @@ pub proof fn a_total_covers_only_its_own_day(earlier: [Update], today: [Update],
   claim is_below(total, level) == traded_below(today, level)
 
   if today.last() is some(last) {
-    prove today == today[..today.size - 1] + [last]
     a_total_covers_only_its_own_day(earlier, today[..today.size - 1], level)
   }
 }
