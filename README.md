@@ -99,38 +99,45 @@ A client whose socket is still full after about 7.5 s is cut off with no last li
 
 ## What's proved, and what's tested
 
-Proved, of the updates that are handed to a reader's connection:
+Proved, of the updates that are handed to a reader's connection. They reach it through the reader's *outbox*, which holds those that have spent their credit. For a subscriber, "published" means published during its subscriptions.
 
-- Once a reader has caught up, each symbol's volumes add up exactly to what was published since it joined, or for a subscriber, during its subscriptions.
-- While a subscriber is subscribed and caught up, its latest snapshot and the updates after it give exactly the symbol's volume, highs, lows and last prices for its trading day, and whether it's halted.
+- Once a reader has caught up, the volumes in a symbol's trades and summaries add up exactly to what was published since it joined.
+- By then it has had each symbol's halts, resumes, snapshots and `unsubscribed` lines in order, as messages of their own. Between any two, it got the same volume as was published there, and the same high, low and last trade, bid and ask.
+- A reader never gets more updates than it gave credit for. While it has credit and room in its outbox, nothing is held back, and ticks go out unmerged and in order.
+- While a symbol waits, no other symbol is sent twice. Its turn comes within one credit for each symbol that's waiting. Updates that were already in the outbox still arrive first.
+- An accepted tick goes once to every reader that wants it. The tick itself only drops a reader that it could take over the limit on waiting updates.
+- A new reader of every symbol starts with one halt for each halted symbol, and nothing else. A subscriber starts with nothing.
 - A snapshot covers exactly the quotes and trades of its symbol's trading day up to when it was taken, and nothing from an earlier day.
-- A `newday` changes no other symbol's totals, halts or resumes nothing, and gives a reader of every symbol nothing. Each of its symbol's subscribers is offered just one empty snapshot, and a halt if the symbol is halted.
-- A tick that's accepted while a subscriber isn't subscribed to its symbol leaves that subscriber exactly as it was. Subscribing adds only a snapshot and any halt, and unsubscribing only `unsubscribed`. Repeating either, or doing it once the feed has closed, changes nothing.
-- It gets each symbol's halts, resumes, snapshots and `unsubscribed` lines in order, as messages of their own. Between any two, it gets the same volume as was published there, and the same high, low and last trade, bid and ask.
-- It never gets more updates than it gave credit for, and nothing waits while it has credit and room in its outbox. A tick that arrives then goes out unmerged, after those before it.
-- While a symbol waits, no other symbol is sent twice, whatever is published, granted or read meanwhile. Its turn comes within one credit for each symbol that's waiting. Updates that were already in the outbox still arrive first.
-- An accepted tick is offered once to every reader that wants it. Only one that it could take over the limit on lag can be dropped instead.
-- A new reader of every symbol starts with one halt for each symbol whose last halt had no resume after it, and with nothing else. A subscriber starts with nothing.
-- A reader that joins, grants credit, subscribes, unsubscribes, takes its updates, leaves or is dropped leaves every other reader exactly as it was. One is dropped to free memory only after a check of memory has failed, and the feed has said that no departed reader's updates remain. Readers whose updates wait for credit, for room in the outbox or for a socket that was reported full go before the others. Among them, it's the one that has been furthest behind since it last caught up, and it's never one with nothing waiting.
-- The check of room for a new symbol or subscription only fails after the feed has said that no reader is behind, and that departed readers have left nothing.
-- However many readers leave or are dropped, no one step of the feed frees more than 4,000 of their updates and subscriptions.
-- Once the feed has closed for a shutdown, it accepts no tick. It only says that a reader has taken everything if it has closed, and what that reader took has all the volumes, highs, lows and halts since it joined, or during its subscriptions.
-- No index, lookup or sum in this code fails, apart from counters that would take centuries to overflow. That the total of waiting updates is under 2^56, and that a symbol's total volume and a table's size in bytes don't overflow, is checked at run time.
+- While a subscriber is subscribed and caught up, its latest snapshot and the updates after it give exactly the symbol's volume, highs, lows and last prices for its trading day, and whether it's halted.
+- A `newday` changes no other symbol's totals, halts or resumes nothing, and gives a reader of every symbol nothing. It gives each of its symbol's subscribers just one empty snapshot, and a halt if the symbol is halted.
+- A subscriber gets nothing for a tick of a symbol that it isn't subscribed to. Subscribing adds only a snapshot and any halt, and unsubscribing only `unsubscribed`. Repeating either, or doing it in a shutdown, changes nothing.
+- A reader that joins, grants credit, subscribes, unsubscribes, reads, leaves or is dropped changes no other reader's updates or credit.
+- Once the feed has closed for a shutdown, it accepts no tick. A reader is only counted as having missed nothing if its connection has then taken all of its volumes, highs, lows and halts.
+
+**Those rules don't keep a reader from being dropped when memory is short.** Any tick, `subscribe` or `unsubscribe` may first drop readers to make room, even ones that have nothing to do with it, or that keep up. Of memory, only this is proved:
+
+- A reader is dropped for memory only after a check of memory has failed, and departed readers were found to have nothing left to free.
+- Readers that count as behind go before the others. Within each group, the first to go is the one that has had the most updates waiting since it last caught up. One with nothing waiting never goes.
+- A new symbol or subscription is refused for memory only once no reader counts as behind, and departed readers were found to have nothing left to free.
+- However many readers leave or are dropped, their updates and subscriptions are freed at most 4,000 at a time.
 
 Proved, of the connections:
 
-- A reader joins only after a check of memory has passed and the feed was found open, and leaves the feed when its connection ends. Its connection takes only its own updates, and only grants, subscribes and unsubscribes as was read from its lines.
-- A tick is published at most once, as it was parsed, and none is published after a refused line. The count for a refusal's line, or for a shutdown's on a connection that was being served, is that of its ticks that the feed accepted.
-- A joined reader's connection only counts it as having missed nothing if the feed has said that it has taken everything.
+- A reader joins only after a check of memory has passed and the feed was found open, and leaves the feed when its connection ends. Its connection takes only its own updates, and only grants, subscribes and unsubscribes as its lines asked.
+- A tick is published at most once, as it was parsed, and none is published after a refused line. When a line is refused, or a shutdown stops a publisher that was being served, the count is that of its ticks that were accepted.
+
+It's also proved that no index, lookup or sum in this code fails, apart from counters that would take centuries to overflow. Three sums are checked at run time instead: the total of waiting updates, a symbol's total volume and a table's size in bytes.
 
 The proofs stop at the parser on the way in, and at the outbox on the way out. These are only tested:
 
 - Reading and writing lines, that each good line is acted on, that credit counts as soon as it arrives, the count in the reply to `sync`, and that what's taken from an outbox reaches the socket.
 - That an outbox is emptied in time, so that a reader that keeps up gets every tick. It depends on waking the connection and on the order in which tasks run, and is tested with up to 200 publishers that burst at once. A reader that takes lines more slowly than a long burst brings them does get summaries, whatever its credit.
-- That busy publishers take turns, and that a stuck reader holds nobody up. The feed does pause as a slow reader's tables grow, for up to about 0.2 s near the limit on lag.
+- That busy publishers take turns, and that a stuck reader holds nobody up. The feed does pause as a slow reader's tables grow, for up to about 0.2 s near the limit on waiting updates.
 - That departed readers' updates and subscriptions do get freed, and that everyone is served between the steps. The table of all subscribed symbols grows and shrinks in one step, which took up to 0.2 s with 4 million of them.
 - That readers that don't want a tick don't slow it down.
-- That a reader over the limit on lag is dropped, that the checks of memory leave enough room, and that a reader that keeps up isn't dropped in place of one that doesn't.
+- That a reader over the limit on waiting updates is dropped.
+- Which readers count as behind, and so that one that keeps up isn't dropped in place of one that doesn't.
+- That the checks of memory leave enough room, fail only when it's really short, and notice all that departed readers still hold. REVIEWS.md has two cases where memory runs short and shouldn't.
 - The sizes of the limits, the timeouts, and how a connection ends.
 - That a signal closes the feed, a shutdown's timing, the words of its last lines, and that a reader that has caught up isn't told that it lost updates. That the exit is within 10 s even with gigabytes waiting was only tried by hand.
 
