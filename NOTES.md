@@ -1,8 +1,7 @@
 # Notes
 
 ## Open questions
-- A `newday`'s snapshot is to be a subscriber's "next update" for the symbol. What if earlier updates still wait for it? We send those first, since dropping them would break rules 1 to 3, and sending them afterward would break rule 11.
-- Should a `halt` follow a `newday`'s snapshot if the symbol is halted? We send one, which spends a second credit. Without it, the latest snapshot and the updates after it would show a halted symbol as trading, against rule 11.
+None.
 
 ## Rules that must always hold
 For a subscriber, rules 1 to 10 are about the ticks that were accepted during each of its subscriptions.
