@@ -143,6 +143,23 @@ pub fn Client.send(edit self, text: Str) {
 
 pub fn Client.next_line(edit self) -> Text { "{@lines.read_line(512).utf8_lossy()}\n" }
 
+pub fn Client.expect_lines(edit self, expected: Str, problem: Literal) {
+  for part in expected.bytes.chunks(16 << 10) {
+    received = @lines.read_exact(part.size) catch _ { [] }
+    ensure(received == part, problem)
+  }
+}
+
+// For a task that can't edit the client. Nothing may be buffered in it.
+pub fn Client.lend(self) -> listener.Connection { listener.wrap_outgoing(@lines.socket, 60s) }
+
+// Reads until the server closes the connection.
+pub fn Client.read_all(edit self) -> Text {
+  var received = List<u8>()
+  loop { received.extend(@lines.read_some(1 << 16) catch :closed { break }) }
+  received.utf8_lossy()
+}
+
 // Reads up to the halt of END, which each scenario publishes last.
 pub fn Client.read_to_end(edit self) -> Text {
   var received = ""
