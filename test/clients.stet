@@ -45,7 +45,7 @@ pub fn ensure(holds: Bool, problem: Literal) {
 
 pub fn publishers_port() -> net.Port { settings.port("PORT") else panic("PORT isn't set") }
 
-fn readers_port() -> net.Port { publishers_port() + 1 }
+pub fn readers_port() -> net.Port { publishers_port() + 1 }
 
 pub fn with_server<R, E>(memory: Setting, scenario: fn() -> R fails E) -> R {
   server = start_server(memory)
