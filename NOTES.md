@@ -11,7 +11,7 @@ For a subscriber, rules 1 to 10 are about the ticks that were accepted during ea
 3. I get every halt and every resume as a message of its own, and nothing is merged across one.
 4. A busy symbol can't starve a quiet one: while mine waits, no other symbol gets two turns.
 5. I'm never sent more updates than I gave credit for, even in a shutdown.
-6. While I have credit and keep reading, I get every tick, unmerged and in the order published, however many publishers there are, unless I fall more than 20,000 updates behind.
+6. While I have credit and keep reading, I get every tick, unmerged and in the order published, however many publishers there are, unless I fall more than 20,000 updates behind, or my credit is still waiting its turn among readers that are catching up.
 7. A slow or stuck reader never holds up the publisher, or me.
 8. Many stalled readers going at once pause my feed for about as long at a stretch as one does.
 9. I'm never dropped for memory that a departed reader has yet to give back.
@@ -20,9 +20,11 @@ For a subscriber, rules 1 to 10 are about the ticks that were accepted during ea
 12. As a subscriber, I never get, or spend credit on, a tick that was accepted while I wasn't subscribed to its symbol, except through a snapshot and its halt.
 13. A snapshot covers exactly the quotes and trades of its symbol's trading day, up to the moment when it was taken, and nothing from an earlier day. That day began at the symbol's latest `newday`, or else when the server started.
 14. A `newday` for one symbol changes no other symbol's totals.
+15. However many slow readers catch up at once, they only briefly delay a publisher, or me if I have little waiting, even in a shutdown.
 
 ## Other rules
 - Several publishers may connect. Each one's ticks are taken in order, and busy ones take turns of up to 2,000 ticks, or fewer if those go to over ten readers each, with the readers served in between. Readers that don't want a tick don't slow it down.
+- Readers that catch up together take turns, and only wait for turns of about the same size as their own. A grant takes effect on its turn, so ticks may merge until then, and the reader's later lines wait behind it. A new reader of every symbol waits for a turn too, if it starts with halts. Ticks for a reader that keeps up need no turn.
 - A reader whose first line is `credit` gets every symbol and no snapshots, so if it reconnects, it starts again from zero. One whose first line is `subscribe` or `unsubscribe` is a subscriber, and joins with no credit and no symbols.
 - Each subscription starts with a snapshot, and then a `halt` if the symbol is halted. It ends with `unsubscribed`, behind whatever was waiting. Both are updates like any other, and nothing merges into or across one.
 - A `newday` is a tick, and is counted and refused as a `resume` is. It reaches subscribers only, as an empty snapshot, and those never merge, even with each other. It counts as two ticks of a publisher's turn.

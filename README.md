@@ -126,13 +126,14 @@ Proved, of the connections:
 - A reader joins only after a check of memory has passed and the feed was found open, and leaves the feed when its connection ends. Its connection takes only its own updates, and only grants, subscribes and unsubscribes as its lines asked.
 - A tick is published at most once, as it was parsed, and none is published after a refused line. When a line is refused, or a shutdown stops a publisher that was being served, the count is that of its ticks that were accepted.
 
-It's also proved that no index, lookup or sum in this code fails, apart from counters that would take centuries to overflow. Three sums are checked at run time instead: the total of waiting updates, a symbol's total volume and a table's size in bytes.
+It's also proved that no index, lookup or sum in this code fails, apart from counters that would take centuries to overflow. A few sums are checked at run time instead: the total of waiting updates, a symbol's total volume, a table's size in bytes and those that schedule readers' turns.
 
 The proofs stop at the parser on the way in, and at the outbox on the way out. These are only tested:
 
-- Reading and writing lines, that each good line is acted on, that credit counts as soon as it arrives, the count in the reply to `sync`, and that what's taken from an outbox reaches the socket.
+- Reading and writing lines, that each good line is acted on, that credit counts as soon as it arrives or has its turn, the count in the reply to `sync`, and that what's taken from an outbox reaches the socket.
 - That an outbox is emptied in time, so that a reader that keeps up gets every tick. It depends on waking the connection and on the order in which tasks run, and is tested with up to 200 publishers that burst at once. A reader that takes lines more slowly than a long burst brings them does get summaries, whatever its credit.
 - That busy publishers take turns, and that a stuck reader holds nobody up. The feed does pause as a slow reader's tables grow, for up to about 0.2 s near the limit on waiting updates.
+- That readers who catch up together take turns, and only briefly delay a publisher, a reader that keeps up or one with little waiting. It's tested with up to 2,000 of them, and in a shutdown with 500.
 - That departed readers' updates and subscriptions do get freed, and that everyone is served between the steps. The table of all subscribed symbols grows and shrinks in one step, which took up to 0.2 s with 4 million of them.
 - That readers that don't want a tick don't slow it down.
 - That a reader over the limit on waiting updates is dropped.
@@ -145,7 +146,7 @@ It runs on one core, and each reader that wants a tick, fast or slow, adds 0.1 t
 
 A known symbol takes about 200 bytes for good, and a subscription up to about 350. Only 70% of the memory limit is used for data, so allow about 600 MB for 2,000,000 symbols, besides what the readers need.
 
-Serving many readers at once takes time. When 500 readers, each with 5,000 symbols waiting, all granted ample credit together, a publisher waited 1.6 s.
+Serving many readers at once takes time. When 500 readers, each with 30,000 symbols waiting, all granted ample credit together, they took about 12 s to catch up, and nobody else waited over 0.2 s. In a shutdown, such a crowd can run out of time.
 
 ## The files
 
@@ -154,7 +155,8 @@ Serving many readers at once takes time. When 500 readers, each with 5,000 symbo
 - src/market.stet has each symbol's totals, and src/subscriptions.stet who wants which symbol.
 - src/feed.stet hands ticks to the readers that want them, and src/memory.stet decides when the slowest must go. src/leftovers.stet holds departed readers' updates until they're freed.
 - src/pacing.stet makes publishers take turns, with each other and with the readers.
+- src/catching_up.stet makes readers that catch up together take turns.
 - src/shutdown.stet closes the feed at a signal, and has a shutdown's time limits.
 - src/digest.stet says what updates mean, for the claims.
 - src/wire.stet has the lines, and src/publishing.stet and src/reading.stet the connections.
-- src/main.tests runs the server on a simulated network, src/reading.tests looks inside its feed, and the scripts in test/ run the real build at its limits. They need about 7 GB of memory.
+- src/main.tests runs the server on a simulated network, src/reading.tests looks inside its feed, and the scripts in test/ run the real build at its limits. They need about 13 GB of memory.

@@ -36,7 +36,10 @@ pub shared port Feed = State {
   unsubscribe,
   leave,
   grant,
+  releasable_count,
   has_output,
+  output_count,
+  take_fresh_count,
   take_output,
   set_socket_full,
   has_taken_all,
@@ -621,6 +624,20 @@ fn State.grant(edit self, id: ReaderId, credit: Credit) fails Dropped | TooMuchC
   edit reader = @readers.get(id) else fail Dropped {}
   reader.grant(credit)
   if reader.has_output() { output_signal(id).wake_all() }
+}
+
+fn State.releasable_count(self, id: ReaderId) -> Size {
+  @readers.get(id)?.releasable_count() else 0
+}
+
+fn State.output_count(self, id: ReaderId) -> Size fails Dropped {
+  @readers.get(id)?.output_count() else fail Dropped {}
+}
+
+fn State.take_fresh_count(edit self, id: ReaderId) -> Size {
+  claim changes_only(id, old self, self) and @readers.has(id) == (old @readers).has(id)
+
+  if edit @readers.get(id) is some(reader) { reader.take_fresh_count() } else { 0 }
 }
 
 // This is also true for a reader that has gone, so that its connection stops waiting.

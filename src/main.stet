@@ -9,6 +9,7 @@ import cli
 import net
 import tasks
 import server/listener
+import ./catching_up { Rounds }
 import ./feed { Feed }
 import ./memory
 import ./pacing { Pace, Waiting }
@@ -33,13 +34,16 @@ const listener_options: listener.Options = listener.Options {
 // The exit code is 2 for a bad option, and 1 for any other failure.
 fn main() {
   Options { publishers, readers } = cli.read<Options>("ticker")
-  with Feed = feed.new(), Pace = pacing.new_allowance(), Waiting = pacing.new_line() {
+  with Feed = feed.new(),
+      Pace = pacing.new_allowance(),
+      Waiting = pacing.new_line(),
+      Rounds = catching_up.new_schedule() {
     _ = tasks.all(
       () => listen(
         "readers",
         readers,
         reading.handle_connection,
-        shutdown.close_feed_at_signal,
+        serve_readers_in_background,
         "error shutting down\n",
       ),
       () => listen(
@@ -52,6 +56,10 @@ fn main() {
     )
     tasks.quit(0)  // Returning would first free all that readers left, which can take seconds.
   }
+}
+
+fn serve_readers_in_background() {
+  _ = tasks.all(shutdown.close_feed_at_signal, catching_up.end_rounds_in_background)
 }
 
 fn listen(

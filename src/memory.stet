@@ -56,7 +56,7 @@ pub fn make_room_for_reader(scope: Scope) -> Bool {
   true
 }
 
-fn first_updates(scope: Scope) -> Size {
+pub fn first_updates(scope: Scope) -> Size {
   if scope is :every_symbol { Feed.halted_count() } else { 0 }
 }
 

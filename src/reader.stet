@@ -28,6 +28,10 @@ pub type Reader {
   // then.
   pub readonly peak_lag: Int = 0,
 
+  // The updates since its connection's last turn that had to wait for neither credit nor the
+  // socket.
+  fresh_count: Size = 0,
+
   pub readonly grants: ProofOnly<List<Int>> = proof_only([]),
   pub readonly offered: ProofOnly<List<Message>> = proof_only([]),
   pub readonly taken: ProofOnly<List<Message>> = proof_only([]),  // all that `take_output` returned
@@ -86,6 +90,7 @@ pub fn Reader.offer(edit self, symbol: Symbol, update: Update) {
     @credit -= 1
     if @doubling.is_due(@outbox.size) { @outbox.reserve(@outbox.size) }
     @outbox.push_back(Message { symbol, update })
+    if not @is_socket_full { @fresh_count += 1 }
   } else {
     @backlog.add(symbol, update, @doubling)
   }
@@ -118,7 +123,14 @@ pub fn Reader.lag(self) -> Int { @outbox.size + @backlog.size }
 // Whether updates wait for the reader itself, and not just for its connection's turn to run.
 pub fn Reader.is_behind(self) -> Bool { @backlog.size > 0 or (@is_socket_full and @has_output()) }
 
+// The most updates that more credit could move to the outbox now.
+pub fn Reader.releasable_count(self) -> Size { min(@backlog.size, @max_outbox_size - @outbox.size) }
+
+pub fn Reader.take_fresh_count(edit self) -> Size { replace(edit @fresh_count, 0) }
+
 pub fn Reader.set_socket_full(edit self, is_full: Bool) { @is_socket_full = is_full }
+
+pub fn Reader.output_count(self) -> Size { @outbox.size }
 
 pub fn Reader.has_output(self) -> Bool { not @outbox.is_empty() }
 

@@ -3,6 +3,7 @@
 import net
 import tasks
 import server/listener { EndReason }
+import ./catching_up { Booking }
 import ./feed { Dropped, Feed, GetsEverySymbol, ReaderId, Scope, TooManySubscriptions }
 import ./memory
 import ./reader { TooMuchCredit }
@@ -12,8 +13,9 @@ import ./wire { BadLine, ReaderCommand }
 // One read has to bring in more credit than a round of ticks can spend, even at a line for each.
 const max_read_size = 32 << 10
 
-// And one turn has to send more than a round of the longest ticks, which comes to 166 KB.
-const max_turn_size = 256 << 10
+// And one turn has to send more than the two rounds of ticks that may come before the next. A round
+// of the longest comes to 166 KB.
+const max_turn_size = 512 << 10
 
 // The rest of a turn fits this many of the longest snapshots. If more were added before the next
 // turn, a reader that keeps up could fill its outbox just by subscribing.
@@ -99,6 +101,10 @@ fn serve(edit connection: listener.Connection) -> Outcome {
   connection.mark_idle()
   first_command = wire.parse_reader_line(shutdown.read_line(edit connection))
   scope: Scope = if first_command is :credit(_) { :every_symbol } else { :subscribed }
+  if not Feed.is_closed() {
+    tasks.cancel_on_wake(feed.closing, () => catching_up.wait_for_turn(memory.first_updates(scope)))
+  }
+
   if first_command is :subscribe(_) { memory.make_room_for_subscriber() }
   has_room = memory.make_room_for_reader(scope)
   if Feed.is_closed() { fail EndReason.draining }
@@ -135,6 +141,7 @@ fn serve(edit connection: listener.Connection) -> Outcome {
 // Returns none once the reader is no longer in the feed. The connection mustn't be marked as idle
 // here, or a shutdown wouldn't wait for it.
 fn send_updates(edit connection: listener.Connection, id: ReaderId) -> Outcome? {
+  var booking = Booking()
   loop {
     if Feed.has_taken_all(id) { return :caught_up }
     if shutdown.is_time_up() or tasks.is_canceled() { return :out_of_time }
@@ -142,35 +149,49 @@ fn send_updates(edit connection: listener.Connection, id: ReaderId) -> Outcome? 
       feed.output_signal(id).wait_until(shutdown.time_left(), () => Feed.has_output(id))
     })
 
-    send_for_one_turn(edit connection, id) catch Dropped(_) { return none }
+    send_for_one_turn(edit connection, id, edit booking) catch Dropped(_) { return none }
   }
 }
 
 // `send` gives way after a millisecond, which may be too short for all that a round of ticks
 // brings. So this only uses it when the socket is full, and otherwise gives way by size.
-fn send_for_one_turn(edit connection: listener.Connection, id: ReaderId) {
-  var total = 0
+fn send_for_one_turn(edit connection: listener.Connection, id: ReaderId, edit booking: Booking) {
+  // Fresh updates need no booking, so a reader that keeps up never waits for one. They count twice,
+  // so that it also makes up for a moment when its socket was full.
+  var total = 0, allowed = 2 * Feed.take_fresh_count(id)
+  allowed += booking.collect(Feed.output_count(id) - allowed)
   while total < max_turn_size and not shutdown.is_time_up() {
-    lines = take_lines(id)
-    if lines.is_empty() { return }
+    if not Feed.has_output(id) {
+      booking = Booking()
+      return
+    }
+
+    if allowed <= 0 { break }
+    lines = take_lines(id, edit allowed)
     sent = if Net.write_some(connection.socket, lines) is :sent(size) { size } else { 0 }
     if sent < lines.size {
       Feed.set_socket_full(id, true)
       send(edit connection, lines.bytes[sent..])
       Feed.set_socket_full(id, false)
+
+      // Turns can't be saved up, since a whole crowd may start to read again at once.
+      booking = Booking()
+      return
     }
 
     total += lines.size
   }
 
-  _ = tasks.sleep(0s)
+  catching_up.wait_for_next_round()
 }
 
 // Takes under 32 KB. The rest stays in the feed, where it's counted, and freed if it's dropped.
-fn take_lines(id: ReaderId) -> Text fails Dropped {
+fn take_lines(id: ReaderId, edit allowed: Int) -> Text fails Dropped {
   var lines = ""
-  while lines.size < 16 << 10 and Feed.has_output(id) {
-    lines.add(wire.format_messages(Feed.take_output(id, max_count: 40)))  // 400 bytes each at most
+  while lines.size < 16 << 10 and allowed > 0 and Feed.has_output(id) {
+    messages = Feed.take_output(id, max_count: min(allowed, 40))  // 400 bytes each at most
+    allowed -= messages.size
+    lines.add(wire.format_messages(messages))
   }
 
   lines
@@ -208,8 +229,11 @@ fn take_commands(socket: net.ConnId, id: ReaderId, take unread: List<u8>) -> nev
 
 fn carry_out(id: ReaderId, command: ReaderCommand) {
   match command {
-    // A grant can fill a whole outbox, and enough of those would hold up the exit.
-    :credit(credit) => if not shutdown.is_time_up() { Feed.grant(id, credit) }
+    // A grant can fill a whole outbox, and enough of those would hold up the feed, or the exit.
+    :credit(credit) => {
+      catching_up.wait_for_turn(min(credit, Feed.releasable_count(id)))
+      if not shutdown.is_time_up() { Feed.grant(id, credit) }
+    }
     :subscribe(symbol) => {
       shutdown.close_feed_if_stopping()
       if not memory.make_room_for_subscription(id, symbol) { fail NoRoomToSubscribe {} }

@@ -1,14 +1,25 @@
 // These tests serve readers from a feed that the test owns, to see what a client can't.
 import server/scenarios { close, wait, write_bytes }
+import ./catching_up { Rounds }
 import ./pacing
 import ./update { Message }
 import ./tick { Price, Symbol, Tick }
 
-with scenarios, Feed = feed.new()
+with scenarios, Feed = feed.new(), Rounds = catching_up.new_schedule()
 
-fn serve_readers() -> u8 {
+fn serve_readers() -> u8 { serve_readers_with(catching_up.end_rounds_in_background) }
+
+fn serve_readers_with(background: concurrent fn()) -> u8 {
   options = listener.Options { read_timeout: 60s }
-  _ = listener.serve("127.0.0.1", scenarios.port, options, _ => {}, handle_connection, (_, _) => {})
+  _ = listener.serve(
+    "127.0.0.1",
+    scenarios.port,
+    options,
+    _ => {},
+    handle_connection,
+    (_, _) => {},
+    background,
+  )
   0
 }
 
@@ -81,9 +92,38 @@ test "a stuck reader is dropped first, then a stalled subscriber, and last a rea
 }
 
 // Otherwise a reader that keeps up would lose ground in each round, until its outbox was full.
-test "one turn can send a whole round of the longest ticks, and of snapshots" {
+test "one turn can send two whole rounds of the longest ticks, and of snapshots" {
   price: Price = -92233720368.54775807
   tick = each(Tick.quote(price, price), Tick.trade(price, Int.max_value()))
   line = wire.format_messages([Message { symbol: "A".repeat(32), update: :single(tick) }])
-  expect pacing.ticks_per_round * line.size + max_changes_per_turn * 400 < max_turn_size
+  expect 2 * (pacing.ticks_per_round * line.size + max_changes_per_turn * 400) < max_turn_size
+}
+
+// No round ever ends here, so whatever needs a turn waits for good.
+test "a reader that keeps up needs no turn, and one that fell behind waits for its own" {
+  scenarios.run(
+    () => serve_readers_with(listener.no_background),
+    () => {
+      expect write_bytes("fast", "credit 10000\n", 1s).bytes() == "ready\n".bytes
+      expect write_bytes("slow", "credit 0\n", 1s).bytes() == "ready\n".bytes
+      for updates in [64, 256, 1024, 4096, 20_000] {
+        for work in catching_up.Work.all {
+          for _ in 0..200 { _ = Rounds.book(work, updates) }
+        }
+      }
+
+      for _ in 0..3 {
+        for _ in 0..pacing.ticks_per_round { Feed.publish("A", :trade(1, 1)) }
+        expect write_bytes("fast", "", 1s).bytes() == "trade A 1 1\n".repeat(2000).bytes
+      }
+
+      expect write_bytes("slow", "credit 1\n", 1s).bytes().is_empty()
+      for _ in 0..2 {
+        Rounds.end_round()
+        wait(10ms)
+      }
+
+      expect write_bytes("slow", "", 1s).bytes().starts_with("summary A volume=6000 ")
+    },
+  )
 }

@@ -156,7 +156,10 @@ pub fn Client.lend(self) -> listener.Connection { listener.wrap_outgoing(@lines.
 // Reads until the server closes the connection.
 pub fn Client.read_all(edit self) -> Text {
   var received = List<u8>()
-  loop { received.extend(@lines.read_some(1 << 16) catch :closed { break }) }
+  loop {
+    received.extend(@lines.read_some(1 << 16) catch :closed { break })
+  }
+
   received.utf8_lossy()
 }
 
