@@ -119,10 +119,10 @@ pub fn join_with(lines: Str) -> Client {
   reader
 }
 
-// Joins with no credit, or returns none if the server is full.
-pub fn try_to_join() -> Client? {
+// Returns none if the server is full.
+pub fn try_to_join(credit: Int = 0) -> Client? {
   var reader = connect(readers_port())
-  reader.send("credit 0\n")
+  reader.send("credit {credit}\n")
   reply = reader.next_line()
   if reply == "error server full\n" { return none }
   ensure(reply == "ready\n", "the reply to a new reader")
