@@ -145,6 +145,12 @@ pub type State {
     }
   }
 
+  // A reader that keeps up stays until it leaves. The other three have claims of their own, by
+  // which they only drop a reader that they take over the limit on waiting updates.
+  claim every method except [leave, publish, subscribe, unsubscribe, drop_all_over_limit] {
+    every id, reader in old @readers { reader.is_behind() or @readers.has(id) }
+  }
+
   // Once the feed has closed, it stays closed, and accepts no tick.
   claim every method {
     old @is_open or (not @is_open and @published == old @published)

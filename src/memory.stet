@@ -70,6 +70,11 @@ fn has_room_for_reader(scope: Scope) -> Bool {
         or (last Feed.halted_count returned halts and bytes >= (lag + halts) * bytes_per_update))
   }
 
+  // And the reader mustn't take what those that keep up will need for the next burst.
+  claim before config.has_memory_for_growth(bytes) {
+    last bytes_for_a_burst returned spare and bytes >= spare
+  }
+
   has_room_for(Feed.total_lag() + first_updates(scope))
 }
 
