@@ -21,6 +21,7 @@ For a subscriber, rules 1 to 10 are about the ticks that were accepted during ea
 13. A snapshot covers exactly the quotes and trades of its symbol's trading day, up to the moment when it was taken, and nothing from an earlier day. That day began at the symbol's latest `newday`, or else when the server started.
 14. A `newday` for one symbol changes no other symbol's totals.
 15. However many slow readers catch up at once, they only briefly delay a publisher, or me if I have little waiting, even in a shutdown.
+16. If I've had `ready` and keep up, I'm never dropped for memory that other readers, subscriptions, symbols or halts took.
 
 ## Other rules
 - Several publishers may connect. Each one's ticks are taken in order, and busy ones take turns of up to 2,000 ticks, or fewer if those go to over ten readers each, with the readers served in between. Readers that don't want a tick don't slow it down.
@@ -38,12 +39,12 @@ For a subscriber, rules 1 to 10 are about the ticks that were accepted during ea
 - Symbols are case-sensitive. Prices may be zero or negative, are never rounded, and go out without trailing zeros.
 - A trade that would take a summary's volume past 2^63 - 1 starts a new update. Unspent credit past that number is an error.
 - A reader's outbox holds 20,000 updates that its socket hasn't taken yet. Beyond that, its ticks merge even if it has credit.
-- A reader gets `error too far behind` if more than 1,000,000 updates wait for it, which takes that many symbols, halts, new days or changes of subscription. When memory is short (`STET_MEMORY` sets the limit), so does the one that has been furthest behind since it last caught up, and a new reader gets `error server full`. Neither happens until departed readers' memory has been freed, so a new reader may wait for its answer.
-- A reader is behind if updates wait for it because it's out of credit, or its outbox or its socket is full. One that has credit and keeps reading isn't, even in a burst. For memory, readers that are behind are dropped before any that keeps up.
+- A reader gets `error too far behind` if more than 1,000,000 updates wait for it, which takes that many symbols, halts, new days or changes of subscription. When memory is short (`STET_MEMORY` sets the limit), so does the one, of those that are behind, that has been furthest behind since it last caught up, and a new reader gets `error server full`. Neither happens until departed readers' memory has been freed, so a new reader may wait for its answer.
+- A reader is behind if updates wait for it because it's out of credit, or its outbox or its socket is full. One that has credit and keeps reading isn't, even in a burst. Only a reader that's behind is ever dropped for memory.
 - Each port takes about 2,700 connections for each GB of that limit, if there are enough file descriptors. One more gets `error server full`.
 - A reader may have 100,000 subscriptions at once. One more gets `error too many subscriptions`, and one for which there's no memory gets `error server full`.
 - The server remembers up to 2,000,000 published symbols, and never forgets one. A tick for one more, or for a new one when there's no memory, gets `error too many symbols, accepted N`. Any accepted tick makes its symbol known, even a halt, a resume or a `newday`. Subscribing doesn't.
-- No symbol or subscription is refused for memory until the readers that are behind have been dropped, slowest first, and their memory freed. That can include the reader that's subscribing. Subscriptions leave up to 10 MB spare for the readers that keep up, and symbols up to 15 MB.
+- No symbol or subscription is refused for memory until the readers that are behind have been dropped, slowest first, and their memory freed. That can include the reader that's subscribing. Subscriptions and new readers leave up to 10 MB spare for the readers that keep up, and symbols up to 15 MB.
 - At most 100,000 symbols can be halted at once. One more halt is refused.
 - A publisher's refused line gets `error REASON, accepted N`. The ticks before it stand, and none after it is read. A last line with no line ending isn't published.
 - A client is disconnected after 60 s of silence before its first line or in the middle of one, or of leaving its socket full. Otherwise it may be quiet for any time.

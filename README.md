@@ -114,16 +114,16 @@ Proved, of the updates that are handed to a reader's connection. They reach it t
 - A reader that joins, grants credit, subscribes, unsubscribes, reads, leaves or is dropped changes no other reader's updates or credit.
 - Once the feed has closed for a shutdown, it accepts no tick. A reader is only counted as having missed nothing if its connection has then taken all of its volumes, highs, lows and halts.
 
-**Those rules don't keep a reader from being dropped when memory is short.** Any tick, `subscribe` or `unsubscribe` may first drop readers to make room, even ones that have nothing to do with it, or that keep up. Of memory, only this is proved:
+**Those rules don't keep a reader that's behind from being dropped when memory is short.** Any tick, `subscribe` or `unsubscribe` may first drop such readers to make room, even ones that have nothing to do with it. Of memory, only this is proved:
 
 - A reader is dropped for memory only after a check of memory has failed, and departed readers were found to have nothing left to free.
-- Readers that count as behind go before the others. Within each group, the first to go is the one that has had the most updates waiting since it last caught up. One with nothing waiting never goes.
+- A reader that doesn't count as behind is never dropped for memory, whatever took it. Of those that do, the first to go is the one that has had the most updates waiting since it last caught up.
 - A new symbol or subscription is refused for memory only once no reader counts as behind, and departed readers were found to have nothing left to free.
 - However many readers leave or are dropped, their updates and subscriptions are freed at most 4,000 at a time.
 
 Proved, of the connections:
 
-- A reader joins only after a check of memory has passed and the feed was found open, and leaves the feed when its connection ends. Its connection takes only its own updates, and only grants, subscribes and unsubscribes as its lines asked.
+- A reader joins only after a check of memory has passed, which leaves some spare for a burst, and the feed was found open, and leaves the feed when its connection ends. Its connection takes only its own updates, and only grants, subscribes and unsubscribes as its lines asked.
 - A tick is published at most once, as it was parsed, and none is published after a refused line. When a line is refused, or a shutdown stops a publisher that was being served, the count is that of its ticks that were accepted.
 
 It's also proved that no index, lookup or sum in this code fails, apart from counters that would take centuries to overflow. A few sums are checked at run time instead: the total of waiting updates, a symbol's total volume, a table's size in bytes and those that schedule readers' turns.
@@ -137,7 +137,7 @@ The proofs stop at the parser on the way in, and at the outbox on the way out. T
 - That departed readers' updates and subscriptions do get freed, and that everyone is served between the steps. The table of all subscribed symbols grows and shrinks in one step, which took up to 0.2 s with 4 million of them.
 - That readers that don't want a tick don't slow it down.
 - That a reader over the limit on waiting updates is dropped.
-- Which readers count as behind, and so that one that keeps up isn't dropped in place of one that doesn't.
+- Which readers count as behind, and so that one that keeps up isn't among them.
 - That the checks of memory leave enough room, fail only when it's really short, and notice all that departed readers still hold. REVIEWS.md has two cases where memory runs short and shouldn't.
 - The sizes of the limits, the timeouts, and how a connection ends.
 - That a signal closes the feed, a shutdown's timing, the words of its last lines, and that a reader that has caught up isn't told that it lost updates. That the exit is within 10 s even with gigabytes waiting was only tried by hand.

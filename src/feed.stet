@@ -510,31 +510,33 @@ fn State.bytes_to_subscribe(self, id: ReaderId, symbol: Symbol) -> Int? {
 
 fn State.is_any_behind(self) -> Bool { @readers.any((_, reader) => reader.is_behind()) }
 
-// Drops the reader that has been furthest behind since it last caught up, and so holds the most
-// memory. One that keeps up goes last, since a single burst can bring it more updates than a
-// stalled subscriber ever holds. Returns false if none has anything waiting.
+// Of the readers that are behind, drops the one that has been furthest behind since it last caught
+// up, and so holds the most memory. Returns false if none is behind.
 fn State.drop_slowest(edit self) -> Bool {
-  claim result == any _, reader in old @readers { reader.lag() > 0 }
+  claim result == any _, reader in old @readers { reader.is_behind() }
   claim if result {
     any id, dropped in old @readers {
       not @readers.has(id)
         and changes_only(id, old self, self)
+        and dropped.is_behind()
         and dropped.lag() > 0
         and every _, reader in old @readers {
-          if reader.is_behind() == dropped.is_behind() {
-            reader.peak_lag <= dropped.peak_lag
-          } else {
-            dropped.is_behind()
-          }
+          not reader.is_behind() or reader.peak_lag <= dropped.peak_lag
         }
     }
   } else {
     identical(self, old self)
   }
 
-  if @lag_sum == 0 { return false }  // In a lasting shortage, every tick gets here.
+  // In a lasting shortage, every tick gets here.
+  if @lag_sum == 0 or not @readers.any((_, reader) => reader.is_behind()) { return false }
   slowest = @readers.keys().max_by(id => (@readers[id].is_behind(), @readers[id].peak_lag))
     else return false
+  prove @readers[slowest].is_behind() and @readers[slowest].lag() > 0
+  prove every _, reader in @readers {
+    not reader.is_behind() or reader.peak_lag <= @readers[slowest].peak_lag
+  }
+
   @leave(slowest)
   true
 }

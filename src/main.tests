@@ -628,6 +628,19 @@ test "with no memory, a new symbol and a subscription are refused, and known sym
   })
 }
 
+test "with no memory, only the readers that are behind are dropped" {
+  with_server(() => {
+    publish("trade A 1 1\n")
+    join("fast", 10_000)
+    join("stalled", 0)
+    runtime.simulate_memory_shortage(true)
+    burst = "trade A 1 1\n".repeat(3000)
+    publish(burst)
+    expect receive("fast") == burst
+    expect last_words("stalled", "") == "error too far behind\n"
+  })
+}
+
 test "a snapshot counts from its own symbol's latest new day" {
   with_server(() => {
     ticks = "trade A 10 100\nquote A 9 11\ntrade B 7 1\nnewday A\ntrade A 12 5\n"

@@ -1,5 +1,5 @@
-// When memory is short, it's the slowest readers who give way. Only after that is a new symbol or
-// a subscription refused.
+// When memory is short, it's the readers that are behind who give way, slowest first. Only after
+// that is a new symbol or a subscription refused.
 import runtime
 import tasks
 import server/config
@@ -75,7 +75,8 @@ fn has_room_for_reader(scope: Scope) -> Bool {
     last bytes_for_a_burst returned spare and bytes >= spare
   }
 
-  has_room_for(Feed.total_lag() + first_updates(scope))
+  first_updates(scope).checked_mul(bytes_per_update) is some(bytes)
+    and has_room_to_keep(bytes, bytes_for_a_burst())
 }
 
 fn has_room_for(updates: Int) -> Bool {
@@ -144,8 +145,8 @@ fn make_room(has_room: fn() -> Bool) -> Bool {
   true
 }
 
-// Dropping readers can't win back what symbols and subscriptions keep. So they leave some memory
-// spare, or the next burst would pass for a shortage, and cost us the readers that keep up.
+// Dropping slow readers can't win back what symbols, subscriptions and other readers keep. So those
+// leave some memory spare, for the bursts of the readers that keep up.
 fn has_room_to_keep(bytes: Int, spare: Int) -> Bool {
   total = max(i128(Feed.total_lag()) * bytes_per_update, spare) + bytes
   Int.of(total) is some(needed) and config.has_memory_for_growth(needed)

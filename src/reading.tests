@@ -78,7 +78,7 @@ test "a stuck connection holds at most 32 KB of updates that the feed doesn't kn
   })
 }
 
-test "a stuck reader is dropped first, then a stalled subscriber, and last a reader in a burst" {
+test "a stuck reader is dropped first, then a stalled subscriber, and never a reader in a burst" {
   scenarios.run(serve_readers, () => {
     for reader in ["stuck", "fast"] { _ = write_bytes(reader, "credit 100000\n", 1s) }
     _ = write_bytes("stalled", "subscribe A\n", 1s)
@@ -88,6 +88,7 @@ test "a stuck reader is dropped first, then a stalled subscriber, and last a rea
     for _ in 0..100 { Feed.publish("A", :trade(1, 1)) }
     expect Feed.drop_slowest() and Feed.total_lag() == 100 + 2
     expect Feed.drop_slowest() and Feed.total_lag() == 100
+    expect not Feed.drop_slowest()
   })
 }
 
