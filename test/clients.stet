@@ -136,6 +136,25 @@ pub fn try_to_join_and_read(count: Size) -> Client? {
   reader
 }
 
+pub const symbols_each = 5000
+
+// Adds subscribers with symbols of their own until one is refused, and returns the others. They
+// have caught up, and have no credit left.
+pub fn fill_with_subscribers(prefix: Str) -> List<Client> {
+  var readers = List<Client>()
+  loop {
+    lines = repeat_lines(symbols_each, i => "subscribe {prefix}{readers.size}.{i}")
+    var reader = join_with("unsubscribe A\ncredit {symbols_each}\n{lines}")
+    for _ in 0..symbols_each {
+      line = reader.next_line()
+      if line == "error server full\n" { return readers }
+      ensure(line.starts_with("snapshot "), "the reply to a subscription")
+    }
+
+    readers.push(reader)
+  }
+}
+
 pub fn Client.send(edit self, text: Str) {
   @lines.send(text)
   @lines.flush()

@@ -1,7 +1,8 @@
 // Fills the built server's memory with symbols and subscriptions.
 import tasks
 import ./clients {
-  Client, connect, ensure, join, join_with, publish, publishers_port, repeat_lines, with_server,
+  connect, ensure, fill_with_subscribers, join, join_with, publish, publishers_port, repeat_lines,
+  symbols_each, with_server,
 }
 
 fn main() {
@@ -34,25 +35,6 @@ fn symbols_are_refused_once_stalled_readers_have_gone() {
   ensure(fast.lines.read_exact(burst.size) == burst.bytes, "a known symbol didn't carry on")
   var late = join_with("subscribe S0\ncredit 1\n")
   ensure(late.next_line() == "snapshot S0 volume=10001 last=1 high=1 low=1\n", "a late snapshot")
-}
-
-const symbols_each = 5000
-
-// Adds subscribers with symbols of their own until one is refused, and returns the others. They
-// have caught up, and have no credit left.
-fn fill_with_subscribers(prefix: Str) -> List<Client> {
-  var readers = List<Client>()
-  loop {
-    lines = repeat_lines(symbols_each, i => "subscribe {prefix}{readers.size}.{i}")
-    var reader = join_with("unsubscribe A\ncredit {symbols_each}\n{lines}")
-    for _ in 0..symbols_each {
-      line = reader.next_line()
-      if line == "error server full\n" { return readers }
-      ensure(line.starts_with("snapshot "), "the reply to a subscription")
-    }
-
-    readers.push(reader)
-  }
 }
 
 fn subscriptions_are_refused_until_others_have_left() {

@@ -1,7 +1,7 @@
 // Whatever has filled the built server's memory, readers that keep up have to get a whole burst.
 import ./clients {
-  Client, connect, ensure, join_with, publish, publishers_port, repeat_lines, try_to_join,
-  with_server,
+  Client, connect, ensure, fill_with_subscribers, join_with, publish, publishers_port, repeat_lines,
+  try_to_join, with_server,
 }
 
 fn main() {
@@ -11,6 +11,8 @@ fn main() {
   })
 
   ensure(joined == 1300, "a reader was refused by a server with room for it")
+  with_server("64M", halts_on_a_full_server_drop_nobody)
+  with_server("48M", halts_on_a_full_server_drop_nobody)
 }
 
 fn trades(count: Size) -> Text {
@@ -54,4 +56,29 @@ fn no_more_readers_join_than_can_be_fed<E>(fill: fn() fails E) -> Int {
 
   all_get_a_burst(edit readers)
   readers.size - 20
+}
+
+fn halts_on_a_full_server_drop_nobody() {
+  publish_symbols(100_000)
+  var readers = subscribe_to_a(), paused = join_with("subscribe A\ncredit 1\n")
+  snapshot = "snapshot A volume=1 last=1 high=1 low=1\n"
+  paused.expect_lines(snapshot, "a subscriber's snapshot")
+  for edit reader in readers { reader.expect_lines(snapshot, "a subscriber's snapshot") }
+  var others = fill_with_subscribers("S")
+  publish(repeat_lines(100_000, i => "halt {i.zero_pad(21)}"), "accepted 100000\n")
+
+  // The memory that was spare is still there, so it's no shortage that one update waits.
+  publish("quote A 1 2\nquote A 1 2\n", "accepted 2\n")
+  paused.send("credit 100000000\n")
+  ensure(paused.next_line().starts_with("summary A "), "a reader was dropped for the halts' memory")
+  readers.push(paused)
+  for i in 0..20 {
+    readers[i].expect_lines("quote A 1 2\nquote A 1 2\n", "a subscriber's quotes")
+  }
+
+  all_get_a_burst(edit readers)
+  for number, edit reader in others {
+    reader.send("credit 1\nunsubscribe S{number}.0\n")
+    reader.expect_lines("unsubscribed S{number}.0\n", "another subscriber was dropped")
+  }
 }
