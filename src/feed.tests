@@ -180,6 +180,22 @@ test "one tick never does the growing for all stalled readers" {
   expect most_bytes_for_one_tick(pile, 64) <= 8 * most_bytes_for_one_tick(pile, 1)
 }
 
+// Such a tick can't be refused for memory, so it mustn't take any that dropping readers can't free.
+test "a known symbol's tick takes no memory of its own" (
+  symbol_count: Count,
+  max_halted: Count,
+  ticks: List<(u8, Tick)>,
+) {
+  var state = new(Limits { halted: max_halted })
+  symbols = List.filled_by(symbol_count, i => Symbol.of("{i.zero_pad(32)}") else panic("it fits"))
+  for symbol in symbols { state.publish(symbol, :resume) }
+  every_halt = List.filled_by(symbol_count, i => (u8(i), Tick.halt))
+  for (number, tick) in ticks + every_halt {
+    symbol = symbols[number % symbol_count]
+    expect sim.bytes_allocated(() => state.publish(symbol, tick) catch TooManyHalts(_) {}) == 0
+  }
+}
+
 // A plain version of the feed. It keeps every tick, and works each snapshot out from them.
 type PlainFeed { ticks: List<Message> = [], screens: List<Screen> = [] }
 
