@@ -44,7 +44,7 @@ For a subscriber, rules 1 to 10 are about the ticks that were accepted during ea
 - Each port takes about 2,700 connections for each GB of that limit, if there are enough file descriptors. One more gets `error server full`.
 - A reader may have 100,000 subscriptions at once. One more gets `error too many subscriptions`, and one for which there's no memory gets `error server full`.
 - The server remembers up to 2,000,000 published symbols, and never forgets one. A tick for one more, or for a new one when there's no memory, gets `error too many symbols, accepted N`. Any accepted tick makes its symbol known, even a halt, a resume or a `newday`. Subscribing doesn't.
-- No symbol or subscription is refused for memory until the readers that are behind have been dropped, slowest first, and their memory freed. That can include the reader that's subscribing. Subscriptions and new readers leave up to 10 MB spare for the readers that keep up, and symbols up to 15 MB.
+- No symbol or subscription is refused for memory until the readers that are behind have been dropped, slowest first, and their memory freed. That can include the reader that's subscribing. Subscriptions and new readers leave up to 10 MB spare for the readers that keep up, and symbols up to 13 MB. Room for a halt is set aside with each of the first 100,000 symbols, so a known symbol's halt is never refused for memory.
 - At most 100,000 symbols can be halted at once. One more halt is refused.
 - A publisher's refused line gets `error REASON, accepted N`. The ticks before it stand, and none after it is read. A last line with no line ending isn't published.
 - A client is disconnected after 60 s of silence before its first line or in the middle of one, or of leaving its socket full. Otherwise it may be quiet for any time.

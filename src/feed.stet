@@ -82,12 +82,11 @@ pub type State {
   lag_sum: Size = 0,  // Every tick needs this, and mustn't visit every reader for it.
   leftovers: Leftovers = Leftovers(),
   next_id: ReaderId = 0,
-  halted: Set<Symbol> = Set(),
-  market: Market = Market(),
+  market: Market,
   is_open: Bool = true,
   published: ProofOnly<List<Message>> = proof_only([]),  // every tick that was accepted
 }
-  claim every symbol: Symbol { @halted.has(symbol) == is_halted(symbol, @published) }
+  claim every symbol: Symbol { @market.is_halted(symbol) == is_halted(symbol, @published) }
   claim every symbol: Symbol {
     period_in(@market.totals(symbol)) == running_total(updates_for(symbol, @published))
   }
@@ -207,7 +206,7 @@ spec fn was_offered(messages: [Message], before: Reader, after: Reader) -> Bool 
     and keeps_order(before, after)
 }
 
-pub fn new(limits: Limits = Limits {}) -> State { State { limits } }
+pub fn new(limits: Limits = Limits {}) -> State { State { limits, market: Market(limits.halted) } }
 
 const output_added = tasks.Notify.new()
 
@@ -234,7 +233,9 @@ fn State.publish(edit self, symbol: Symbol, tick: Tick)
   spec message = Message { symbol, update: :single(tick) }
   claim fails
     == (not old @is_open
-      or (tick is :halt and old @halted.size >= @limits.halted and not (old @halted).has(symbol))
+      or (tick is :halt
+        and (old @market).halted_count() >= @limits.halted
+        and not (old @market).is_halted(symbol))
       or ((old @market).size() >= @limits.symbols and not (old @market).knows(symbol)))
   claim if fails { identical(self, old self) }
   claim if succeeds { @published == old @published + [message] }
@@ -244,7 +245,9 @@ fn State.publish(edit self, symbol: Symbol, tick: Tick)
     other == symbol or @market.totals(other) == (old @market).totals(other)
   }
 
-  claim if tick is :new_day { identical(@halted, old @halted) }
+  claim if tick is :new_day {
+    every each: Symbol { @market.is_halted(each) == (old @market).is_halted(each) }
+  }
 
   // Every reader that wants the tick is offered it once, and only one that it could take over the
   // limit can be dropped.
@@ -264,11 +267,8 @@ fn State.publish(edit self, symbol: Symbol, tick: Tick)
 
   if not @is_open { fail Closed {} }
   if @market.size() >= @limits.symbols and not @market.knows(symbol) { fail TooManySymbols {} }
-  match tick {
-    :halt if @halted.size >= @limits.halted and not @halted.has(symbol) => fail TooManyHalts {}
-    :halt => @halted.add(symbol)
-    :resume => @halted.swap_remove(symbol)
-    :quote(_, _) | :trade(_, _) | :new_day => {}
+  if tick is :halt and @market.halted_count() >= @limits.halted and not @market.is_halted(symbol) {
+    fail TooManyHalts {}
   }
 
   @market.record(symbol, tick)
@@ -282,7 +282,7 @@ fn State.publish(edit self, symbol: Symbol, tick: Tick)
     max_lag = max(max_lag, offer_to_all(edit @readers, edit @lag_sum, ids, symbol, :single(tick)))
 
     // A screen starts again at a snapshot, so without this it would show the symbol as trading.
-    if tick is :new_day and @halted.has(symbol) {
+    if tick is :new_day and @market.is_halted(symbol) {
       max_lag = offer_to_all(edit @readers, edit @lag_sum, ids, symbol, :single(:halt))
     }
   }
@@ -406,7 +406,7 @@ fn State.subscribe(edit self, id: ReaderId, symbol: Symbol)
   if @subscriptions.count_for(id) >= @limits.subscriptions { fail TooManySubscriptions {} }
   @subscriptions.add(id, symbol)
   offer(id, edit reader, edit @lag_sum, symbol, :snapshot(Box.of(@market.totals(symbol))))
-  if @halted.has(symbol) {
+  if @market.is_halted(symbol) {
     offer(id, edit reader, edit @lag_sum, symbol, :single(:halt))
   }
 
@@ -490,7 +490,7 @@ fn adjust(edit lag_sum: Size, change: Int) {
   lag_sum = Size.of(i128(lag_sum) + change) else panic("these updates are all in memory")
 }
 
-fn State.halted_count(self) -> Size { @halted.size }
+fn State.halted_count(self) -> Size { @market.halted_count() }
 
 // How much the tables would grow, or none if a tick of this symbol wouldn't add it.
 fn State.bytes_to_add_symbol(self, symbol: Symbol) -> Int? {
@@ -560,14 +560,17 @@ fn State.join(edit self, scope: Scope) -> ReaderId {
   id = @next_id
   var reader = Reader(@limits.outbox, Doubling(id))
   if scope is :every_symbol {
-    for symbol in @halted {
-      // The prover can do without this, but only after a long search.
+    for i in 0..@market.halted_count() {
       invariant every each: Symbol {
         updates_for(each, reader.offered)
-          == if @halted.has(each) and not _rest.has(each) { [:single(:halt)] } else { [] }
+          == if @market.halt_number(each) is some(number) and number < i {
+            [:single(:halt)]
+          } else {
+            []
+          }
       }
 
-      reader.offer(symbol, :single(:halt))
+      reader.offer(@market.halted_symbol(i), :single(:halt))
     }
 
     @unfiltered.add(id)

@@ -25,7 +25,7 @@ test "a tick for one symbol too many is refused, and known symbols carry on" {
   state.publish("A", tick)
   expect state.take_output(id).map(message => message.symbol)
     == if tick is :new_day { [] } else { ["A", "A"] }
-  expect not state.halted.has("B")
+  expect not state.market.is_halted("B")
 }
 
 test "ticks that merge never get a reader dropped, but too many halts do" {

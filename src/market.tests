@@ -1,7 +1,7 @@
 import ./update { Range }
 
 test "a symbol's totals cover all of its quotes and trades, across halts" {
-  var market = Market()
+  var market = Market(max_halted: 10)
   for tick in [Tick.trade(10, 5), :quote(1, 4), :halt, :trade(14, 5), :resume, :quote(2, 3)] {
     market.record("A", tick)
     market.record("B", :trade(99, 1))
@@ -18,13 +18,13 @@ test "a symbol's totals cover all of its quotes and trades, across halts" {
 }
 
 test "a total volume can pass the largest Int" {
-  var market = Market()
+  var market = Market(max_halted: 10)
   for _ in 0..3 { market.record("A", :trade(1, Int.max_value())) }
   expect "{market.totals("A").volume}" == "27670116110564327421"
 }
 
 test "a new day clears all of its own symbol's totals, and no other's" {
-  var market = Market()
+  var market = Market(max_halted: 10)
   for symbol in ["A", "B"] {
     for tick in [Tick.trade(10, 5), :quote(1, 4)] { market.record(symbol, tick) }
   }

@@ -97,7 +97,7 @@ pub fn make_room_for_symbol(symbol: Symbol) -> Bool {
 
   make_room(() => {
     bytes = Feed.bytes_to_add_symbol(symbol) else return true
-    has_room_to_keep(bytes, bytes_for_a_burst() * 3 / 2)
+    has_room_to_keep(bytes, bytes_for_a_burst() * 5 / 4)
   })
 }
 
