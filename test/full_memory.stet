@@ -9,6 +9,7 @@ fn main() {
   with_server("64M", symbols_are_refused_once_stalled_readers_have_gone)
   with_server("64M", subscriptions_are_refused_until_others_have_left)
   with_server("64M", unsubscribing_with_no_credit_cannot_exhaust_memory)
+  with_server("64M", readers_that_narrow_their_lists_leave_room_for_others)
 }
 
 fn symbols_are_refused_once_stalled_readers_have_gone() {
@@ -60,5 +61,27 @@ fn unsubscribing_with_no_credit_cannot_exhaust_memory() {
     line = reader.next_line()
     is_told = line == "unsubscribed A{number}.0\n" or line == "error too far behind\n"
     ensure(is_told, "a reader that unsubscribed was cut off")
+  }
+}
+
+fn readers_that_narrow_their_lists_leave_room_for_others() {
+  requests =
+    repeat_lines(5000, i => "subscribe S{i}") + repeat_lines(4999, i => "unsubscribe S{i + 1}")
+  replies = repeat_lines(5000, i => "snapshot S{i} volume=0")
+    + repeat_lines(4999, i => "unsubscribed S{i + 1}")
+  var readers = List.filled_by(150, _ => {
+    var reader = join_with("unsubscribe A\ncredit 100000000\n")
+    socket = reader.lines.socket
+    _ = tasks.all(
+      () => reader.expect_lines(replies, "a reader was refused by a server that's nearly empty"),
+      () => Net.write(socket, requests),
+    )
+    reader
+  })
+
+  publish("trade NEW 1 1\ntrade S0 2 3\ntrade S1 2 3\n", "accepted 3\n")
+  publish("halt S0\n", "accepted 1\n")
+  for edit reader in readers {
+    reader.expect_lines("trade S0 2 3\nhalt S0\n", "the updates of a narrowed list")
   }
 }
