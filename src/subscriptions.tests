@@ -21,3 +21,41 @@ test "a departed reader's subscriptions are freed in steps, and leave no large t
   var copies = List<Subscriptions>()
   expect sim.bytes_allocated(() => copies.push(all)) < 2000
 }
+
+type Reader = Int where 0 <= it <= 2
+type Count = Int where 0 <= it <= 600
+
+// A reader's list becomes that many symbols, which are its own or the same as the others'.
+data Change { reader: Reader, count: Count, is_shared: Bool }
+
+fn Change.symbols(self) -> List<Symbol> {
+  List.filled_by(@count, i => {
+    Symbol.of(if @is_shared { "S{i}" } else { "R{@reader}.{i}" }) else panic("it's short")
+  })
+}
+
+// A copy only shows the spare room in hash tables, but those are as oversized as the rest.
+fn bytes_in(all: Subscriptions) -> Int {
+  var copies = List<Subscriptions>()
+  sim.bytes_allocated(() => copies.push(all))
+}
+
+test "subscriptions take about as much memory as if those that ended had never been made" (
+  changes: List<Change>,
+) {
+  var all = Subscriptions(), lists = Map<Reader, Set<Symbol>>()
+  for change in changes {
+    wanted = Set.of(change.symbols())
+    for symbol in wanted { all.add(change.reader, symbol) }
+    for symbol in lists.put(change.reader, wanted) else Set() {
+      if not wanted.has(symbol) { all.remove(change.reader, symbol) }
+    }
+  }
+
+  var fresh = Subscriptions()
+  for reader, symbols in lists {
+    for symbol in symbols { fresh.add(reader, symbol) }
+  }
+
+  expect bytes_in(all) <= bytes_in(fresh) * 5 / 4 + 500
+}
