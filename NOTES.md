@@ -22,6 +22,7 @@ For a subscriber, rules 1 to 10 are about the ticks that were accepted during ea
 14. A `newday` for one symbol changes no other symbol's totals.
 15. However many slow readers catch up at once, they only briefly delay a publisher, or me if I have little waiting, even in a shutdown.
 16. If I've had `ready` and keep up, I'm never dropped for memory that other readers, subscriptions, symbols or halts took.
+17. Nobody is refused or dropped for the memory of subscriptions that have ended.
 
 ## Other rules
 - Several publishers may connect. Each one's ticks are taken in order, and busy ones take turns of up to 2,000 ticks, or fewer if those go to over ten readers each, with the readers served in between. Readers that don't want a tick don't slow it down.

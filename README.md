@@ -139,7 +139,8 @@ The proofs stop at the parser on the way in, and at the outbox on the way out. T
 - That a reader over the limit on waiting updates is dropped.
 - Which readers count as behind, and so that one that keeps up isn't among them.
 - That a known symbol's tick, even a halt, takes no memory beyond its updates.
-- That the checks of memory leave enough room, fail only when it's really short, and notice all that departed readers still hold. REVIEWS.md has two cases where memory runs short and shouldn't.
+- That the checks of memory leave enough room, fail only when it's really short, and notice all that departed readers still hold.
+- That ended subscriptions give their memory back, even if their reader stays. Tables shrink by halves, so what's left can take up to twice what a new list would.
 - The sizes of the limits, the timeouts, and how a connection ends.
 - That a signal closes the feed, a shutdown's timing, the words of its last lines, and that a reader that has caught up isn't told that it lost updates. That the exit is within 10 s even with gigabytes waiting was only tried by hand.
 
@@ -152,7 +153,7 @@ Serving many readers at once takes time. When 500 readers, each with 30,000 symb
 ## The files
 
 - src/tick.stet and src/update.stet have the ticks, and how they merge.
-- src/backlog.stet has a reader's waiting updates, and src/reader.stet its credit. src/doubling.stet says when their tables grow.
+- src/backlog.stet has a reader's waiting updates, and src/reader.stet its credit. src/doubling.stet says when tables grow and shrink.
 - src/market.stet has each symbol's totals and halt, and src/subscriptions.stet who wants which symbol.
 - src/feed.stet hands ticks to the readers that want them, and src/memory.stet decides when the slowest must go. src/leftovers.stet holds departed readers' updates until they're freed.
 - src/pacing.stet makes publishers take turns, with each other and with the readers.

@@ -18,3 +18,21 @@ pub fn Doubling.is_due(self, size: Size) -> Bool {
 pub fn slots_to_grow(size: Size) -> Int {
   if size.is_power_of_two() { 2 * size } else { 0 }
 }
+
+// Says when a table should shrink, so that it takes about what it would if it had never been
+// larger.
+pub type Halving { removals_to_wait: Size = 0 }
+
+pub fn Halving.new() -> Halving { Halving {} }
+
+// Call this after each removal. A table that goes back and forth over one size would be copied
+// every time, so after it has shrunk, it stays as it is for a while.
+pub fn Halving.is_due(edit self, size: Size) -> Bool {
+  if @removals_to_wait > 0 {
+    @removals_to_wait -= 1
+    return false
+  }
+
+  if size.is_power_of_two() { @removals_to_wait = size / 8 }
+  size.is_power_of_two()
+}

@@ -1,15 +1,17 @@
 // Who has subscribed to what. It's kept both ways, so that a tick only visits its own subscribers,
 // and a departure only its own symbols.
-import ./doubling { slots_to_grow }
+import ./doubling { Halving, slots_to_grow }
 import ./feed { ReaderId }
 import ./tick { Symbol }
 
 const bytes_per_slot = 60  // in `by_symbol`, whose slots are the largest
 
+data Watchlist { symbols: Set<Symbol> = Set(), halving: Halving = Halving() }
+
 pub type Subscriptions {
-  by_reader: Map<ReaderId, Set<Symbol>> = Map(),
+  by_reader: Map<ReaderId, Watchlist> = Map(),
   by_symbol: Map<Symbol, Set<ReaderId>> = Map(),
-  peak_symbols: Size = 0,  // the most that `by_symbol` has held since it last shrank
+  halving: Halving = Halving(),  // of `by_symbol`
 
   // Ending all of a reader's subscriptions takes long enough to hold up the feed, so those of
   // readers that have gone are freed a few at a time.
@@ -23,13 +25,15 @@ pub type Subscriptions {
 
 pub fn Subscriptions.new() -> Subscriptions { Subscriptions {} }
 
-pub spec fn Subscriptions.size(self) -> Int { @by_reader.values().sum(symbols => symbols.size) }
+pub spec fn Subscriptions.size(self) -> Int { @by_reader.values().sum(list => list.symbols.size) }
 
 pub fn Subscriptions.has(self, id: ReaderId, symbol: Symbol) -> Bool {
-  @by_reader.get(id) is some(symbols) and symbols.has(symbol)
+  @by_reader.get(id) is some(list) and list.symbols.has(symbol)
 }
 
-pub fn Subscriptions.count_for(self, id: ReaderId) -> Size { @by_reader.get(id)?.size else 0 }
+pub fn Subscriptions.count_for(self, id: ReaderId) -> Size {
+  @by_reader.get(id)?.symbols.size else 0
+}
 
 // What the tables take for one more subscription of this reader's.
 pub fn Subscriptions.bytes_to_grow(self, id: ReaderId, symbol: Symbol) -> Int {
@@ -63,30 +67,29 @@ pub fn Subscriptions.add(edit self, id: ReaderId, symbol: Symbol) {
   claim @has(id, symbol) and differ_only_in(id, symbol, old self, self)
   claim @size() >= (old self).size()
 
-  @by_reader.get_or_insert(id, Set()).add(symbol)
+  @by_reader.get_or_insert(id, Watchlist {}).symbols.add(symbol)
   @by_symbol.get_or_insert(symbol, Set()).add(id)
-  @peak_symbols = max(@peak_symbols, @by_symbol.size)
 }
 
 pub fn Subscriptions.remove(edit self, id: ReaderId, symbol: Symbol) {
   claim not @has(id, symbol) and differ_only_in(id, symbol, old self, self)
   claim @size() >= (old self).size() - 1
 
-  if edit @by_reader.get(id) is some(symbols) {
-    symbols.swap_remove(symbol)
-    if symbols.is_empty() { @by_reader.swap_remove(id) }
+  // Each of these tables outlives the subscriptions that made it grow, so it has to give their
+  // memory back.
+  if edit @by_reader.get(id) is some(list) {
+    list.symbols.swap_remove(symbol)
+    if list.halving.is_due(list.symbols.size) { list.symbols.shrink_to_fit() }
+    if list.symbols.is_empty() { @by_reader.swap_remove(id) }
   }
 
   if edit @by_symbol.get(symbol) is some(ids) {
     ids.swap_remove(id)
     if ids.size.is_power_of_two() { ids.shrink_to_fit() }
-    if ids.is_empty() { @by_symbol.swap_remove(symbol) }
-  }
-
-  // This table outlives the readers that made it grow, so it has to give their memory back.
-  if @by_symbol.size.is_power_of_two() and @by_symbol.size <= @peak_symbols / 4 {
-    @by_symbol.shrink_to_fit()
-    @peak_symbols = @by_symbol.size
+    if ids.is_empty() {
+      @by_symbol.swap_remove(symbol)
+      if @halving.is_due(@by_symbol.size) { @by_symbol.shrink_to_fit() }
+    }
   }
 }
 
@@ -103,8 +106,8 @@ pub fn Subscriptions.free_departed(edit self, max_count: Size) -> Size {
   if @departed.is_empty() { return 0 }
   id = @departed.key_at(0)
   var freed = 0
-  while freed < max_count and @by_reader.get(id) is some(symbols) and not symbols.is_empty() {
-    @remove(id, symbols.key_at(symbols.size - 1))
+  while freed < max_count and @by_reader.get(id) is some(list) and not list.symbols.is_empty() {
+    @remove(id, list.symbols.key_at(list.symbols.size - 1))
     freed += 1
   }
 

@@ -57,5 +57,28 @@ test "subscriptions take about as much memory as if those that ended had never b
     for symbol in symbols { fresh.add(reader, symbol) }
   }
 
-  expect bytes_in(all) <= bytes_in(fresh) * 5 / 4 + 500
+  expect bytes_in(all) <= bytes_in(fresh) * 2
+}
+
+// A table that's shrunk keeps room in its hash index for one more entry.
+test "a list that has just shrunk takes no more than a new one with one more symbol" {
+  left = each(1, 128, 4096)
+  var all = Subscriptions(), fresh = Subscriptions()
+  for i in 0..5000 { all.add(1, "S{i}") }
+  for i in left..5000 { all.remove(1, "S{i}") }
+  for i in 0..=left { fresh.add(1, "S{i}") }
+  expect bytes_in(all) <= bytes_in(fresh)
+}
+
+test "a list that goes back and forth over one size isn't copied each time" {
+  var all = Subscriptions()
+  for i in 0..4096 { all.add(1, "S{i}") }
+  bytes = sim.bytes_allocated(() => {
+    for _ in 0..500 {
+      all.add(1, "A")
+      all.remove(1, "A")
+    }
+  })
+
+  expect bytes < 10 * bytes_in(all)
 }
