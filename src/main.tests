@@ -78,7 +78,30 @@ test "a publisher may be quiet for hours, but not in the middle of a line" {
     expect send("stalled", "halt A\nres") == ""
     wait(2h)
     expect send("quiet", "sync\n") == "accepted 1\n"
-    expect last_words("stalled", "") == "error timed out\n"
+    expect last_words("stalled", "") == "error timed out, accepted 1\n"
+  })
+}
+
+test "a publisher that times out in the middle of a line is told where to start again" {
+  with_server(() => {
+    expect send("publisher", "trade A 10 5\ntrade A 11 5\ntrade A 1 1") == ""
+    wait(50s)
+    expect receive("publisher") == ""
+    wait(10s)
+    expect last_words("publisher", "") == "error timed out, accepted 2\n"
+    connect_to("reader", 9001)
+    expect send("reader", "subscribe A\ncredit 1\n")
+      == "ready\nsnapshot A volume=10 last=11 high=11 low=10\n"
+  })
+}
+
+test "a silent publisher is given a count when it times out, and a silent reader isn't" {
+  with_server(() => {
+    connect_to("reader", 9001)
+    for client in ["publisher", "reader"] { expect receive(client) == "" }
+    wait(60s)
+    expect last_words("publisher", "") == "error timed out, accepted 0\n"
+    expect last_words("reader", "") == "error timed out\n"
   })
 }
 
