@@ -1,5 +1,5 @@
 // Handles a publisher's connection.
-import server/listener
+import server/listener { EndReason }
 import ./feed { Feed }
 import ./memory
 import ./pacing
@@ -32,6 +32,15 @@ pub fn handle_connection(edit connection: listener.Connection) {
   // The count in a publisher's last line is that of its ticks that the feed took.
   claim before refuse(_, _, count) {
     count == Feed.publish.calls.size - if Feed.publish never failed { 0 } else { 1 }
+  }
+
+  // The listener's goodbyes have no count of their own, so it only gives one if no tick was
+  // accepted.
+  claim if fails EndReason.idle
+      or fails EndReason.full
+      or fails EndReason.too_long
+      or fails EndReason.draining {
+    Feed.publish never called
   }
 
   var accepted = 0
