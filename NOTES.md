@@ -47,8 +47,8 @@ For a subscriber, rules 1 to 10 are about the ticks that were accepted during ea
 - The server remembers up to 2,000,000 published symbols, and never forgets one. A tick for one more, or for a new one when there's no memory, gets `error too many symbols, accepted N`. Any accepted tick makes its symbol known, even a halt, a resume or a `newday`. Subscribing doesn't.
 - No symbol or subscription is refused for memory until the readers that are behind have been dropped, slowest first, and their memory freed. That can include the reader that's subscribing. Subscriptions and new readers leave up to 10 MB spare for the readers that keep up, and symbols up to 13 MB. Room for a halt is set aside with each of the first 100,000 symbols, so a known symbol's halt is never refused for memory.
 - At most 100,000 symbols can be halted at once. One more halt is refused.
-- A publisher's refused line gets `error REASON, accepted N`. The ticks before it stand, and none after it is read. A last line with no line ending isn't published.
-- A client is disconnected after 60 s of silence before its first line or in the middle of one, or of leaving its socket full. Otherwise it may be quiet for any time.
+- A publisher's refused line gets `error REASON, accepted N`. The ticks before it stand, and none after it is read. A last line with no line ending isn't published. If there's no memory to read the next line of a publisher that has had ticks accepted, it gets `error server full, accepted N`.
+- A client is disconnected after 60 s of silence before its first line or in the middle of one, or of leaving its socket full. For silence, a publisher gets `error timed out, accepted N`, and a reader `error timed out`. Otherwise it may be quiet for any time.
 - A reader that closes its sending side has left.
 - At SIGTERM, no more ticks are accepted, and no more readers join. Each publisher gets `error shutting down, accepted N`, even in the middle of a line or before its first. A client on the readers' port that hasn't joined gets `error shutting down` at once.
 - Readers that have joined then get 5 s to catch up, under the usual rules. Each gets `error shutting down` as soon as it has been sent everything, or `error shutting down, updates lost` if updates still wait after the 5 s. Neither line needs credit. A subscriber's valid `subscribe` or `unsubscribe` is ignored meanwhile.

@@ -124,7 +124,7 @@ Proved, of the updates that are handed to a reader's connection. They reach it t
 Proved, of the connections:
 
 - A reader joins only after a check of memory has passed, which leaves some spare for a burst, and the feed was found open, and leaves the feed when its connection ends. Its connection takes only its own updates, and only grants, subscribes and unsubscribes as its lines asked.
-- A tick is published at most once, as it was parsed, and none is published after a refused line. When a line is refused, or a shutdown stops a publisher that was being served, the count is that of its ticks that were accepted.
+- A tick is published at most once, as it was parsed, and none is published after a refused line. When a line is refused, or a timeout or a shutdown stops a publisher that was being served, the count is that of its ticks that were accepted. One that has had any accepted is never left to a last line with no count.
 
 It's also proved that no index, lookup or sum in this code fails, apart from counters that would take centuries to overflow. A few sums are checked at run time instead: the total of waiting updates, a symbol's total volume, a table's size in bytes and those that schedule readers' turns.
 

@@ -39,19 +39,13 @@ fn main() {
       Waiting = pacing.new_line(),
       Rounds = catching_up.new_schedule() {
     _ = tasks.all(
-      () => listen(
-        "readers",
-        readers,
-        reading.handle_connection,
-        serve_readers_in_background,
-        "error shutting down\n",
-      ),
+      () => listen("readers", readers, reading.handle_connection, serve_readers_in_background, ""),
       () => listen(
         "publishers",
         publishers,
         publishing.handle_connection,
         memory.free_leftovers_in_background,
-        "error shutting down, accepted 0\n",
+        ", accepted 0",
       ),
     )
     tasks.quit(0)  // Returning would first free all that readers left, which can take seconds.
@@ -67,7 +61,7 @@ fn listen(
   address: net.Address,
   handle: concurrent fn(edit listener.Connection) fails listener.EndReason,
   background: concurrent fn(),
-  shutdown_line: Str,  // for a client that a shutdown turns away before it has been served
+  count: Str,  // ends the goodbye to a client that times out or is turned away before it's served
 ) {
   has_listened = listener.serve(
     address.host,
@@ -75,18 +69,18 @@ fn listen(
     listener_options,
     port => Console.line("listening for {clients} on {address.line_with_port(port)}"),
     handle,
-    (socket, reason) => send_goodbye(socket, reason, shutdown_line),
+    (socket, reason) => send_goodbye(socket, reason, count),
     background,
   )
   if not has_listened { tasks.quit(1) }
 }
 
-fn send_goodbye(socket: net.Conn, reason: listener.EndReason, shutdown_line: Str) {
+fn send_goodbye(socket: net.Conn, reason: listener.EndReason, count: Str) {
   match reason {
     :full => _ = Net.write(socket, "error server full\n")
     :too_long => _ = Net.write(socket, "error line too long\n")
-    :idle => _ = Net.write(socket, "error timed out\n")
-    :draining => _ = Net.write(socket, shutdown_line)
+    :idle => _ = Net.write(socket, "error timed out{count}\n")
+    :draining => _ = Net.write(socket, "error shutting down{count}\n")
     :stopped(_) | :closed | :aborted => {}
   }
 }

@@ -45,12 +45,16 @@ pub fn handle_connection(edit connection: listener.Connection) {
 
   var accepted = 0
   loop {
+    invariant accepted == Feed.publish.calls.size
+
     connection.mark_idle()
     line = shutdown.read_line(edit connection) catch reason {
       match reason {
         :too_long => return refuse(edit connection, "line too long", accepted)
+        :idle => return refuse(edit connection, "timed out", accepted)
         :draining => return refuse(edit connection, "shutting down", accepted)
-        else => fail reason
+        :full if accepted > 0 => return refuse(edit connection, "server full", accepted)
+        :full | :stopped(_) | :closed | :aborted => fail reason
       }
     }
 
@@ -82,12 +86,19 @@ pub fn handle_connection(edit connection: listener.Connection) {
 
         accepted += 1
       }
-      :sync => connection.send("accepted {accepted}\n")
+      :sync => send(edit connection, "accepted {accepted}\n")
     }
   }
 }
 
 // The connection has to close after this, so that no tick is accepted after one that was lost.
 fn refuse(edit connection: listener.Connection, reason: Str, accepted: Int) {
-  connection.send("error {reason}, accepted {accepted}\n")
+  send(edit connection, "error {reason}, accepted {accepted}\n")
+}
+
+// After a send that failed, a goodbye could land in the middle of a line.
+fn send(edit connection: listener.Connection, line: Str) {
+  claim if fails { fails EndReason.aborted }
+
+  connection.send(line) catch _ { fail EndReason.aborted }
 }
