@@ -148,7 +148,7 @@ It runs on one core, and each reader that wants a tick, fast or slow, adds 0.1 t
 
 A known symbol takes about 200 bytes for good, and a subscription up to about 350. Only 70% of the memory limit is used for data, so allow about 600 MB for 2,000,000 symbols, besides what the readers need.
 
-Serving many readers at once takes time. When 500 readers, each with 30,000 symbols waiting, all granted ample credit together, they took about 12 s to catch up, and nobody else waited over 0.2 s. In a shutdown, such a crowd can run out of time.
+Serving many readers at once takes time. When 500 readers, each with 30,000 symbols waiting, all granted ample credit together, they took about 12 s to catch up, and a publisher or a fast reader waited about 0.1 s at most. A busy publisher keeps about half of its speed meanwhile. In a shutdown, such a crowd can run out of time.
 
 ## The files
 
@@ -161,4 +161,4 @@ Serving many readers at once takes time. When 500 readers, each with 30,000 symb
 - src/shutdown.stet closes the feed at a signal, and has a shutdown's time limits.
 - src/digest.stet says what updates mean, for the claims.
 - src/wire.stet has the lines, and src/publishing.stet and src/reading.stet the connections.
-- src/main.tests runs the server on a simulated network, src/reading.tests looks inside its feed, and the scripts in test/ run the real build at its limits. They need about 13 GB of memory.
+- src/main.tests runs the server on a simulated network, src/reading.tests looks inside its feed, and the scripts in test/ run the real build at its limits. They need about 13 GB of memory. The one in slow/ is run by hand.

@@ -6,6 +6,10 @@ import tasks
 // About as much work as a round of ticks, so a crowd leaves a busy publisher its share of the time.
 const updates_per_round = 10_000
 
+// The listener only lets a publisher run for a millisecond at a time, and a crowd's round takes
+// about this many. The pauses cost next to nothing if nobody else is busy.
+const pauses_for_a_crowd = 8
+
 // If these shared a line, a crowd's outboxes would all be filled before any was emptied.
 pub type Work = queueing | sending
 
@@ -18,7 +22,7 @@ fn line_for(work: Work, updates: Size) -> Line {
   Line { work, size_class: size_limits.count(limit => limit < updates) }
 }
 
-pub shared port Rounds = Schedule { book, current, is_idle, end_round }
+pub shared port Rounds = Schedule { book, current, is_idle, is_crowded, end_round }
 
 pub type Round = Int
 
@@ -45,6 +49,9 @@ fn Schedule.current(self) -> Round { @round }
 
 fn Schedule.is_idle(self) -> Bool { @booked.is_empty() }
 
+// One reader alone books at most a whole outbox.
+fn Schedule.is_crowded(self) -> Bool { @booked.any((_, booked) => booked > 2 * updates_per_round) }
+
 fn Schedule.end_round(edit self) {
   @round += 1
   for _, edit booked in @booked { booked = max(booked - updates_per_round, 0) }
@@ -55,7 +62,12 @@ fn Schedule.end_round(edit self) {
 // The readers wait for this task, and don't sleep themselves. Tasks that sleep after much work seem
 // to be resumed one at a time, which left a busy publisher waiting behind the whole crowd.
 pub fn end_rounds_in_background() {
-  while turn_booked.wait_until(() => not Rounds.is_idle()) and tasks.sleep(0s) is :woke {
+  while turn_booked.wait_until(() => not Rounds.is_idle()) {
+    pauses = if Rounds.is_crowded() { pauses_for_a_crowd } else { 1 }
+    for _ in 0..pauses {
+      if tasks.sleep(0s) is not :woke { return }
+    }
+
     Rounds.end_round()
   }
 }

@@ -46,3 +46,14 @@ test "a booking keeps its place in line, and is only good once" {
   expect collected == [0, 0, updates_per_round] and booking.collect(0) == 0
   expect Rounds.is_idle()
 }
+
+test "the others run several times in each of a crowd's rounds, and once in a lone reader's" {
+  (readers, runs_each) = each((1, 1), (100, pauses_for_a_crowd))
+  for _ in 0..readers { _ = Rounds.book(:queueing, 20_000) }
+  var runs = 0
+  tasks.cancel_when(() => {
+    while Rounds.current() < 2 and tasks.sleep(0s) is :woke { runs += 1 }
+  }, end_rounds_in_background)
+
+  expect 2 * runs_each <= runs <= 2 * runs_each + 1
+}

@@ -210,7 +210,7 @@ pub fn new(limits: Limits = Limits {}) -> State { State { limits, market: Market
 
 const output_added = tasks.Notify.new()
 
-// Is woken when `has_output` becomes true for this reader.
+// Is woken when `has_output` becomes true for this reader, and at its first fresh update.
 pub fn output_signal(id: ReaderId) -> tasks.Notify { output_added.derive(id) }
 
 // Is woken when `has_leftovers` becomes true.
@@ -372,7 +372,7 @@ fn offer(id: ReaderId, edit reader: Reader, edit lag_sum: Size, symbol: Symbol, 
   (had_output, lag_before) = (reader.has_output(), reader.lag())
   reader.offer(symbol, update)
   adjust(edit lag_sum, reader.lag() - lag_before)
-  if reader.has_output() != had_output { output_signal(id).wake_all() }
+  if reader.has_output() != had_output or reader.fresh_count == 1 { output_signal(id).wake_all() }
 }
 
 // The snapshot is taken in the same call that starts the ticks, so none can fall between them.

@@ -30,7 +30,7 @@ pub type Reader {
 
   // The updates since its connection's last turn that had to wait for neither credit nor the
   // socket.
-  fresh_count: Size = 0,
+  pub readonly fresh_count: Size = 0,
 
   pub readonly grants: ProofOnly<List<Int>> = proof_only([]),
   pub readonly offered: ProofOnly<List<Message>> = proof_only([]),

@@ -182,7 +182,7 @@ fn send_for_one_turn(edit connection: listener.Connection, id: ReaderId, edit bo
     total += lines.size
   }
 
-  catching_up.wait_for_next_round()
+  tasks.cancel_on_wake(feed.output_signal(id), catching_up.wait_for_next_round)
 }
 
 // Takes under 32 KB. The rest stays in the feed, where it's counted, and freed if it's dropped.

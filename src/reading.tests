@@ -128,3 +128,17 @@ test "a reader that keeps up needs no turn, and one that fell behind waits for i
     },
   )
 }
+
+test "a reader that waits for its turn still gains on the ticks that come meanwhile" {
+  scenarios.run(
+    () => serve_readers_with(listener.no_background),
+    () => {
+      expect write_bytes("reader", "credit 0\n", 1s).bytes() == "ready\n".bytes
+      for _ in 0..200 { _ = Rounds.book(:sending, 100) }
+      for _ in 0..100 { Feed.publish("A", :halt) }
+      expect write_bytes("reader", "credit 1000\n", 1s).bytes().is_empty()
+      for _ in 0..10 { Feed.publish("A", :resume) }
+      expect write_bytes("reader", "", 1s).bytes() == "halt A\n".repeat(20).bytes
+    },
+  )
+}
