@@ -126,7 +126,7 @@ Proved, of the connections:
 - A reader joins only after a check of memory has passed, which leaves some spare for a burst, and the feed was found open, and leaves the feed when its connection ends. Its connection takes only its own updates, and only grants, subscribes and unsubscribes as its lines asked.
 - A tick is published at most once, as it was parsed, and none is published after a refused line. When a line is refused, or a timeout or a shutdown stops a publisher that was being served, the count is that of its ticks that were accepted. One that has had any accepted is never left to a last line with no count.
 
-It's also proved that no index, lookup or sum in this code fails, apart from counters that would take centuries to overflow. A few sums are checked at run time instead: the total of waiting updates, a symbol's total volume, a table's size in bytes and those that schedule readers' turns.
+It's also proved that no index, lookup or sum in this code fails, apart from counters that would take centuries to overflow. A few numbers are checked at run time instead: the total of waiting updates, a symbol's total volume and its position, a table's size in bytes and the sums that schedule readers' turns.
 
 The proofs stop at the parser on the way in, and at the outbox on the way out. These are only tested:
 
@@ -146,9 +146,9 @@ The proofs stop at the parser on the way in, and at the outbox on the way out. T
 
 It runs on one core, and each reader that wants a tick, fast or slow, adds 0.1 to 0.3 µs to it. With 5,000 symbols, that came to about 2.5 million ticks a second for one reader of every symbol, 45,000 for a hundred, and 1.6 million for 500 stalled subscribers with 20 symbols each.
 
-A known symbol takes about 200 bytes for good, and a subscription up to about 350. Only 70% of the memory limit is used for data, so allow about 600 MB for 2,000,000 symbols, besides what the readers need.
+A known symbol takes about 200 bytes for good, and a subscription up to about 350. Only 70% of the memory limit is used for data, so allow about 600 MB for 2,000,000 symbols, besides what the readers need. A reader that keeps up takes about 10 KB.
 
-Serving many readers at once takes time. When 500 readers, each with 30,000 symbols waiting, all granted ample credit together, they took about 12 s to catch up, and a publisher or a fast reader waited about 0.1 s at most. A busy publisher keeps about half of its speed meanwhile. In a shutdown, such a crowd can run out of time.
+Serving many readers at once takes time. When 500 readers, each with 30,000 symbols waiting, all granted ample credit together, they took about 12 s to catch up, and a publisher or a fast reader waited about 0.1 s at most. One that sent them 2,000 ticks a second meanwhile stayed within 0.3 s. In a shutdown, such a crowd can run out of time.
 
 ## The files
 

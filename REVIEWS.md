@@ -1,5 +1,7 @@
 # Reviews
 
+The four bugs below have since been fixed, and a publisher that times out is now given its count.
+
 ## 2027-01-06, at ac2b701
 
 Two bugs, both about memory. I saw no wrong price, volume, halt or turn.
