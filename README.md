@@ -61,7 +61,7 @@ A client's lines have at most 256 bytes, and end in LF or CR LF. A symbol is 1 t
 | `subscribe SYMBOL` | It gets a snapshot, a `halt` if the symbol is halted, and then the symbol's ticks. Does nothing while it's subscribed |
 | `unsubscribe SYMBOL` | It gets what was already waiting for the symbol, and then `unsubscribed`. Does nothing while it isn't subscribed |
 
-It may send as many as it likes, even while its socket is full. The first one joins the feed, and is answered with `ready`. If that's `credit`, the reader gets every symbol and no snapshots, and either of the other lines gets `error already gets every symbol`. Otherwise it joins with no credit and no symbols.
+It may send as many as it likes, even while its socket is full. The first one joins the feed, and is answered with `ready`. If that's `credit`, the reader gets every symbol, starting with a `halt` for each one that's halted. It gets no snapshots, so it starts again from zero if it reconnects, and either of the other lines gets `error already gets every symbol`. Otherwise it's a subscriber, and joins with no credit and no symbols.
 
 After `ready`, each of these lines spends one credit:
 
@@ -86,16 +86,16 @@ A symbol's trading day runs from its latest `newday SYMBOL`, or else from the se
 
 ## Stopping it
 
-At SIGTERM, no more ticks are accepted and no more readers join. Readers that have joined get up to 5 s to catch up, and can still grant credit. A subscriber's `subscribe` or `unsubscribe` is ignored. Each client's last line needs no credit:
+At SIGTERM, no more ticks are accepted and no more readers join. Readers that have joined get up to 5 s to catch up, and can still grant credit. A subscriber's valid `subscribe` or `unsubscribe` is ignored. Each client's last line needs no credit:
 
 | Client | Last line | When |
 |-|-|-|
-| A publisher | `error shutting down, accepted N` | At once |
+| A publisher | `error shutting down, accepted N` | At once, even in the middle of a line or before its first |
 | A reader that hasn't joined | `error shutting down` | At once |
 | A reader that missed nothing | `error shutting down` | As soon as it has been sent everything |
 | A reader with updates still waiting | `error shutting down, updates lost` | After 5 s |
 
-A client whose socket is still full after about 7.5 s is cut off with no last line, which can happen to one that reads as slowly as 100 KB a second. If a write fails during a shutdown, read on, since the last line may already have arrived. The server exits with 0 once no client is left, and within 10 s of the signal.
+A client whose socket is still full after about 7.5 s is cut off with a reset and no last line, which can happen to one that reads as slowly as 100 KB a second. If a write fails during a shutdown, read on, since the last line may already have arrived. The server exits with 0 once no client is left, and within 10 s of the signal.
 
 ## What's proved, and what's tested
 
