@@ -148,6 +148,31 @@ test "a fast reader gets every tick, and a slow one gets summaries in turn" {
   })
 }
 
+test "odd ticks are passed on, with their symbols' case and without trailing zeros" {
+  with_server(() => {
+    join("first", 10)
+    expect send(
+      "publisher",
+      "quote A 10.50 9.00\nresume A\nhalt a\nhalt a\ntrade a -0.250 3\nsync\n",
+    ) == "accepted 5\n"
+    expect receive("first") == "quote A 10.5 9\nresume A\nhalt a\nhalt a\ntrade a -0.25 3\n"
+    connect_to("second", 9001)
+    expect send("second", "credit 10\n") == "ready\nhalt a\n"
+  })
+}
+
+test "a volume that's too large for one summary starts another, which waits for its turn" {
+  with_server(() => {
+    join("reader", 0)
+    publish("trade A 1 9223372036854775806\ntrade A 2 1\ntrade A 3 1\ntrade A 4 1\ntrade B 5 1\n")
+    expect send("reader", "credit 10\n").lines() == [
+      "summary A volume=9223372036854775807 last=2 high=2 low=1",
+      "trade B 5 1",
+      "summary A volume=2 last=4 high=4 low=3",
+    ]
+  })
+}
+
 test "a reader that stops reading holds nobody up, and catches up exactly" {
   with_server(() => {
     join("stuck", 1_000_000_000)

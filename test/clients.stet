@@ -54,14 +54,19 @@ pub fn with_server<R, E>(memory: Setting, scenario: fn() -> R fails E) -> R {
   outcome
 }
 
-pub fn start_server(memory: Setting) -> exec.Child {
-  program = Env.get("PROGRAM") else panic("PROGRAM isn't set")
-  command = exec.any_program(program, [
+pub fn program() -> Setting { Env.get("PROGRAM") else panic("PROGRAM isn't set") }
+
+pub fn server_command(publishers: net.Port, readers: net.Port) -> exec.Command {
+  exec.any_program(program(), [
     "--publishers",
-    "127.0.0.1:{publishers_port()}",
+    "127.0.0.1:{publishers}",
     "--readers",
-    "127.0.0.1:{readers_port()}",
+    "127.0.0.1:{readers}",
   ])
+}
+
+pub fn start_server(memory: Setting) -> exec.Child {
+  command = server_command(publishers_port(), readers_port())
   limit = exec.EnvVar { name: "STET_MEMORY", value: memory }
   start = exec.Start { output: :pipe, error: :inherit, settings: [limit] }
   :started(server) = exec.start(command, start) else panic("the server didn't start")

@@ -1,8 +1,8 @@
 // Fills the built server's memory with symbols and subscriptions.
 import tasks
 import ./clients {
-  connect, ensure, fill_with_subscribers, join, join_with, publish, publishers_port, repeat_lines,
-  symbols_each, with_server,
+  Client, connect, ensure, fill_with_subscribers, join, join_with, publish, publishers_port,
+  repeat_lines, symbols_each, with_server,
 }
 
 fn main() {
@@ -10,6 +10,7 @@ fn main() {
   with_server("64M", subscriptions_are_refused_until_others_have_left)
   with_server("64M", unsubscribing_with_no_credit_cannot_exhaust_memory)
   with_server("64M", readers_that_narrow_their_lists_leave_room_for_others)
+  with_server("64M", a_full_port_refuses_only_its_own_newcomers)
 }
 
 fn symbols_are_refused_once_stalled_readers_have_gone() {
@@ -84,4 +85,21 @@ fn readers_that_narrow_their_lists_leave_room_for_others() {
   for edit reader in readers {
     reader.expect_lines("trade S0 2 3\nhalt S0\n", "the updates of a narrowed list")
   }
+}
+
+fn a_full_port_refuses_only_its_own_newcomers() {
+  var publishers = List<Client>()
+  loop {
+    var publisher = connect(publishers_port())
+    publisher.send("sync\n")
+    reply = publisher.next_line()
+    if reply == "error server full\n" { break }
+    ensure(reply == "accepted 0\n", "the reply to a new publisher")
+    publishers.push(publisher)
+  }
+
+  var reader = join(1)
+  publishers[0].send("trade A 1 1\nsync\n")
+  publishers[0].expect_lines("accepted 1\n", "the reply to the first publisher")
+  reader.expect_lines("trade A 1 1\n", "the trade on a full server")
 }

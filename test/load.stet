@@ -2,7 +2,7 @@
 // memory limit.
 import tasks
 import ./clients {
-  Client, ensure, join, publish, publish_at_once, repeat_lines, totals, try_to_join,
+  Client, ensure, join, join_with, publish, publish_at_once, repeat_lines, totals, try_to_join,
   try_to_join_and_read, with_server,
 }
 
@@ -14,6 +14,7 @@ fn main() {
   with_server("2500M", the_largest_backlog_is_delivered)
   with_server("1G", a_reader_may_return_a_credit_for_each_update)
   with_server("1G", the_most_halts_reach_a_late_reader)
+  with_server("1G", a_resume_makes_room_for_one_more_halt)
   with_server("128M", stalled_readers_cannot_exhaust_memory)
   with_server("128M", stuck_readers_cannot_take_a_slow_readers_memory)
   with_server("128M", a_burst_drops_none_of_many_fast_readers)
@@ -126,6 +127,17 @@ fn the_most_halts_reach_a_late_reader() {
   publish(halts + "halt MORE\n", "error too many halted symbols, accepted 100000\n")
   var late = join(100_000)
   ensure(late.read_to_end() == halts, "the late reader missed a halt")
+}
+
+fn a_resume_makes_room_for_one_more_halt() {
+  ticks = repeat_lines(100_000, i => "halt H{i}") + "halt H0\nresume H1\nhalt X\nhalt Y\n"
+  publish(ticks, "error too many halted symbols, accepted 100003\n")
+  for (symbol, halt) in [("H1", ""), ("X", "halt X\n"), ("Y", "")] {
+    // Its last line shows that nothing else was on its way.
+    var reader = join_with("subscribe {symbol}\ncredit 5\nunsubscribe {symbol}\n")
+    expected = "snapshot {symbol} volume=0\n{halt}unsubscribed {symbol}\n"
+    reader.expect_lines(expected, "whether a symbol is halted")
+  }
 }
 
 // These readers' backlogs keep doubling, and each time the server needs room for it.
