@@ -38,30 +38,37 @@ fn main() {
       Pace = pacing.new_allowance(),
       Waiting = pacing.new_line(),
       Rounds = catching_up.new_schedule() {
-    _ = tasks.all(
-      () => listen("readers", readers, reading.handle_connection, serve_readers_in_background, ""),
-      () => listen(
-        "publishers",
-        publishers,
-        publishing.handle_connection,
-        memory.free_leftovers_in_background,
-        ", accepted 0",
-      ),
-    )
+    _ = tasks.all(() => serve_readers(readers), () => serve_publishers(publishers))
     tasks.quit(0)  // Returning would first free all that readers left, which can take seconds.
   }
 }
 
-fn serve_readers_in_background() {
-  _ = tasks.all(shutdown.close_feed_at_signal, catching_up.end_rounds_in_background)
+// A listener's background work is canceled once its last client has gone. The readers need both of
+// these tasks until then.
+fn serve_readers(address: net.Address) {
+  listen("readers", address, reading.handle_connection, wire.goodbye_to_reader, () => {
+    _ = tasks.all(shutdown.close_feed_at_signal, catching_up.end_rounds_in_background)
+  })
+}
+
+// Departed readers' memory is freed from here so that, in a shutdown, that work stops when the
+// publishers have gone. The time that's left then goes to the readers that are catching up.
+fn serve_publishers(address: net.Address) {
+  listen(
+    "publishers",
+    address,
+    publishing.handle_connection,
+    wire.goodbye_to_publisher,
+    memory.free_leftovers_in_background,
+  )
 }
 
 fn listen(
   clients: Literal,
   address: net.Address,
   handle: concurrent fn(edit listener.Connection) fails listener.EndReason,
+  goodbye: concurrent fn(listener.EndReason) -> Text?,
   background: concurrent fn(),
-  count: Str,  // ends the goodbye to a client that times out or is turned away before it's served
 ) {
   has_listened = listener.serve(
     address.host,
@@ -69,18 +76,10 @@ fn listen(
     listener_options,
     port => Console.line("listening for {clients} on {address.line_with_port(port)}"),
     handle,
-    (socket, reason) => send_goodbye(socket, reason, count),
+    (socket, reason) => {
+      if goodbye(reason) is some(line) { _ = Net.write(socket, line) }
+    },
     background,
   )
   if not has_listened { tasks.quit(1) }
-}
-
-fn send_goodbye(socket: net.Conn, reason: listener.EndReason, count: Str) {
-  match reason {
-    :full => _ = Net.write(socket, "error server full\n")
-    :too_long => _ = Net.write(socket, "error line too long\n")
-    :idle => _ = Net.write(socket, "error timed out{count}\n")
-    :draining => _ = Net.write(socket, "error shutting down{count}\n")
-    :stopped(_) | :closed | :aborted => {}
-  }
 }

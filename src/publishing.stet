@@ -49,17 +49,13 @@ pub fn handle_connection(edit connection: listener.Connection) {
 
     connection.mark_idle()
     line = shutdown.read_line(edit connection) catch reason {
-      match reason {
-        :too_long => return refuse(edit connection, "line too long", accepted)
-        :idle => return refuse(edit connection, "timed out", accepted)
-        :draining => return refuse(edit connection, "shutting down", accepted)
-        :full if accepted > 0 => return refuse(edit connection, "server full", accepted)
-        :full | :stopped(_) | :closed | :aborted => fail reason
-      }
+      ending = wire.ending_for(reason) else fail reason
+      if reason is :full and accepted == 0 { fail reason }  // It's turned away like any newcomer.
+      return refuse(edit connection, ending, accepted)
     }
 
     command = wire.parse_publisher_line(line) catch bad {
-      return refuse(edit connection, bad.reason, accepted)
+      return refuse(edit connection, :bad_line(bad), accepted)
     }
 
     connection.idle_timeout = forever  // A market can be quiet for hours.
@@ -67,33 +63,32 @@ pub fn handle_connection(edit connection: listener.Connection) {
       :publish(symbol, tick) => {
         // Only a shutdown cancels.
         pacing.wait_for_turn(symbol, tick) catch _ {
-          return refuse(edit connection, "shutting down", accepted)
+          return refuse(edit connection, :shutting_down, accepted)
         }
 
         if not memory.make_room_for_symbol(symbol) {
-          return refuse(edit connection, "too many symbols", accepted)
+          return refuse(edit connection, :too_many_symbols, accepted)
         }
 
         memory.make_room_for_tick(tick.max_updates())
         Feed.publish(symbol, tick) catch e {
           match e {
-            feed.TooManyHalts(_) =>
-              return refuse(edit connection, "too many halted symbols", accepted)
-            feed.TooManySymbols(_) => return refuse(edit connection, "too many symbols", accepted)
-            feed.Closed(_) => return refuse(edit connection, "shutting down", accepted)
+            feed.TooManyHalts(_) => return refuse(edit connection, :too_many_halts, accepted)
+            feed.TooManySymbols(_) => return refuse(edit connection, :too_many_symbols, accepted)
+            feed.Closed(_) => return refuse(edit connection, :shutting_down, accepted)
           }
         }
 
         accepted += 1
       }
-      :sync => send(edit connection, "accepted {accepted}\n")
+      :sync => send(edit connection, wire.accepted_line(accepted))
     }
   }
 }
 
 // The connection has to close after this, so that no tick is accepted after one that was lost.
-fn refuse(edit connection: listener.Connection, reason: Str, accepted: Int) {
-  send(edit connection, "error {reason}, accepted {accepted}\n")
+fn refuse(edit connection: listener.Connection, ending: wire.Ending, accepted: Int) {
+  send(edit connection, wire.last_line_with_count(ending, accepted))
 }
 
 // After a send that failed, a goodbye could land in the middle of a line.

@@ -8,7 +8,7 @@ import ./feed { Dropped, Feed, GetsEverySymbol, ReaderId, Scope, TooManySubscrip
 import ./memory
 import ./reader { TooMuchCredit }
 import ./shutdown
-import ./wire { BadLine, ReaderCommand }
+import ./wire { BadLine, Ending, ReaderCommand }
 
 // One read has to bring in more credit than a round of ticks can spend, even at a line for each.
 const max_read_size = 32 << 10
@@ -26,33 +26,29 @@ data NoRoomToSubscribe {}
 unique type Membership { id: ReaderId } cleanup Feed.leave(id)
 
 // How a shutdown ends for a reader that has joined.
-table Outcome | last_line: Str {
-  caught_up   | "error shutting down\n"
-  out_of_time | "error shutting down, updates lost\n"
+table Outcome | ending: Ending {
+  caught_up   | :shutting_down
+  out_of_time | :updates_lost
 }
 
 pub fn handle_connection(edit connection: listener.Connection) {
   // The goodbye for `:draining` would tell a reader that had joined that it missed nothing.
   claim if fails EndReason.draining { Feed.join never called }
 
-  outcome = serve(edit connection) catch e {
+  ending: Ending = serve(edit connection).ending catch e {
     match e {
-      BadLine(bad) => send(edit connection, "error {bad.reason}\n")
-      TooMuchCredit(_) => send(edit connection, "error too much credit\n")
-      GetsEverySymbol(_) => send(edit connection, "error already gets every symbol\n")
-      TooManySubscriptions(_) => send(edit connection, "error too many subscriptions\n")
-      NoRoomToSubscribe(_) => send(edit connection, "error server full\n")
-      Dropped(_) => {
-        Log.line("dropped a reader that was too far behind")
-        send(edit connection, "error too far behind\n")
-      }
+      BadLine(bad) => :bad_line(bad)
+      TooMuchCredit(_) => :too_much_credit
+      GetsEverySymbol(_) => :gets_every_symbol
+      TooManySubscriptions(_) => :too_many_subscriptions
+      NoRoomToSubscribe(_) => :server_full
+      Dropped(_) => :too_far_behind
       EndReason(reason) => fail reason
     }
-
-    return
   }
 
-  send(edit connection, outcome.last_line)
+  if ending is :too_far_behind { Log.line("dropped a reader that was too far behind") }
+  send(edit connection, wire.last_line(ending))
 }
 
 // The listener doesn't promise that a send never fails with `:draining`.
@@ -113,13 +109,13 @@ fn serve(edit connection: listener.Connection) -> Outcome {
 
   // The first line takes effect before `ready` is sent, since ticks may come during the send.
   carry_out(membership.id, first_command) catch e {
-    send(edit connection, "ready\n")
+    send(edit connection, wire.ready_line)
     fail e
   }
 
   (id, socket, unread) = (membership.id, connection.socket, copy connection.buffered())
   connection.skip(unread.size)
-  send(edit connection, "ready\n")
+  send(edit connection, wire.ready_line)
   (outcome, ending) = tasks.all(
     () => {
       finished = send_updates(edit connection, id)

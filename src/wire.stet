@@ -1,4 +1,5 @@
 // The protocol's lines, which README.md describes.
+import server/listener { EndReason }
 import ./reader { Credit }
 import ./tick { Price, Symbol, Tick, Volume }
 import ./update { Message, Range }
@@ -18,6 +19,21 @@ pub table BadLine | reason: Str {
   bad_volume      | "bad volume"
   bad_credit      | "bad credit"
 }
+
+// Why the server is closing a connection, as the client's last line gives it.
+pub type Ending =
+  | bad_line(BadLine)
+  | line_too_long
+  | timed_out
+  | server_full
+  | shutting_down
+  | too_many_symbols
+  | too_many_halts
+  | too_much_credit
+  | too_many_subscriptions
+  | gets_every_symbol
+  | too_far_behind
+  | updates_lost
 
 pub fn parse_publisher_line(line: [u8]) -> PublisherCommand fails BadLine {
   match words_of(line) {
@@ -59,6 +75,52 @@ fn parse_volume(word: Str) -> Volume {
 fn parse_credit(word: Str) -> Credit {
   number = word.parse_digits(10) else fail BadLine.bad_credit
   Credit.of(number) else fail BadLine.bad_credit
+}
+
+pub const ready_line = "ready\n"
+
+pub fn accepted_line(accepted: Int) -> Text { "accepted {accepted}\n" }
+
+pub fn last_line(ending: Ending) -> Text { "error {ending.reason()}\n" }
+
+// The count tells a publisher where to start again.
+pub fn last_line_with_count(ending: Ending, accepted: Int) -> Text {
+  "error {ending.reason()}, accepted {accepted}\n"
+}
+
+fn Ending.reason(self) -> Str {
+  match self {
+    :bad_line(bad) => bad.reason
+    :line_too_long => "line too long"
+    :timed_out => "timed out"
+    :server_full => "server full"
+    :shutting_down => "shutting down"
+    :too_many_symbols => "too many symbols"
+    :too_many_halts => "too many halted symbols"
+    :too_much_credit => "too much credit"
+    :too_many_subscriptions => "too many subscriptions"
+    :gets_every_symbol => "already gets every symbol"
+    :too_far_behind => "too far behind"
+    :updates_lost => "shutting down, updates lost"
+  }
+}
+
+// A goodbye is the last line of a connection that the listener ends. It's none if the client has
+// gone, or may be partway through a line.
+pub fn goodbye_to_reader(reason: EndReason) -> Text? { last_line(try ending_for(reason)) }
+
+// A publisher is only left to a goodbye if none of its ticks was accepted.
+pub fn goodbye_to_publisher(reason: EndReason) -> Text? {
+  ending = try ending_for(reason)
+  if reason is :idle | :draining { last_line_with_count(ending, 0) } else { last_line(ending) }
+}
+
+pub table ending_for(reason: EndReason) -> Ending? {
+  :full                              => :server_full
+  :too_long                          => :line_too_long
+  :idle                              => :timed_out
+  :draining                          => :shutting_down
+  :stopped(_) or :closed or :aborted => none
 }
 
 // Returns a line for each message.

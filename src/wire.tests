@@ -96,3 +96,19 @@ test "the longest snapshot fits in 400 bytes" {
     Message { symbol: "A".repeat(32), update: :snapshot(Box.of(totals)) },
   ]).size <= 400
 }
+
+test "a publisher's goodbye has a count for a timeout or a shutdown, and a reader's never does" {
+  expect goodbye_to_publisher(:idle) == "error timed out, accepted 0\n"
+  expect goodbye_to_publisher(:draining) == "error shutting down, accepted 0\n"
+  expect goodbye_to_publisher(:full) == "error server full\n"
+  expect goodbye_to_reader(:idle) == "error timed out\n"
+  expect goodbye_to_reader(:draining) == "error shutting down\n"
+  expect goodbye_to_reader(:full) == "error server full\n"
+  reason = each(EndReason.closed, EndReason.aborted)
+  expect goodbye_to_publisher(reason) is none and goodbye_to_reader(reason) is none
+}
+
+test "a publisher with accepted ticks is given its count when the server is full" {
+  expect ending_for(:full) is some(ending)
+    and last_line_with_count(ending, 7) == "error server full, accepted 7\n"
+}
