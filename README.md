@@ -156,8 +156,7 @@ Serving many readers at once takes time. When 500 readers, each with 30,000 symb
 - src/backlog.stet has a reader's waiting updates, and src/reader.stet its credit. src/doubling.stet says when tables grow and shrink.
 - src/market.stet has each symbol's totals and halt, and src/subscriptions.stet who wants which symbol.
 - src/feed.stet hands ticks to the readers that want them, and src/memory.stet decides when the slowest must go. src/leftovers.stet holds departed readers' updates until they're freed.
-- src/pacing.stet makes publishers take turns, with each other and with the readers.
-- src/catching_up.stet makes readers that catch up together take turns.
+- src/time_sharing.stet says how everyone shares the core. src/pacing.stet has the publishers' rounds, and src/catching_up.stet the batches of readers that catch up.
 - src/shutdown.stet closes the feed at a signal, and has a shutdown's time limits.
 - src/digest.stet says what updates mean, for the claims.
 - src/wire.stet has the lines, and src/publishing.stet and src/reading.stet the connections.

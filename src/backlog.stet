@@ -13,7 +13,7 @@ pub type Backlog {
   turns: Deque<Symbol> = Deque(),
   pub readonly size: Size = 0,  // how many updates are waiting, in all lanes
 }
-  // Each symbol that has updates waiting is in line exactly once.
+  // Each symbol that has updates waiting is in the order of turns exactly once.
   claim every symbol: Symbol {
     @turns.items().count_of(symbol) == if @lanes.has(symbol) { 1 } else { 0 }
   }
@@ -27,7 +27,7 @@ pub spec fn Backlog.waiting(self, symbol: Symbol) -> [Update] {
 }
 
 // The symbols that have updates waiting, in the order of their turns.
-pub spec fn Backlog.line(self) -> [Symbol] { @turns.items() }
+pub spec fn Backlog.turn_order(self) -> [Symbol] { @turns.items() }
 
 pub fn Backlog.new() -> Backlog { Backlog {} }
 
@@ -38,11 +38,11 @@ pub fn Backlog.add(edit self, symbol: Symbol, update: Update, doubling: Doubling
   }
 
   // However many ticks a symbol has, it can't move ahead of another, or push one back.
-  claim @line()
+  claim @turn_order()
     == if (old self).waiting(symbol).size == 0 {
-      (old self).line() + [symbol]
+      (old self).turn_order() + [symbol]
     } else {
-      (old self).line()
+      (old self).turn_order()
     }
 
   edit lane = @lanes.get(symbol) else {
@@ -80,11 +80,12 @@ pub fn Backlog.take_turn(edit self) -> Message? {
       }
   }
 
-  // The first in line is served, all the others move up, and it can only rejoin behind them.
+  // The first symbol is served, all the others move up, and it can only rejoin behind them.
   claim if result is some(sent) {
-    (old self).line().first() == sent.symbol
-      and @line()
-        == (old self).line()[1..] + if @waiting(sent.symbol).size > 0 { [sent.symbol] } else { [] }
+    (old self).turn_order().first() == sent.symbol
+      and @turn_order()
+        == (old self).turn_order()[1..]
+          + if @waiting(sent.symbol).size > 0 { [sent.symbol] } else { [] }
   }
 
   symbol = try @turns.pop_front()

@@ -11,13 +11,14 @@ import ./market { Market }
 import ./reader { Credit, Reader, TooMuchCredit, keeps_order }
 import ./subscriptions { Subscriptions }
 import ./tick { Symbol, Tick }
+import ./time_sharing
 import ./update { Message, Update }
 
 pub data Limits {
-  outbox: Size = 20_000,  // updates on their way to one reader, before its ticks start to merge
-  lag: Size = 1_000_000,  // updates that wait for one reader, before it's dropped
-  halted: Size = 100_000,  // symbols that are halted at once
-  symbols: Size = 2_000_000,  // symbols that have ever been published
+  outbox: Size = time_sharing.outbox_size,
+  lag: Size = 1_000_000,          // updates that wait for one reader, before it's dropped
+  halted: Size = 100_000,         // symbols that are halted at once
+  symbols: Size = 2_000_000,      // symbols that have ever been published
   subscriptions: Size = 100_000,  // that one reader has at once
 }
 

@@ -9,7 +9,7 @@ import cli
 import net
 import tasks
 import server/listener
-import ./catching_up { Rounds }
+import ./catching_up { Batches }
 import ./feed { Feed }
 import ./memory
 import ./pacing { Pace, Waiting }
@@ -36,8 +36,8 @@ fn main() {
   Options { publishers, readers } = cli.read<Options>("ticker")
   with Feed = feed.new(),
       Pace = pacing.new_allowance(),
-      Waiting = pacing.new_line(),
-      Rounds = catching_up.new_schedule() {
+      Waiting = pacing.new_queue(),
+      Batches = catching_up.new_schedule() {
     _ = tasks.all(() => serve_readers(readers), () => serve_publishers(publishers))
     tasks.quit(0)  // Returning would first free all that readers left, which can take seconds.
   }
@@ -47,7 +47,7 @@ fn main() {
 // these tasks until then.
 fn serve_readers(address: net.Address) {
   listen("readers", address, reading.handle_connection, wire.goodbye_to_reader, () => {
-    _ = tasks.all(shutdown.close_feed_at_signal, catching_up.end_rounds_in_background)
+    _ = tasks.all(shutdown.close_feed_at_signal, catching_up.end_batches_in_background)
   })
 }
 

@@ -4,8 +4,8 @@ import runtime
 import tasks
 import server/config
 import ./feed { Feed, ReaderId, Scope }
-import ./pacing
 import ./tick { Symbol, UpdatesPerTick }
+import ./time_sharing
 
 // A little over what one update takes in an outbox or a backlog.
 const bytes_per_update = 256
@@ -154,6 +154,6 @@ fn has_room_to_keep(bytes: Int, spare: Int) -> Bool {
 
 // This covers a round's updates and their room to double, unless the server is very small.
 fn bytes_for_a_burst() -> Int {
-  bytes = 2 * pacing.updates_per_round * bytes_per_update
+  bytes = 2 * time_sharing.updates_per_round * bytes_per_update
   if runtime.read(:memory_limit) is some(limit) { min(bytes, limit / 8) } else { bytes }
 }

@@ -11,12 +11,12 @@ fn stall_readers(count: Size) -> List<ReaderId> {
 
 test "other tasks run between the steps that free departed readers" {
   for id in stall_readers(3) { Feed.leave(id) }
-  var turns = 0
+  var runs = 0
   tasks.cancel_when(() => {
-    while Feed.has_leftovers() and tasks.sleep(0s) is :woke { turns += 1 }
+    while Feed.has_leftovers() and tasks.sleep(0s) is :woke { runs += 1 }
   }, free_leftovers_in_background)
 
-  expect turns >= 3 * 3
+  expect runs >= 3 * 3
 }
 
 test "in a shortage, a tick frees one step, and drops nobody until the departed are freed" {

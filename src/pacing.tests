@@ -7,12 +7,12 @@ fn RunLog.add(edit self, who: Int?) { @runs.push(who) }
 
 fn RunLog.all(self) -> List<Int?> { @runs }
 
-with Pace = new_allowance(), Waiting = new_line(), Runs = RunLog {}, Feed = feed.new()
+with Pace = new_allowance(), Waiting = new_queue(), Runs = RunLog {}, Feed = feed.new()
 
 fn publish_at_once(publisher_count: Size, ticks_each: Size, tick: Tick = :trade(1, 1)) {
   tasks.each_index(publisher_count, publisher => {
     for _ in 0..ticks_each {
-      wait_for_turn("A", tick)
+      wait_to_publish("A", tick)
       Runs.add(publisher)
     }
   })
@@ -35,19 +35,19 @@ test "a reader runs after every 2,000 ticks, however many publishers there are" 
 test "a busy publisher can't keep the others waiting" {
   publish_at_once(3, 10_000)
 
-  // The first one spends the allowance that it finds, and then each has a round in turn.
+  // The first one spends the allowance that it finds, and then each has a round of its own.
   for publisher in 0..3 {
     expect Runs.all()[2000..8000].count(who => who == publisher) == 2000
   }
 }
 
-test "subscribers to other symbols don't shorten a publisher's turn" {
+test "subscribers to other symbols don't shorten a publisher's round" {
   for _ in 0..500 { Feed.subscribe(Feed.join(:subscribed), "B") }
   publish_at_once(2, 2000)
   expect Runs.all()[..2000].all(who => who == 0)
 }
 
-test "readers of every symbol don't shorten a turn of new days" {
+test "readers of every symbol don't shorten a round of new days" {
   for _ in 0..500 { _ = Feed.join(:every_symbol) }
   publish_at_once(2, 1000, :new_day)
   expect Runs.all()[..1000].all(who => who == 0)
@@ -61,7 +61,7 @@ test "a round of a halted symbol's new days brings no more updates than one of t
   (_, lag_after_a_round) = tasks.all(
     () => {
       for _ in 0..updates_in_a_round / reader_count {
-        wait_for_turn("A", :new_day)
+        wait_to_publish("A", :new_day)
         Feed.publish("A", :new_day)
       }
     },
@@ -91,7 +91,7 @@ test "about 20,000 updates at most wait for readers to run, however many readers
     () => tasks.map_index(publisher_count, _ => {
       var peak = 0
       for _ in 0..2500 / publisher_count {
-        wait_for_turn("A", :trade(1, 1))
+        wait_to_publish("A", :trade(1, 1))
         Feed.publish("A", :trade(1, 1))
         peak = max(peak, Feed.total_lag())
       }

@@ -7,7 +7,7 @@ import ./shutdown
 import ./wire
 
 pub fn handle_connection(edit connection: listener.Connection) {
-  // A tick is published at most once, as it was read, after a turn and a check of memory.
+  // A tick is published at most once, as it was read, in a round and after a check of memory.
   claim before Feed.publish(symbol, tick) {
     last wire.parse_publisher_line returned :publish(read_symbol, read_tick)
       and read_symbol == symbol
@@ -20,7 +20,7 @@ pub fn handle_connection(edit connection: listener.Connection) {
 
   claim before Feed.publish(_, _) {
     Feed.publish.calls.size < wire.parse_publisher_line.calls.size
-      and Feed.publish.calls.size < pacing.wait_for_turn.calls.size
+      and Feed.publish.calls.size < pacing.wait_to_publish.calls.size
       and Feed.publish.calls.size < memory.make_room_for_tick.calls.size
   }
 
@@ -62,7 +62,7 @@ pub fn handle_connection(edit connection: listener.Connection) {
     match command {
       :publish(symbol, tick) => {
         // Only a shutdown cancels.
-        pacing.wait_for_turn(symbol, tick) catch _ {
+        pacing.wait_to_publish(symbol, tick) catch _ {
           return refuse(edit connection, :shutting_down, accepted)
         }
 

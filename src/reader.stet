@@ -28,7 +28,7 @@ pub type Reader {
   // then.
   pub readonly peak_lag: Int = 0,
 
-  // The updates since its connection's last turn that had to wait for neither credit nor the
+  // The updates since its connection's last spell that had to wait for neither credit nor the
   // socket.
   pub readonly fresh_count: Size = 0,
 
@@ -62,7 +62,7 @@ pub spec fn Reader.sent(self) -> [Message] { @taken + @outbox.items() }
 pub spec fn Reader.is_waiting(self, symbol: Symbol) -> Bool { @backlog.waiting(symbol).size > 0 }
 
 // The symbols that have been sent, and then those that will be next.
-pub spec fn Reader.schedule(self) -> [Symbol] { symbols_of(@sent()) + @backlog.line() }
+pub spec fn Reader.schedule(self) -> [Symbol] { symbols_of(@sent()) + @backlog.turn_order() }
 
 // Nothing that was sent is taken back, and a place in the schedule is never moved or lost.
 pub spec fn keeps_order(before: Reader, after: Reader) -> Bool {
@@ -120,7 +120,7 @@ pub fn Reader.grant(edit self, credit: Credit) fails TooMuchCredit {
 // How many updates are held for this reader.
 pub fn Reader.lag(self) -> Int { @outbox.size + @backlog.size }
 
-// Whether updates wait for the reader itself, and not just for its connection's turn to run.
+// Whether updates wait for the reader itself, and not just for its connection's next spell.
 pub fn Reader.is_behind(self) -> Bool { @backlog.size > 0 or (@is_socket_full and @has_output()) }
 
 // The most updates that more credit could move to the outbox now.
@@ -180,14 +180,14 @@ fn release(
   claim outbox.size + credit == old outbox.size + old credit
   claim outbox.size <= max(old outbox.size, max_size)
   claim (old outbox).items().is_prefix_of(outbox.items())
-  claim (symbols_of((old outbox).items()) + (old backlog).line()).is_prefix_of(
-    symbols_of(outbox.items()) + backlog.line()
+  claim (symbols_of((old outbox).items()) + (old backlog).turn_order()).is_prefix_of(
+    symbols_of(outbox.items()) + backlog.turn_order()
   )
 
   while credit > 0 and outbox.size < max_size {
     invariant (old outbox).items().is_prefix_of(outbox.items())
-    invariant (symbols_of((old outbox).items()) + (old backlog).line()).is_prefix_of(
-      symbols_of(outbox.items()) + backlog.line()
+    invariant (symbols_of((old outbox).items()) + (old backlog).turn_order()).is_prefix_of(
+      symbols_of(outbox.items()) + backlog.turn_order()
     )
     invariant every symbol: Symbol {
       updates_for(symbol, outbox.items()) + backlog.waiting(symbol)
@@ -233,12 +233,12 @@ pub proof fn no_symbol_gets_two_turns_while_another_waits(
   claim if not turns.has(quiet) { turns.count_of(busy) <= 1 }
 
   // So its turn does come, within one credit for each symbol that was waiting.
-  claim if count >= history[0].backlog.line().size { turns.has(quiet) }
+  claim if count >= history[0].backlog.turn_order().size { turns.has(quiet) }
 
   order_is_kept_throughout(history)
-  spec line = history[0].backlog.line()
-  prove line.count_of(quiet) == 1 and line.count_of(busy) <= 1
-  prove if count >= line.size { turns[..line.size] == line } else { turns == line[..count] }
+  spec order = history[0].backlog.turn_order()
+  prove order.count_of(quiet) == 1 and order.count_of(busy) <= 1
+  prove if count >= order.size { turns[..order.size] == order } else { turns == order[..count] }
 }
 
 proof fn order_is_kept_throughout(history: [Reader]) {

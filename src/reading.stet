@@ -8,18 +8,8 @@ import ./feed { Dropped, Feed, GetsEverySymbol, ReaderId, Scope, TooManySubscrip
 import ./memory
 import ./reader { TooMuchCredit }
 import ./shutdown
+import ./time_sharing { max_bytes_per_spell, max_changes_per_spell, max_read_size }
 import ./wire { BadLine, Ending, ReaderCommand }
-
-// One read has to bring in more credit than a round of ticks can spend, even at a line for each.
-const max_read_size = 32 << 10
-
-// And one turn has to send more than the two rounds of ticks that may come before the next. A round
-// of the longest comes to 166 KB.
-const max_turn_size = 512 << 10
-
-// The rest of a turn fits this many of the longest snapshots. If more were added before the next
-// turn, a reader that keeps up could fill its outbox just by subscribing.
-const max_changes_per_turn = 200
 
 data NoRoomToSubscribe {}
 
@@ -98,7 +88,7 @@ fn serve(edit connection: listener.Connection) -> Outcome {
   first_command = wire.parse_reader_line(shutdown.read_line(edit connection))
   scope: Scope = if first_command is :credit(_) { :every_symbol } else { :subscribed }
   if not Feed.is_closed() {
-    tasks.cancel_on_wake(feed.closing, () => catching_up.wait_for_turn(memory.first_updates(scope)))
+    tasks.cancel_on_wake(feed.closing, () => catching_up.wait_to_add(memory.first_updates(scope)))
   }
 
   if first_command is :subscribe(_) { memory.make_room_for_subscriber() }
@@ -145,18 +135,18 @@ fn send_updates(edit connection: listener.Connection, id: ReaderId) -> Outcome? 
       feed.output_signal(id).wait_until(shutdown.time_left(), () => Feed.has_output(id))
     })
 
-    send_for_one_turn(edit connection, id, edit booking) catch Dropped(_) { return none }
+    send_for_one_spell(edit connection, id, edit booking) catch Dropped(_) { return none }
   }
 }
 
 // `send` gives way after a millisecond, which may be too short for all that a round of ticks
 // brings. So this only uses it when the socket is full, and otherwise gives way by size.
-fn send_for_one_turn(edit connection: listener.Connection, id: ReaderId, edit booking: Booking) {
+fn send_for_one_spell(edit connection: listener.Connection, id: ReaderId, edit booking: Booking) {
   // Fresh updates need no booking, so a reader that keeps up never waits for one. They count twice,
   // so that it also makes up for a moment when its socket was full.
   var total = 0, allowed = 2 * Feed.take_fresh_count(id)
   allowed += booking.collect(Feed.output_count(id) - allowed)
-  while total < max_turn_size and not shutdown.is_time_up() {
+  while total < max_bytes_per_spell and not shutdown.is_time_up() {
     if not Feed.has_output(id) {
       booking = Booking()
       return
@@ -170,7 +160,7 @@ fn send_for_one_turn(edit connection: listener.Connection, id: ReaderId, edit bo
       send(edit connection, lines.bytes[sent..])
       Feed.set_socket_full(id, false)
 
-      // Turns can't be saved up, since a whole crowd may start to read again at once.
+      // Bookings can't be saved up, since a whole crowd may start to read again at once.
       booking = Booking()
       return
     }
@@ -178,7 +168,7 @@ fn send_for_one_turn(edit connection: listener.Connection, id: ReaderId, edit bo
     total += lines.size
   }
 
-  tasks.cancel_on_wake(feed.output_signal(id), catching_up.wait_for_next_round)
+  tasks.cancel_on_wake(feed.output_signal(id), catching_up.wait_for_next_batch)
 }
 
 // Takes under 32 KB. The rest stays in the feed, where it's counted, and freed if it's dropped.
@@ -203,7 +193,7 @@ fn take_commands(socket: net.ConnId, id: ReaderId, take unread: List<u8>) -> nev
       start += size + 1
       carry_out(id, command)
       if command is not :credit(_) {
-        changes = (changes + 1) % max_changes_per_turn
+        changes = (changes + 1) % max_changes_per_spell
         if changes == 0 and tasks.sleep(0s) is not :woke { fail Dropped {} }
       }
     }
@@ -227,7 +217,7 @@ fn carry_out(id: ReaderId, command: ReaderCommand) {
   match command {
     // A grant can fill a whole outbox, and enough of those would hold up the feed, or the exit.
     :credit(credit) => {
-      catching_up.wait_for_turn(min(credit, Feed.releasable_count(id)))
+      catching_up.wait_to_add(min(credit, Feed.releasable_count(id)))
       if not shutdown.is_time_up() { Feed.grant(id, credit) }
     }
     :subscribe(symbol) => {

@@ -1,13 +1,13 @@
 // These tests serve readers from a feed that the test owns, to see what a client can't.
 import server/scenarios { close, wait, write_bytes }
-import ./catching_up { Rounds }
-import ./pacing
+import ./catching_up { Batches }
 import ./update { Message }
 import ./tick { Price, Symbol, Tick }
+import ./time_sharing { ticks_per_round }
 
-with scenarios, Feed = feed.new(), Rounds = catching_up.new_schedule()
+with scenarios, Feed = feed.new(), Batches = catching_up.new_schedule()
 
-fn serve_readers() -> u8 { serve_readers_with(catching_up.end_rounds_in_background) }
+fn serve_readers() -> u8 { serve_readers_with(catching_up.end_batches_in_background) }
 
 fn serve_readers_with(background: concurrent fn()) -> u8 {
   options = listener.Options { read_timeout: 60s }
@@ -93,15 +93,15 @@ test "a stuck reader is dropped first, then a stalled subscriber, and never a re
 }
 
 // Otherwise a reader that keeps up would lose ground in each round, until its outbox was full.
-test "one turn can send two whole rounds of the longest ticks, and of snapshots" {
+test "one spell can send two whole rounds of the longest ticks, and of snapshots" {
   price: Price = -92233720368.54775807
   tick = each(Tick.quote(price, price), Tick.trade(price, Int.max_value()))
   line = wire.format_messages([Message { symbol: "A".repeat(32), update: :single(tick) }])
-  expect 2 * (pacing.ticks_per_round * line.size + max_changes_per_turn * 400) < max_turn_size
+  expect 2 * (ticks_per_round * line.size + max_changes_per_spell * 400) < max_bytes_per_spell
 }
 
-// No round ever ends here, so whatever needs a turn waits for good.
-test "a reader that keeps up needs no turn, and one that fell behind waits for its own" {
+// No batch ever ends here, so whatever needs a booking waits for good.
+test "a reader that keeps up needs no booking, and one that fell behind waits for its own" {
   scenarios.run(
     () => serve_readers_with(listener.no_background),
     () => {
@@ -109,18 +109,18 @@ test "a reader that keeps up needs no turn, and one that fell behind waits for i
       expect write_bytes("slow", "credit 0\n", 1s).bytes() == "ready\n".bytes
       for updates in [64, 256, 1024, 4096, 20_000] {
         for work in catching_up.Work.all {
-          for _ in 0..200 { _ = Rounds.book(work, updates) }
+          for _ in 0..200 { _ = Batches.book(work, updates) }
         }
       }
 
       for _ in 0..3 {
-        for _ in 0..pacing.ticks_per_round { Feed.publish("A", :trade(1, 1)) }
+        for _ in 0..ticks_per_round { Feed.publish("A", :trade(1, 1)) }
         expect write_bytes("fast", "", 1s).bytes() == "trade A 1 1\n".repeat(2000).bytes
       }
 
       expect write_bytes("slow", "credit 1\n", 1s).bytes().is_empty()
       for _ in 0..2 {
-        Rounds.end_round()
+        Batches.end_batch()
         wait(10ms)
       }
 
@@ -129,12 +129,12 @@ test "a reader that keeps up needs no turn, and one that fell behind waits for i
   )
 }
 
-test "a reader that waits for its turn still gains on the ticks that come meanwhile" {
+test "a reader that waits for its batch still gains on the ticks that come meanwhile" {
   scenarios.run(
     () => serve_readers_with(listener.no_background),
     () => {
       expect write_bytes("reader", "credit 0\n", 1s).bytes() == "ready\n".bytes
-      for _ in 0..200 { _ = Rounds.book(:sending, 100) }
+      for _ in 0..200 { _ = Batches.book(:sending, 100) }
       for _ in 0..100 { Feed.publish("A", :halt) }
       expect write_bytes("reader", "credit 1000\n", 1s).bytes().is_empty()
       for _ in 0..10 { Feed.publish("A", :resume) }

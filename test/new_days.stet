@@ -46,7 +46,7 @@ fn a_fast_subscriber_gets_every_line_of_a_burst() {
   )
 }
 
-// Expects each text exactly that many times, since publishers' turns can end anywhere.
+// Expects each text exactly that many times, since publishers' rounds can end anywhere.
 fn read_in_any_order(edit reader: Client, take owed: List<(Text, Int)>) {
   var bytes_left = owed.sum(((text, count)) => text.size * count), unread = List<u8>()
   while bytes_left > 0 {
