@@ -24,7 +24,7 @@ test "in a shortage, a tick frees one step, and drops nobody until the departed 
   for id in readers[..2] { Feed.leave(id) }
   runtime.simulate_memory_shortage(true)
   counts = List.filled_by(10, _ => {
-    make_room_for_tick()
+    drop_readers_for_updates()
     Feed.reader_count()
   })
 
@@ -35,7 +35,7 @@ test "in a shortage, a tick frees more updates than it adds" {
   for _ in 0..100 { _ = Feed.join(:every_symbol) }
   for _ in 0..3 { Feed.publish("A", :halt) }
   runtime.simulate_memory_shortage(true)
-  make_room_for_tick()
+  drop_readers_for_updates()
   Feed.publish("A", :halt)
   expect Feed.total_lag() < 300 and not Feed.has_leftovers()
 }
@@ -45,7 +45,7 @@ test "in a shortage, a halted symbol's new day frees more than it adds" {
   for _ in 0..100 { Feed.subscribe(Feed.join(:subscribed), "A") }
   for _ in 0..8 { Feed.publish("A", :halt) }
   runtime.simulate_memory_shortage(true)
-  make_room_for_tick(Tick.new_day.max_updates())
+  drop_readers_for_updates(Tick.new_day.max_updates())
   Feed.publish("A", :new_day)
 
   // Each reader had ten updates and one subscription.
@@ -57,7 +57,7 @@ test "a new reader waits for a departed one's memory, and is refused only if tha
   for id in stall_readers(1) { Feed.leave(id) }
   runtime.simulate_memory_shortage(true)
   (has_room, _) = tasks.all(
-    () => make_room_for_reader(:every_symbol),
+    () => wait_or_refuse_reader(:every_symbol) succeeds,
     () => {
       _ = tasks.sleep(1s)
       while Feed.has_leftovers() { _ = Feed.free_some_leftovers(Size.largest()) }
@@ -72,18 +72,19 @@ test "readers that keep rejoining don't pile up the halts that they leave behind
   for i in 0..5000 { Feed.publish("S{i}", :halt) }
   Feed.leave(Feed.join(:every_symbol))
   expect Feed.has_leftovers()
-  expect make_room_for_reader(:every_symbol) and not Feed.has_leftovers()
+  expect wait_or_refuse_reader(:every_symbol) succeeds
+  expect not Feed.has_leftovers()
 }
 
 test "nobody is dropped to make room for a tick that a shutdown will refuse" {
   _ = stall_readers(1)
   runtime.simulate_memory_shortage(true)
   Feed.close()
-  make_room_for_tick()
+  drop_readers_for_updates()
   expect Feed.reader_count() == 1
 }
 
-type Addition = symbol | subscription | subscriber
+type Newcomer = symbol | subscription | subscriber
 
 test "nothing new is refused until the readers that are behind have been dropped and freed" {
   _ = stall_readers(2)
@@ -91,22 +92,19 @@ test "nothing new is refused until the readers that are behind have been dropped
   Feed.grant(fast, 10)
   Feed.subscribe(fast, "A")
   runtime.simulate_memory_shortage(true)
-  has_room = match each(Addition.all) {
-    :symbol => make_room_for_symbol("B")
-    :subscription => make_room_for_subscription(fast, "B")
-    :subscriber => {
-      make_room_for_subscriber()
-      make_room_for_reader(:subscribed)
-    }
+  match each(Newcomer.all) {
+    :symbol => expect drop_readers_or_refuse(:symbol("B")) fails NoRoom {}
+    :subscription => expect drop_readers_or_refuse(:subscription(fast, "B")) fails NoRoom {}
+    :subscriber => expect wait_or_refuse_reader(:subscribed, is_subscribing: true) fails NoRoom {}
   }
 
-  expect not has_room and not Feed.has_leftovers() and Feed.reader_count() == 1
+  expect not Feed.has_leftovers() and Feed.reader_count() == 1
   expect Feed.take_output(fast, max_count: 10).size == 2
 }
 
 test "no more readers are dropped than it takes to make room" {
   _ = stall_readers(3)
-  expect make_room(() => Feed.reader_count() < 3 and not Feed.has_leftovers())
+  expect drop_readers_until(() => Feed.reader_count() < 3 and not Feed.has_leftovers())
   expect Feed.reader_count() == 2
 }
 
@@ -115,9 +113,11 @@ test "a known symbol or a subscription that adds nothing needs no room, and drop
   subscriber = Feed.join(:subscribed)
   Feed.subscribe(subscriber, "B")
   runtime.simulate_memory_shortage(true)
-  expect make_room_for_symbol("A")
-  expect make_room_for_subscription(subscriber, "B") and make_room_for_subscription(stalled, "C")
+  expect drop_readers_or_refuse(:symbol("A")) succeeds
+  expect drop_readers_or_refuse(:subscription(subscriber, "B")) succeeds
+  expect drop_readers_or_refuse(:subscription(stalled, "C")) succeeds
   Feed.close()
-  expect make_room_for_symbol("C") and make_room_for_subscription(subscriber, "C")
+  expect drop_readers_or_refuse(:symbol("C")) succeeds
+  expect drop_readers_or_refuse(:subscription(subscriber, "C")) succeeds
   expect Feed.reader_count() == 2
 }

@@ -21,10 +21,12 @@ pub fn handle_connection(edit connection: listener.Connection) {
   claim before Feed.publish(_, _) {
     Feed.publish.calls.size < wire.parse_publisher_line.calls.size
       and Feed.publish.calls.size < pacing.wait_to_publish.calls.size
-      and Feed.publish.calls.size < memory.make_room_for_tick.calls.size
+      and Feed.publish.calls.size < memory.drop_readers_for_updates.calls.size
   }
 
-  claim before Feed.publish(symbol, _) { last memory.make_room_for_symbol(symbol) returned true }
+  claim before Feed.publish(symbol, _) {
+    last memory.drop_readers_or_refuse(:symbol(symbol)) returned _
+  }
 
   // Nothing is published after a refusal, so `accepted` tells a publisher where to start again.
   claim before Feed.publish(_, _) { refuse never called and Feed.publish never failed }
@@ -66,11 +68,11 @@ pub fn handle_connection(edit connection: listener.Connection) {
           return refuse(edit connection, :shutting_down, accepted)
         }
 
-        if not memory.make_room_for_symbol(symbol) {
+        memory.drop_readers_or_refuse(:symbol(symbol)) catch _ {
           return refuse(edit connection, :too_many_symbols, accepted)
         }
 
-        memory.make_room_for_tick(tick.max_updates())
+        memory.drop_readers_for_updates(tick.max_updates())
         Feed.publish(symbol, tick) catch e {
           match e {
             feed.TooManyHalts(_) => return refuse(edit connection, :too_many_halts, accepted)

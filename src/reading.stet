@@ -11,8 +11,6 @@ import ./shutdown
 import ./time_sharing { max_bytes_per_spell, max_changes_per_spell, max_read_size }
 import ./wire { BadLine, Ending, ReaderCommand }
 
-data NoRoomToSubscribe {}
-
 unique type Membership { id: ReaderId } cleanup Feed.leave(id)
 
 // How a shutdown ends for a reader that has joined.
@@ -31,7 +29,7 @@ pub fn handle_connection(edit connection: listener.Connection) {
       TooMuchCredit(_) => :too_much_credit
       GetsEverySymbol(_) => :gets_every_symbol
       TooManySubscriptions(_) => :too_many_subscriptions
-      NoRoomToSubscribe(_) => :server_full
+      memory.NoRoom(_) => :server_full
       Dropped(_) => :too_far_behind
       EndReason(reason) => fail reason
     }
@@ -53,7 +51,7 @@ fn serve(edit connection: listener.Connection) -> Outcome {
     last Feed.join returned id and Feed.has_taken_all(id) returned true
   }
 
-  claim before Feed.join(_) { last memory.has_room_for_reader returned true }
+  claim before Feed.join(_) { last memory.reader_fits returned true }
   claim before Feed.join(_) { last Feed.is_closed returned false }
   claim after Feed.join(_) returned id { Feed.leave(id) called }
 
@@ -70,7 +68,7 @@ fn serve(edit connection: listener.Connection) -> Outcome {
       and joined == id
       and last wire.parse_reader_line returned :subscribe(asked)
       and asked == symbol
-      and last memory.make_room_for_subscription(id, symbol) returned true
+      and last memory.drop_readers_or_refuse(:subscription(id, symbol)) returned _
   }
 
   claim before Feed.unsubscribe(id, symbol) {
@@ -91,10 +89,11 @@ fn serve(edit connection: listener.Connection) -> Outcome {
     tasks.cancel_on_wake(feed.closing, () => catching_up.wait_to_add(memory.first_updates(scope)))
   }
 
-  if first_command is :subscribe(_) { memory.make_room_for_subscriber() }
-  has_room = memory.make_room_for_reader(scope)
+  memory.wait_or_refuse_reader(scope, is_subscribing: first_command is :subscribe(_)) catch _ {
+    fail if Feed.is_closed() { EndReason.draining } else { EndReason.full }
+  }
+
   if Feed.is_closed() { fail EndReason.draining }
-  if not has_room { fail EndReason.full }
   membership = Membership { id: Feed.join(scope) }
 
   // The first line takes effect before `ready` is sent, since ticks may come during the send.
@@ -222,12 +221,12 @@ fn carry_out(id: ReaderId, command: ReaderCommand) {
     }
     :subscribe(symbol) => {
       shutdown.close_feed_if_stopping()
-      if not memory.make_room_for_subscription(id, symbol) { fail NoRoomToSubscribe {} }
+      memory.drop_readers_or_refuse(:subscription(id, symbol))
       Feed.subscribe(id, symbol)
     }
     :unsubscribe(symbol) => {
       shutdown.close_feed_if_stopping()
-      memory.make_room_for_tick()  // Like a tick, this adds an update and can't be refused.
+      memory.drop_readers_for_updates()
       Feed.unsubscribe(id, symbol)
     }
   }
