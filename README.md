@@ -159,5 +159,5 @@ Serving many readers at once takes time. When 500 readers, each with 30,000 symb
 - src/time_sharing.stet says how everyone shares the core. src/pacing.stet has the publishers' rounds, and src/catching_up.stet the batches of readers that catch up.
 - src/shutdown.stet closes the feed at a signal, and has a shutdown's time limits.
 - src/digest.stet says what updates mean, for the claims.
-- src/wire.stet has the lines, and src/publishing.stet and src/reading.stet the connections.
+- src/wire.stet has the lines, and src/publishing.stet and src/reading.stet the connections. src/sending.stet sends a reader's updates.
 - src/main.tests runs the server on a simulated network, src/reading.tests looks inside its feed, and the scripts in test/ run the real build at its limits. They need about 13 GB of memory. The one in slow/ is run by hand.

@@ -3,21 +3,16 @@
 import net
 import tasks
 import server/listener { EndReason }
-import ./catching_up { Booking }
+import ./catching_up
 import ./feed { Dropped, Feed, GetsEverySymbol, ReaderId, Scope, TooManySubscriptions }
 import ./memory
 import ./reader { TooMuchCredit }
+import ./sending { Outcome, send, send_updates }
 import ./shutdown
-import ./time_sharing { max_bytes_per_spell, max_changes_per_spell, max_read_size }
+import ./time_sharing { max_changes_per_spell, max_read_size }
 import ./wire { BadLine, Ending, ReaderCommand }
 
 unique type Membership { id: ReaderId } cleanup Feed.leave(id)
-
-// How a shutdown ends for a reader that has joined.
-table Outcome | ending: Ending {
-  caught_up   | :shutting_down
-  out_of_time | :updates_lost
-}
 
 pub fn handle_connection(edit connection: listener.Connection) {
   // The goodbye for `:draining` would tell a reader that had joined that it missed nothing.
@@ -37,11 +32,6 @@ pub fn handle_connection(edit connection: listener.Connection) {
 
   if ending is :too_far_behind { Log.line("dropped a reader that was too far behind") }
   send(edit connection, wire.last_line(ending))
-}
-
-// The listener doesn't promise that a send never fails with `:draining`.
-fn send(edit connection: listener.Connection, bytes: [u8]) {
-  connection.send(bytes) catch :draining { fail EndReason.aborted }
 }
 
 // This only returns in a shutdown.
@@ -121,65 +111,6 @@ fn serve(edit connection: listener.Connection) -> Outcome {
   if outcome is some(known) { return known }
   connection.mark_idle()
   fail ending
-}
-
-// Returns none once the reader is no longer in the feed. The connection mustn't be marked as idle
-// here, or a shutdown wouldn't wait for it.
-fn send_updates(edit connection: listener.Connection, id: ReaderId) -> Outcome? {
-  var booking = Booking()
-  loop {
-    if Feed.has_taken_all(id) { return :caught_up }
-    if shutdown.is_time_up() or tasks.is_canceled() { return :out_of_time }
-    _ = tasks.cancel_on_wake(feed.closing, () => {
-      feed.output_signal(id).wait_until(shutdown.time_left(), () => Feed.has_output(id))
-    })
-
-    send_for_one_spell(edit connection, id, edit booking) catch Dropped(_) { return none }
-  }
-}
-
-// `send` gives way after a millisecond, which may be too short for all that a round of ticks
-// brings. So this only uses it when the socket is full, and otherwise gives way by size.
-fn send_for_one_spell(edit connection: listener.Connection, id: ReaderId, edit booking: Booking) {
-  // Fresh updates need no booking, so a reader that keeps up never waits for one. They count twice,
-  // so that it also makes up for a moment when its socket was full.
-  var total = 0, allowed = 2 * Feed.take_fresh_count(id)
-  allowed += booking.collect(Feed.output_count(id) - allowed)
-  while total < max_bytes_per_spell and not shutdown.is_time_up() {
-    if not Feed.has_output(id) {
-      booking = Booking()
-      return
-    }
-
-    if allowed <= 0 { break }
-    lines = take_lines(id, edit allowed)
-    sent = if Net.write_some(connection.socket, lines) is :sent(size) { size } else { 0 }
-    if sent < lines.size {
-      Feed.set_socket_full(id, true)
-      send(edit connection, lines.bytes[sent..])
-      Feed.set_socket_full(id, false)
-
-      // Bookings can't be saved up, since a whole crowd may start to read again at once.
-      booking = Booking()
-      return
-    }
-
-    total += lines.size
-  }
-
-  tasks.cancel_on_wake(feed.output_signal(id), catching_up.wait_for_next_batch)
-}
-
-// Takes under 32 KB. The rest stays in the feed, where it's counted, and freed if it's dropped.
-fn take_lines(id: ReaderId, edit allowed: Int) -> Text fails Dropped {
-  var lines = ""
-  while lines.size < 16 << 10 and allowed > 0 and Feed.has_output(id) {
-    messages = Feed.take_output(id, max_count: min(allowed, 40))  // 400 bytes each at most
-    allowed -= messages.size
-    lines.add(wire.format_messages(messages))
-  }
-
-  lines
 }
 
 // This reads the socket itself, because the Connection is busy for as long as a send takes.

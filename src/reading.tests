@@ -3,7 +3,7 @@ import server/scenarios { close, wait, write_bytes }
 import ./catching_up { Batches }
 import ./update { Message }
 import ./tick { Price, Symbol, Tick }
-import ./time_sharing { ticks_per_round }
+import ./time_sharing { max_bytes_per_spell, ticks_per_round }
 
 with scenarios, Feed = feed.new(), Batches = catching_up.new_schedule()
 
@@ -97,7 +97,8 @@ test "one spell can send two whole rounds of the longest ticks, and of snapshots
   price: Price = -92233720368.54775807
   tick = each(Tick.quote(price, price), Tick.trade(price, Int.max_value()))
   line = wire.format_messages([Message { symbol: "A".repeat(32), update: :single(tick) }])
-  expect 2 * (ticks_per_round * line.size + max_changes_per_spell * 400) < max_bytes_per_spell
+  expect 2 * (ticks_per_round * line.size + max_changes_per_spell * wire.max_update_size)
+    < max_bytes_per_spell
 }
 
 // No batch ever ends here, so whatever needs a booking waits for good.

@@ -4,9 +4,10 @@
 // - Publishers work in *rounds* (src/pacing.stet). They all share one allowance of ticks, which is
 //   renewed once the other connections have run. So the ticks can't fill an outbox, or the memory,
 //   before the readers' connections have had a chance to send them.
-// - A reader's connection writes in *spells*. A spell can send more than the rounds since the last
-//   one brought, so a reader that keeps up stays caught up. The rounds already limit that work, so
-//   its *fresh* updates, which waited for neither credit nor the socket, go out at once.
+// - A reader's connection writes in *spells* (src/sending.stet). A spell can send more than the
+//   rounds since the last one brought, so a reader that keeps up stays caught up. The rounds
+//   already limit that work, so its *fresh* updates, which waited for neither credit nor the
+//   socket, go out at once.
 // - Readers that catch up are served in *batches* (src/catching_up.stet). Any number of them may
 //   grant credit or start to read at the same moment, so each books its updates in a queue, and a
 //   batch takes a limited number from each queue.

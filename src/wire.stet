@@ -4,8 +4,9 @@ import ./reader { Credit }
 import ./tick { Price, Symbol, Tick, Volume }
 import ./update { Message, Range }
 
-pub const max_line_size = 256
-pub const max_silence = 60s  // in the middle of a line
+pub const max_line_size = 256    // that a client sends
+pub const max_update_size = 400  // the longest line that a reader is sent, with its ending
+pub const max_silence = 60s      // in the middle of a line
 
 pub type PublisherCommand = publish(symbol: Symbol, tick: Tick) | sync
 

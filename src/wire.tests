@@ -94,7 +94,8 @@ test "the longest snapshot fits in 400 bytes" {
   totals = Totals { volume: i128.max_value(), trades: range, bids: range, asks: range }
   expect format_messages([
     Message { symbol: "A".repeat(32), update: :snapshot(Box.of(totals)) },
-  ]).size <= 400
+  ]).size <= max_update_size
+  expect max_update_size == 400  // README.md gives this number.
 }
 
 test "a publisher's goodbye has a count for a timeout or a shutdown, and a reader's never does" {
