@@ -74,6 +74,13 @@ fn serve(edit connection: listener.Connection) -> Outcome {
   // A client only joins at its first line, so a silent one costs the feed nothing.
   connection.mark_idle()
   first_command = wire.parse_reader_line(shutdown.read_line(edit connection))
+  membership = join(first_command)
+  unread = answer_first_line(edit connection, membership.id, first_command)
+  send_and_receive(edit connection, membership.id, unread)
+}
+
+// Waits until the feed can take a reader with this first line, and adds it.
+fn join(first_command: ReaderCommand) -> Membership {
   scope: Scope = if first_command is :credit(_) { :every_symbol } else { :subscribed }
   if not Feed.is_closed() {
     tasks.cancel_on_wake(feed.closing, () => catching_up.wait_to_add(memory.first_updates(scope)))
@@ -84,37 +91,62 @@ fn serve(edit connection: listener.Connection) -> Outcome {
   }
 
   if Feed.is_closed() { fail EndReason.draining }
-  membership = Membership { id: Feed.join(scope) }
+  Membership { id: Feed.join(scope) }
+}
 
-  // The first line takes effect before `ready` is sent, since ticks may come during the send.
-  carry_out(membership.id, first_command) catch e {
+// Returns the input that came behind that line, which the Connection no longer has.
+fn answer_first_line(
+  edit connection: listener.Connection,
+  id: ReaderId,
+  command: ReaderCommand,
+) -> List<u8> {
+  // The line takes effect before `ready` is sent, since ticks may come during the send.
+  carry_out(id, command) catch e {
     send(edit connection, wire.ready_line)
     fail e
   }
 
-  (id, socket, unread) = (membership.id, connection.socket, copy connection.buffered())
+  unread = copy connection.buffered()
   connection.skip(unread.size)
   send(edit connection, wire.ready_line)
-  (outcome, ending) = tasks.all(
+  unread
+}
+
+// Runs both directions until a shutdown has its outcome, or else fails with why the reader left.
+fn send_and_receive(
+  edit connection: listener.Connection,
+  id: ReaderId,
+  take unread: List<u8>,
+) -> Outcome {
+  socket = connection.socket
+  (outcome, failure) = tasks.all(
     () => {
       finished = send_updates(edit connection, id)
       tasks.cancel_siblings()
       finished
     },
     () => {
-      // Failing here would cut the other task off partway through a line, so let it finish.
-      reason = take_commands(socket, id, unread) catch e { e }
+      take_commands(socket, id, unread) catch e {
+        // Failing here would cut the other task off partway through a line, so let it finish.
+        Feed.leave(id)
+        return some(e)
+      }
+
       Feed.leave(id)
-      reason
+      none
     },
   )
   if outcome is some(known) { return known }
   connection.mark_idle()
-  fail ending
+  if failure is some(e) { fail e }
+
+  // Nothing went wrong on the connection, so it's the feed that let the reader go.
+  fail Dropped {}
 }
 
-// This reads the socket itself, because the Connection is busy for as long as a send takes.
-fn take_commands(socket: net.ConnId, id: ReaderId, take unread: List<u8>) -> never {
+// Returns once it's canceled. This reads the socket itself, because the Connection is busy for as
+// long as a send takes.
+fn take_commands(socket: net.ConnId, id: ReaderId, take unread: List<u8>) {
   var changes = 0
   loop {
     var start = 0
@@ -124,7 +156,7 @@ fn take_commands(socket: net.ConnId, id: ReaderId, take unread: List<u8>) -> nev
       carry_out(id, command)
       if command is not :credit(_) {
         changes = (changes + 1) % max_changes_per_spell
-        if changes == 0 and tasks.sleep(0s) is not :woke { fail Dropped {} }
+        if changes == 0 and tasks.sleep(0s) is not :woke { return }
       }
     }
 
@@ -138,7 +170,7 @@ fn take_commands(socket: net.ConnId, id: ReaderId, take unread: List<u8>) -> nev
       :timed_out => fail EndReason.idle
       :closed => fail EndReason.closed
       :malformed => fail EndReason.aborted
-      :canceled => fail Dropped {}  // In a shutdown, the other task's outcome takes its place.
+      :canceled => return
     }
   }
 }
