@@ -145,8 +145,9 @@ pub type State {
     }
   }
 
-  // A reader that keeps up stays until it leaves. The other three have claims of their own, by
-  // which they only drop a reader that they take over the limit on waiting updates.
+  // A reader that keeps up stays until `leave` is called for it. The four methods after that one
+  // have claims of their own, by which they only drop a reader that's over the limit on waiting
+  // updates.
   claim every method except [leave, publish, subscribe, unsubscribe, drop_all_over_limit] {
     every id, reader in old @readers { reader.is_behind() or @readers.has(id) }
   }
@@ -266,8 +267,7 @@ fn State.publish(edit self, symbol: Symbol, tick: Tick)
     }
   }
 
-  if not @is_open { fail Closed {} }
-  if @market.size() >= @limits.symbols and not @market.knows(symbol) { fail TooManySymbols {} }
+  @check_symbol(symbol)
   if tick is :halt and @market.halted_count() >= @limits.halted and not @market.is_halted(symbol) {
     fail TooManyHalts {}
   }
@@ -276,15 +276,15 @@ fn State.publish(edit self, symbol: Symbol, tick: Tick)
   @published = proof_only(@published + [Message { symbol, update: :single(tick) }])
   var max_lag = 0
   if tick is not :new_day {
-    max_lag = offer_to_all(edit @readers, edit @lag_sum, @unfiltered, symbol, :single(tick))
+    max_lag = offer_to_group(edit @readers, edit @lag_sum, @unfiltered, symbol, :single(tick))
   }
 
   if @subscriptions.readers_of(symbol) is some(ids) {
-    max_lag = max(max_lag, offer_to_all(edit @readers, edit @lag_sum, ids, symbol, :single(tick)))
+    max_lag = max(max_lag, offer_to_group(edit @readers, edit @lag_sum, ids, symbol, :single(tick)))
 
     // A screen starts again at a snapshot, so without this it would show the symbol as trading.
     if tick is :new_day and @market.is_halted(symbol) {
-      max_lag = offer_to_all(edit @readers, edit @lag_sum, ids, symbol, :single(:halt))
+      max_lag = offer_to_group(edit @readers, edit @lag_sum, ids, symbol, :single(:halt))
     }
   }
 
@@ -315,8 +315,14 @@ fn State.publish(edit self, symbol: Symbol, tick: Tick)
   if max_lag > @limits.lag { @drop_all_over_limit() }
 }
 
-// Returns the largest lag among those readers.
-fn offer_to_all(
+// Fails if any tick of this symbol would be refused.
+fn State.check_symbol(self, symbol: Symbol) fails Closed | TooManySymbols {
+  if not @is_open { fail Closed {} }
+  if @market.size() >= @limits.symbols and not @market.knows(symbol) { fail TooManySymbols {} }
+}
+
+// Offers the update to each reader in `ids` that hasn't departed, and returns their largest lag.
+fn offer_to_group(
   edit readers: Map<ReaderId, Reader>,
   edit lag_sum: Size,
   ids: Set<ReaderId>,
@@ -401,10 +407,8 @@ fn State.subscribe(edit self, id: ReaderId, symbol: Symbol)
     identical(self, old self)
   }
 
-  edit reader = @readers.get(id) else fail Dropped {}
-  if @unfiltered.has(id) { fail GetsEverySymbol {} }
-  if not @is_open or @subscriptions.has(id, symbol) { return }
-  if @subscriptions.count_for(id) >= @limits.subscriptions { fail TooManySubscriptions {} }
+  if not @would_add_subscription(id, symbol) { return }
+  edit reader = @readers[id]
   @subscriptions.add(id, symbol)
   offer(id, edit reader, edit @lag_sum, symbol, :snapshot(Box.of(@market.totals(symbol))))
   if @market.is_halted(symbol) {
@@ -427,6 +431,16 @@ fn State.subscribe(edit self, id: ReaderId, symbol: Symbol)
   }
 
   if reader.lag() > @limits.lag { @leave(id) }
+}
+
+// Fails if `subscribe` would be refused, and returns false if it would do nothing.
+fn State.would_add_subscription(self, id: ReaderId, symbol: Symbol) -> Bool
+    fails Dropped | GetsEverySymbol | TooManySubscriptions {
+  if not @readers.has(id) { fail Dropped {} }
+  if @unfiltered.has(id) { fail GetsEverySymbol {} }
+  if not @is_open or @subscriptions.has(id, symbol) { return false }
+  if @subscriptions.count_for(id) >= @limits.subscriptions { fail TooManySubscriptions {} }
+  true
 }
 
 fn State.unsubscribe(edit self, id: ReaderId, symbol: Symbol) fails Dropped | GetsEverySymbol {
@@ -495,21 +509,24 @@ fn State.halted_count(self) -> Size { @market.halted_count() }
 
 // How much the tables would grow, or none if a tick of this symbol wouldn't add it.
 fn State.bytes_to_add_symbol(self, symbol: Symbol) -> Int? {
-  if not @is_open or @market.knows(symbol) or @market.size() >= @limits.symbols { return none }
+  if @market.knows(symbol) { return none }
+  @check_symbol(symbol) catch _ { return none }
   @market.bytes_to_grow()
 }
 
 // How much the tables would grow, or none if `subscribe` wouldn't add a subscription.
 fn State.bytes_to_subscribe(self, id: ReaderId, symbol: Symbol) -> Int? {
-  if not @is_open or not @readers.has(id) or @unfiltered.has(id) { return none }
-  if @subscriptions.has(id, symbol) or @subscriptions.count_for(id) >= @limits.subscriptions {
-    return none
-  }
-
-  @subscriptions.bytes_to_grow(id, symbol)
+  is_added = @would_add_subscription(id, symbol) catch _ { false }
+  if is_added { @subscriptions.bytes_to_grow(id, symbol) } else { none }
 }
 
-fn State.is_any_behind(self) -> Bool { @readers.any((_, reader) => reader.is_behind()) }
+fn State.is_any_behind(self) -> Bool { has_one_behind(@readers) }
+
+// `drop_slowest` can't ask `is_any_behind` itself, since the claims in src/memory.stet would count
+// that as a call of the port's.
+fn has_one_behind(readers: Map<ReaderId, Reader>) -> Bool {
+  readers.any((_, reader) => reader.is_behind())
+}
 
 // Of the readers that are behind, drops the one that has been furthest behind since it last caught
 // up, and so holds the most memory. Returns false if none is behind.
@@ -530,7 +547,7 @@ fn State.drop_slowest(edit self) -> Bool {
   }
 
   // In a lasting shortage, every tick gets here.
-  if @lag_sum == 0 or not @readers.any((_, reader) => reader.is_behind()) { return false }
+  if @lag_sum == 0 or not has_one_behind(@readers) { return false }
   slowest = @readers.keys().max_by(id => (@readers[id].is_behind(), @readers[id].peak_lag))
     else return false
   prove @readers[slowest].is_behind() and @readers[slowest].lag() > 0

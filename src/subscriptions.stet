@@ -85,6 +85,9 @@ pub fn Subscriptions.remove(edit self, id: ReaderId, symbol: Symbol) {
 
   if edit @by_symbol.get(symbol) is some(ids) {
     ids.swap_remove(id)
+
+    // This set has no Halving, which would take room for every symbol. It holds one number for each
+    // reader at most, so it's cheap to copy even if it goes back and forth over one size.
     if ids.size.is_power_of_two() { ids.shrink_to_fit() }
     if ids.is_empty() {
       @by_symbol.swap_remove(symbol)
