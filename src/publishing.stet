@@ -48,6 +48,9 @@ pub fn handle_connection(edit connection: listener.Connection) {
   var accepted = 0
   loop {
     invariant accepted == Feed.publish.calls.size
+    invariant accepted <= wire.parse_publisher_line.calls.size
+    invariant accepted <= pacing.wait_to_publish.calls.size
+    invariant accepted <= memory.drop_readers_for_updates.calls.size
 
     connection.mark_idle()
     line = shutdown.read_line(edit connection) catch reason {

@@ -81,6 +81,8 @@ fn serve(edit connection: listener.Connection) -> Outcome {
 
 // Waits until the feed can take a reader with this first line, and adds it.
 fn join(first_command: ReaderCommand) -> Membership {
+  claim if fails { Feed.join never called }
+
   scope: Scope = if first_command is :credit(_) { :every_symbol } else { :subscribed }
   if not Feed.is_closed() {
     tasks.cancel_on_wake(feed.closing, () => catching_up.wait_to_add(memory.first_updates(scope)))
@@ -100,6 +102,8 @@ fn answer_first_line(
   id: ReaderId,
   command: ReaderCommand,
 ) -> List<u8> {
+  claim never fails EndReason.draining
+
   // The line takes effect before `ready` is sent, since ticks may come during the send.
   carry_out(id, command) catch e {
     send(edit connection, wire.ready_line)
@@ -118,6 +122,8 @@ fn send_and_receive(
   id: ReaderId,
   take unread: List<u8>,
 ) -> Outcome {
+  claim never fails EndReason.draining
+
   socket = connection.socket
   (outcome, failure) = tasks.all(
     () => {
@@ -147,6 +153,8 @@ fn send_and_receive(
 // Returns once it's canceled. This reads the socket itself, because the Connection is busy for as
 // long as a send takes.
 fn take_commands(socket: net.ConnId, id: ReaderId, take unread: List<u8>) {
+  claim never fails EndReason.draining
+
   var changes = 0
   loop {
     var start = 0

@@ -25,6 +25,8 @@ type SpellEnd = outbox_emptied | socket_filled | cut_short
 // Returns none once the reader is no longer in the feed. The connection mustn't be marked as idle
 // here, or a shutdown wouldn't wait for it.
 pub fn send_updates(edit connection: listener.Connection, id: ReaderId) -> Outcome? {
+  claim never fails EndReason.draining
+
   var booking = Booking()
   loop {
     if Feed.has_taken_all(id) { return :caught_up }
