@@ -10,6 +10,7 @@ fn Backlog.drain(edit self) -> Text {
       :single(other) => "{other}"
       :merged(summary) => "merged {summary.volume}"
       :snapshot(totals) => "snapshot {totals.volume}"
+      :empty_snapshot => "empty snapshot"
       :unsubscribed => "unsubscribed"
     }
 

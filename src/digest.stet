@@ -19,9 +19,14 @@ pub spec fn digest(updates: [Update]) -> Digest {
   }
 }
 
+// What a tick says. A new day says that its symbol's totals start again from nothing.
+pub spec fn meaning_of(tick: Tick) -> Update {
+  if tick is :new_day { :empty_snapshot } else { :single(tick) }
+}
+
 // Nothing may merge into a boundary, or across one.
 pub spec fn is_boundary(update: Update) -> Bool {
-  update is :single(:halt | :resume | :new_day) | :snapshot(_) | :unsubscribed
+  update is :single(:halt | :resume) | :snapshot(_) | :empty_snapshot | :unsubscribed
 }
 
 pub spec fn no_trading() -> Period { Period { volume: 0, trades: none, bids: none, asks: none } }
@@ -35,7 +40,8 @@ pub spec fn period_of(update: Update) -> Period {
       bids: only(bid),
       asks: only(ask),
     }
-    :single(:halt | :resume | :new_day) | :snapshot(_) | :unsubscribed => no_trading()
+    :single(:halt | :resume | :new_day) | :snapshot(_) | :empty_snapshot | :unsubscribed =>
+      no_trading()
     :merged(all) => Period {
       volume: all.volume,
       trades: all.trades,
@@ -49,11 +55,11 @@ pub spec fn period_in(totals: Totals) -> Period {
   Period { volume: totals.volume, trades: totals.trades, bids: totals.bids, asks: totals.asks }
 }
 
-// What a screen shows if it starts again at each snapshot or new day, and adds every other update.
+// What a screen shows if it starts again at each snapshot, and adds every other update.
 pub spec fn running_total(updates: [Update]) -> Period {
   last = updates.last() else return no_trading()
   if last is :snapshot(totals) { return period_in(totals.value) }
-  if last is :single(:new_day) { return no_trading() }
+  if last is :empty_snapshot { return no_trading() }
   joined(running_total(updates[..updates.size - 1]), period_of(last))
 }
 
@@ -164,7 +170,7 @@ pub proof fn digest_is_faithful(updates: [Update], level: Price) {
 spec fn total_of_ended(ended: [(Period, Update)]) -> Period {
   last = ended.last() else return no_trading()
   if last.1 is :snapshot(totals) { return period_in(totals.value) }
-  if last.1 is :single(:new_day) { return no_trading() }
+  if last.1 is :empty_snapshot { return no_trading() }
   joined(total_of_ended(ended[..ended.size - 1]), last.0)
 }
 
@@ -198,9 +204,9 @@ pub proof fn equal_digests_show_the_same(
 // Whatever came before a new day, a running total has just the volume, the high and the low of
 // the trades since, and is what it would be if the server had started then.
 pub proof fn a_total_covers_only_its_own_day(earlier: [Update], today: [Update], level: Price) {
-  require every update in today { update is :single(tick) and tick is not :new_day }
+  require every update in today { update is :single(_) }
 
-  spec total = running_total(earlier + [:single(:new_day)] + today)
+  spec total = running_total(earlier + [meaning_of(:new_day)] + today)
   claim total == running_total(today)
   claim total.volume == total_volume(today)
   claim is_above(total, level) == traded_above(today, level)
@@ -219,7 +225,7 @@ proof fn after_one_more(symbol: Symbol, messages: [Message], next: Message) {
       total
     } else if next.update is :snapshot(totals) {
       period_in(totals.value)
-    } else if next.update is :single(:new_day) {
+    } else if next.update is :empty_snapshot {
       no_trading()
     } else {
       joined(total, period_of(next.update))
@@ -269,7 +275,7 @@ pub proof fn digests_stay_equal(
 
 // What a subscriber gets for a tick.
 pub spec fn for_a_subscriber(tick: Message, has_halt: Bool) -> [Message] {
-  if tick.update is :single(:new_day) and has_halt {
+  if tick.update is :empty_snapshot and has_halt {
     [tick, Message { symbol: tick.symbol, update: :single(:halt) }]
   } else {
     [tick]
@@ -283,7 +289,7 @@ pub proof fn a_tick_keeps_them_the_same(
   published: [Message],
   tick: Message,
 ) {
-  require shows_the_same(symbol, before, published), tick.update is :single(_)
+  require shows_the_same(symbol, before, published), tick.update is :single(_) | :empty_snapshot
   require after == before + for_a_subscriber(tick, is_halted(tick.symbol, published))
     or (after == before and tick.symbol != symbol)
   claim shows_the_same(symbol, after, published + [tick])
@@ -293,9 +299,13 @@ pub proof fn a_tick_keeps_them_the_same(
   after_one_more(symbol, published, tick)
 }
 
+spec fn snapshot_of(totals: Totals) -> Update {
+  if period_in(totals) == no_trading() { :empty_snapshot } else { :snapshot(Box.of(totals)) }
+}
+
 // What a subscription starts with.
 pub spec fn opening(symbol: Symbol, totals: Totals, has_halt: Bool) -> [Message] {
-  [Message { symbol, update: :snapshot(Box.of(totals)) }]
+  [Message { symbol, update: snapshot_of(totals) }]
     + if has_halt { [Message { symbol, update: :single(:halt) }] } else { [] }
 }
 
@@ -314,7 +324,7 @@ pub proof fn an_opening_catches_up(
     published,
   )
 
-  spec snapshot = Message { symbol, update: :snapshot(Box.of(totals)) }
+  spec snapshot = Message { symbol, update: snapshot_of(totals) }
   after_one_more(each, before, snapshot)
   after_one_more(each, before + [snapshot], Message { symbol, update: :single(:halt) })
 }

@@ -3,7 +3,8 @@
 import tasks
 import ./digest {
   a_tick_keeps_them_the_same, an_opening_catches_up, digest, equal_digests_show_the_same,
-  for_a_subscriber, is_halted, opening, period_in, running_total, shows_the_same, updates_for,
+  for_a_subscriber, is_halted, meaning_of, opening, period_in, running_total, shows_the_same,
+  updates_for,
 }
 import ./doubling { Doubling }
 import ./leftovers { Leftovers }
@@ -175,7 +176,7 @@ spec fn State.wants(self, id: ReaderId, symbol: Symbol) -> Bool {
 spec fn State.owed(self, id: ReaderId, tick: Message) -> [Message] {
   if @subscriptions.has(id, tick.symbol) {
     for_a_subscriber(tick, is_halted(tick.symbol, @published))
-  } else if @unfiltered.has(id) and tick.update is not :single(:new_day) {
+  } else if @unfiltered.has(id) and tick.update is not :empty_snapshot {
     [tick]
   } else {
     []
@@ -232,7 +233,7 @@ fn State.is_closed(self) -> Bool { not @is_open }
 
 fn State.publish(edit self, symbol: Symbol, tick: Tick)
     fails Closed | TooManyHalts | TooManySymbols {
-  spec message = Message { symbol, update: :single(tick) }
+  spec message = Message { symbol, update: meaning_of(tick) }
   claim fails
     == (not old @is_open
       or (tick is :halt
@@ -273,14 +274,15 @@ fn State.publish(edit self, symbol: Symbol, tick: Tick)
   }
 
   @market.record(symbol, tick)
-  @published = proof_only(@published + [Message { symbol, update: :single(tick) }])
+  @published = proof_only(@published + [Message { symbol, update: meaning_of(tick) }])
   var max_lag = 0
   if tick is not :new_day {
     max_lag = offer_to_group(edit @readers, edit @lag_sum, @unfiltered, symbol, :single(tick))
   }
 
   if @subscriptions.readers_of(symbol) is some(ids) {
-    max_lag = max(max_lag, offer_to_group(edit @readers, edit @lag_sum, ids, symbol, :single(tick)))
+    update: Update = if tick is :new_day { :empty_snapshot } else { :single(tick) }
+    max_lag = max(max_lag, offer_to_group(edit @readers, edit @lag_sum, ids, symbol, update))
 
     // A screen starts again at a snapshot, so without this it would show the symbol as trading.
     if tick is :new_day and @market.is_halted(symbol) {
@@ -316,7 +318,7 @@ fn State.publish(edit self, symbol: Symbol, tick: Tick)
 }
 
 // Fails if any tick of this symbol would be refused.
-fn State.check_symbol(self, symbol: Symbol) fails Closed | TooManySymbols {
+inline fn State.check_symbol(self, symbol: Symbol) fails Closed | TooManySymbols {
   if not @is_open { fail Closed {} }
   if @market.size() >= @limits.symbols and not @market.knows(symbol) { fail TooManySymbols {} }
 }
@@ -410,7 +412,7 @@ fn State.subscribe(edit self, id: ReaderId, symbol: Symbol)
   if not @would_add_subscription(id, symbol) { return }
   edit reader = @readers[id]
   @subscriptions.add(id, symbol)
-  offer(id, edit reader, edit @lag_sum, symbol, :snapshot(Box.of(@market.totals(symbol))))
+  offer(id, edit reader, edit @lag_sum, symbol, @market.totals(symbol).snapshot())
   if @market.is_halted(symbol) {
     offer(id, edit reader, edit @lag_sum, symbol, :single(:halt))
   }

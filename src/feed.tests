@@ -197,38 +197,44 @@ test "a known symbol's tick takes no memory of its own" (
 }
 
 // A plain version of the feed. It keeps every tick, and works each snapshot out from them.
-type PlainFeed { ticks: List<Message> = [], screens: List<Screen> = [] }
+type PlainFeed { ticks: List<(Symbol, Tick)> = [], screens: List<Screen> = [] }
 
 // `id` is that of the same reader in the real feed.
 type Screen { id: ReaderId, scope: Scope, symbols: List<Symbol> = [], model: Model = Model {} }
 
 fn PlainFeed.publish(edit self, symbol: Symbol, tick: Tick) {
-  @ticks.push(Message { symbol, update: :single(tick) })
+  @ticks.push((symbol, tick))
+  update: Update = if tick is :new_day { :empty_snapshot } else { :single(tick) }
   repeats_halt = tick is :new_day and @has_halt(symbol)
   for edit screen in @screens {
     if (screen.scope is :every_symbol and tick is not :new_day) or screen.symbols.has(symbol) {
-      screen.model.offer(symbol, :single(tick))
+      screen.model.offer(symbol, update)
       if repeats_halt { screen.model.offer(symbol, :single(:halt)) }
     }
   }
 }
 
-fn PlainFeed.history(self, symbol: Symbol) -> List<Update> {
-  @ticks.filter(tick => tick.symbol == symbol).map(tick => tick.update)
+fn PlainFeed.history(self, symbol: Symbol) -> List<Tick> {
+  @ticks.filter(entry => entry.0 == symbol).map(entry => entry.1)
 }
 
 fn PlainFeed.has_halt(self, symbol: Symbol) -> Bool {
-  @history(symbol).last_where(tick => tick is :single(:halt | :resume)) is some(:single(:halt))
+  @history(symbol).last_where(tick => tick is :halt | :resume) is some(:halt)
 }
 
 fn PlainFeed.subscribe(edit self, at: Int, symbol: Symbol) {
   if @screens[at].symbols.has(symbol) { return }
-  history = @history(symbol)
-  day_start = history.find_last_where(tick => tick is :single(:new_day)) else 0
-  Summary { volume, trades, bids, asks } = sum_up(history[day_start..])
+  var today = List<Update>()
+  for tick in @history(symbol) {
+    if tick is :new_day { today.clear() } else { today.push(:single(tick)) }
+  }
+
+  Summary { volume, trades, bids, asks } = sum_up(today)
   edit screen = @screens[at]
   screen.symbols.push(symbol)
-  screen.model.offer(symbol, :snapshot(Box.of(Totals { volume, trades, bids, asks })))
+  has_prices = today.any(update => update is :single(:trade(_, _) | :quote(_, _)))
+  totals = Box.of(Totals { volume, trades, bids, asks })
+  screen.model.offer(symbol, if has_prices { :snapshot(totals) } else { :empty_snapshot })
   if @has_halt(symbol) { @screens[at].model.offer(symbol, :single(:halt)) }
 }
 

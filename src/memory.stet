@@ -52,8 +52,9 @@ pub fn drop_readers_for_updates(updates_each: UpdatesPerTick = 1) {
   }
 }
 
-// An addition that would change nothing needs no room, and is never refused here.
-pub fn drop_readers_or_refuse(addition: Addition) fails NoRoom {
+// An addition that would change nothing needs no room, and is never refused here. This and its loop
+// are inline because every tick calls them.
+pub inline fn drop_readers_or_refuse(addition: Addition) fails NoRoom {
   claim if fails {
     last Feed.has_leftovers returned false and last Feed.is_any_behind returned false
   }
@@ -102,7 +103,7 @@ pub fn first_updates(scope: Scope) -> Size {
 
 // Drops the readers that are behind, slowest first, until there's room. Returns false if that isn't
 // enough. Other tasks run meanwhile, so what's needed may change.
-fn drop_readers_until(has_room: fn() -> Bool) -> Bool {
+inline fn drop_readers_until(has_room: fn() -> Bool) -> Bool {
   while not has_room() {
     if not Feed.has_leftovers() {
       if not Feed.is_any_behind() { return false }

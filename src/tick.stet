@@ -18,6 +18,9 @@ pub type Tick =
   | resume
   | new_day  // clears the symbol's totals, and goes to its subscribers as an empty snapshot
 
+// A tick that readers get as it was published.
+pub type RelayedTick = Tick where it is not :new_day
+
 pub type UpdatesPerTick = Int where 1 <= it <= 2
 
 // The most updates that one reader can get for this tick. A new day may bring a halt with it.

@@ -1,15 +1,17 @@
 // What a reader is told about a symbol, and how ticks merge.
 import ./digest { is_boundary, period_of, stands_for }
-import ./tick { Price, Symbol, Tick }
+import ./tick { Price, RelayedTick, Symbol, Tick }
 
 pub data Message { symbol: Symbol, update: Update }
 
-// A snapshot is boxed, or it would make every waiting update larger.
+// A snapshot is boxed, or it would make every waiting update larger. An empty one needs no box,
+// which matters on a new day, when every subscriber gets one.
 pub type Update =
-  | single(Tick)           // one tick, as it was published
+  | single(RelayedTick)    // one tick, as it was published
   | merged(Summary)        // several quotes and trades in one
-  | snapshot(Box<Totals>)  // the start of a subscription
-  | unsubscribed           // the end of one
+  | snapshot(Box<Totals>)  // the start of a subscription, if its day has had a quote or a trade
+  | empty_snapshot         // the start of any other, or of a new day
+  | unsubscribed           // the end of a subscription
 
 // A range is none if none of the merged ticks had such a price.
 pub data Summary {
@@ -31,7 +33,7 @@ pub data Totals {
 pub data Range { last: Price, high: Price, low: Price }
 
 // Returns one update that stands for `earlier` and then `tick`, or none if they have to stay apart.
-pub fn merge(earlier: Update, tick: Tick) -> Update? {
+pub fn merge(earlier: Update, tick: RelayedTick) -> Update? {
   claim if result is some(whole) { stands_for(whole, earlier, :single(tick)) }
   claim (result is none)
     == (is_boundary(earlier)
@@ -41,7 +43,7 @@ pub fn merge(earlier: Update, tick: Tick) -> Update? {
   summary = match earlier {
     :single(first) => try Summary {}.including(first)
     :merged(so_far) => so_far
-    :snapshot(_) | :unsubscribed => return none
+    :snapshot(_) | :empty_snapshot | :unsubscribed => return none
   }
 
   :merged(try summary.including(tick))
@@ -58,6 +60,10 @@ fn Summary.including(self, tick: Tick) -> Summary? {
     }
     :halt | :resume | :new_day => none
   }
+}
+
+pub fn Totals.snapshot(self) -> Update {
+  if self == Totals {} { :empty_snapshot } else { :snapshot(Box.of(self)) }
 }
 
 pub fn Totals.add(edit self, tick: Tick) {

@@ -134,11 +134,12 @@ pub fn format_messages(messages: [Message]) -> Text {
       :single(:trade(price, volume)) => out.add("trade {symbol} {price_text(price)} {volume}\n")
       :single(:halt) => out.add("halt {symbol}\n")
       :single(:resume) => out.add("resume {symbol}\n")
-      :single(:new_day) => out.add("snapshot {symbol} volume=0\n")
+      :single(:new_day) => panic("a RelayedTick is never a new day")
       :merged(summary) => {
         out.add("summary {symbol} volume={summary.volume}")
         end_with_ranges(edit out, summary.trades, summary.bids, summary.asks)
       }
+      :empty_snapshot => out.add("snapshot {symbol} volume=0\n")
       :snapshot(totals) => {
         out.add("snapshot {symbol} volume={totals.volume}")
         end_with_ranges(edit out, totals.trades, totals.bids, totals.asks)

@@ -1,3 +1,4 @@
+import ./tick { RelayedTick }
 import ./update { Summary, Totals }
 
 test "each of a publisher's commands is read" {
@@ -50,17 +51,15 @@ test "a reader may subscribe to one symbol on a line, or unsubscribe" {
   expect parse_reader_line("{verb}{each("", " A B")}") fails :unknown_command
 }
 
-test "a single tick goes out in the form that it came in, but a new day as a snapshot" (
-  symbol: Symbol,
-  tick: Tick,
-) {
+test "a single tick goes out in the form that it came in" (symbol: Symbol, tick: RelayedTick) {
   line = format_messages([Message { symbol, update: :single(tick) }])
   expect line.ends_with("\n")
-  if tick is :new_day {
-    expect line == format_messages([Message { symbol, update: :snapshot(Box.of(Totals {})) }])
-  } else {
-    expect parse_publisher_line(line.trim_suffix("\n")) == :publish(symbol, tick)
-  }
+  expect parse_publisher_line(line.trim_suffix("\n")) == :publish(symbol, tick)
+}
+
+test "a new day goes out as an empty snapshot" (symbol: Symbol) {
+  expect format_messages([Message { symbol, update: :empty_snapshot }])
+    == "snapshot {symbol} volume=0\n"
 }
 
 test "a summary leaves out the prices that it doesn't have" {
@@ -78,7 +77,7 @@ test "a snapshot has a summary's fields, and a volume of any size" {
   totals = Totals { volume: i128(Int.max_value()) * 3, trades: range }
   expect format_messages([
     Message { symbol: "A", update: :snapshot(Box.of(totals)) },
-    Message { symbol: "B", update: :snapshot(Box.of(Totals {})) },
+    Message { symbol: "B", update: Totals {}.snapshot() },
     Message { symbol: "B", update: :unsubscribed },
   ]).lines()
     == [
