@@ -160,4 +160,4 @@ Serving many readers at once takes time. When 500 readers, each with 30,000 symb
 - src/shutdown.stet closes the feed at a signal, and has a shutdown's time limits.
 - src/digest.stet says what updates mean, for the claims.
 - src/wire.stet has the lines, and src/publishing.stet and src/reading.stet the connections. src/sending.stet sends a reader's updates.
-- src/main.tests runs the server on a simulated network, src/reading.tests looks inside its feed, and the scripts in test/ run the real build at its limits. They need about 13 GB of memory. The one in slow/ is run by hand.
+- The tests in src/scenes/ run the server on a simulated network, src/reading.tests looks inside its feed, and the scripts in test/ run the real build at its limits. They need about 13 GB of memory. The one in slow/ is run by hand.
