@@ -31,7 +31,7 @@ fn backlog() -> Text { quotes(0, 1) + summary_of_s1 + quotes(2, symbol_count) }
 fn publish_the_backlog() -> Client {
   var publisher = connect(publishers_port())
   publisher.send("{quotes(0, symbol_count)}trade S1 10 5\nsync\n")
-  ensure(publisher.next_line() == "accepted 30001\n", "the reply to the publisher")
+  publisher.expect_lines("accepted 30001\n", "the reply to the publisher")
   publisher
 }
 
@@ -39,7 +39,7 @@ fn longest_wait_as_readers_catch_up(slow_count: Size) -> Duration {
   var slow = List.filled_by(slow_count, _ => join(0))
   _stalled = List.filled_by(20, _ => join_with("subscribe S1\n"))
   var fast = join_with("subscribe Q\ncredit 1000000\n")
-  ensure(fast.next_line() == "snapshot Q volume=0\n", "the fast subscriber's snapshot")
+  fast.expect_lines("snapshot Q volume=0\n", "the fast subscriber's snapshot")
   var publisher = publish_the_backlog()
   expected = backlog()
   (_, waits) = tasks.race(

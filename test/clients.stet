@@ -91,7 +91,7 @@ pub fn connect(port: net.Port) -> Client {
 pub fn publish(ticks: Str, expected_reply: Str) {
   var publisher = connect(publishers_port())
   publisher.send("{ticks}sync\n")
-  ensure(publisher.next_line() == expected_reply, "the reply to the publisher")
+  publisher.expect_lines(expected_reply, "the reply to the publisher")
 }
 
 // Sends each burst on a connection of its own, once the server has answered on all of them. Until
@@ -101,7 +101,7 @@ pub fn publish_at_once(bursts: [Text], expected_reply: Str) {
   for _ in bursts {
     var publisher = connect(publishers_port())
     publisher.send("sync\n")
-    ensure(publisher.next_line() == "accepted 0\n", "a publisher couldn't connect")
+    publisher.expect_lines("accepted 0\n", "a publisher couldn't connect")
     publishers.push(publisher)
   }
 
@@ -111,16 +111,20 @@ pub fn publish_at_once(bursts: [Text], expected_reply: Str) {
   })
 
   for edit publisher in publishers {
-    ensure(publisher.next_line() == expected_reply, "the reply to a publisher")
+    publisher.expect_lines(expected_reply, "the reply to a publisher")
   }
 }
 
 pub fn join(credit: Int) -> Client { join_with("credit {credit}\n") }
 
+// Joins with no symbols. A first line of `credit` would ask for all of them, so this starts with an
+// `unsubscribe`, which makes it a subscriber and does nothing else.
+pub fn join_as_subscriber(credit: Int) -> Client { join_with("unsubscribe A\ncredit {credit}\n") }
+
 pub fn join_with(lines: Str) -> Client {
   var reader = connect(readers_port())
   reader.send(lines)
-  ensure(reader.next_line() == "ready\n", "a reader couldn't join")
+  reader.expect_lines("ready\n", "a reader couldn't join")
   reader
 }
 
@@ -149,7 +153,8 @@ pub fn fill_with_subscribers(prefix: Str) -> List<Client> {
   var readers = List<Client>()
   loop {
     lines = repeat_lines(symbols_each, i => "subscribe {prefix}{readers.size}.{i}")
-    var reader = join_with("unsubscribe A\ncredit {symbols_each}\n{lines}")
+    var reader = join_as_subscriber(symbols_each)
+    reader.send(lines)
     for _ in 0..symbols_each {
       line = reader.next_line()
       if line == "error server full\n" { return readers }
@@ -167,11 +172,18 @@ pub fn Client.send(edit self, text: Str) {
 
 pub fn Client.next_line(edit self) -> Text { "{@lines.read_line(512).utf8_lossy()}\n" }
 
+// Expects exactly this text next. It's compared in parts, so a long one doesn't slow the reader.
 pub fn Client.expect_lines(edit self, expected: Str, problem: Literal) {
   for part in expected.bytes.chunks(16 << 10) {
     received = @lines.read_exact(part.size) catch _ { [] }
     ensure(received == part, problem)
   }
+}
+
+// Reads the replies as it sends, since together they may be more than the sockets hold.
+pub fn Client.send_and_expect(edit self, requests: Str, replies: Str, problem: Literal) {
+  socket = @lines.socket
+  _ = tasks.all(() => @expect_lines(replies, problem), () => Net.write(socket, requests))
 }
 
 // For a task that can't edit the client. Nothing may be buffered in it.

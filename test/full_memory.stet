@@ -1,8 +1,8 @@
 // Fills the built server's memory with symbols and subscriptions.
 import tasks
 import ./clients {
-  Client, connect, ensure, fill_with_subscribers, join, join_with, publish, publishers_port,
-  repeat_lines, symbols_each, with_server,
+  Client, connect, ensure, fill_with_subscribers, join, join_as_subscriber, join_with, publish,
+  publishers_port, repeat_lines, symbols_each, with_server,
 }
 
 fn main() {
@@ -21,7 +21,7 @@ fn symbols_are_refused_once_stalled_readers_have_gone() {
     reply = publisher.next_line()
     accepted = reply.words().list().last()?.to_int() else panic("no count")
     ticks = repeat_lines(accepted - count, i => "trade S{count + i} 1 1")
-    ensure(fast.lines.read_exact(ticks.size) == ticks.bytes, "the fast reader missed a tick")
+    fast.expect_lines(ticks, "the fast reader missed a tick")
     if reply == "error too many symbols, accepted {accepted}\n" { break }
     count += 1000
     ensure(reply == "accepted {count}\n", "the reply to the publisher")
@@ -29,19 +29,19 @@ fn symbols_are_refused_once_stalled_readers_have_gone() {
 
   ensure(count > 100_000, "a symbol was refused by a server with room for it")
   for edit reader in stalled {
-    ensure(reader.next_line() == "error too far behind\n", "a stalled reader wasn't told")
+    reader.expect_lines("error too far behind\n", "a stalled reader wasn't told")
   }
 
   burst = "trade S0 1 1\n".repeat(10_000)
   publish(burst, "accepted 10000\n")
-  ensure(fast.lines.read_exact(burst.size) == burst.bytes, "a known symbol didn't carry on")
+  fast.expect_lines(burst, "a known symbol didn't carry on")
   var late = join_with("subscribe S0\ncredit 1\n")
-  ensure(late.next_line() == "snapshot S0 volume=10001 last=1 high=1 low=1\n", "a late snapshot")
+  late.expect_lines("snapshot S0 volume=10001 last=1 high=1 low=1\n", "a late snapshot")
 }
 
 fn subscriptions_are_refused_until_others_have_left() {
   var stalled = join_with("subscribe A\n"), readers = fill_with_subscribers("A")
-  ensure(stalled.next_line() == "error too far behind\n", "a stalled reader wasn't told")
+  stalled.expect_lines("error too far behind\n", "a stalled reader wasn't told")
   count = readers.size
   ensure(count >= 10, "a subscription was refused by a server with room for it")
   readers.clear()
@@ -71,12 +71,8 @@ fn readers_that_narrow_their_lists_leave_room_for_others() {
   replies = repeat_lines(5000, i => "snapshot S{i} volume=0")
     + repeat_lines(4999, i => "unsubscribed S{i + 1}")
   var readers = List.filled_by(150, _ => {
-    var reader = join_with("unsubscribe A\ncredit 100000000\n")
-    socket = reader.lines.socket
-    _ = tasks.all(
-      () => reader.expect_lines(replies, "a reader was refused by a server that's nearly empty"),
-      () => Net.write(socket, requests),
-    )
+    var reader = join_as_subscriber(100_000_000)
+    reader.send_and_expect(requests, replies, "a reader was refused by a nearly empty server")
     reader
   })
 

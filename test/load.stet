@@ -87,9 +87,7 @@ fn a_fast_reader_gets_every_one_of_the_longest_ticks() {
   _ = tasks.all(
     () => {
       // It keeps none of them, since storing 83 MB would make it a slow reader.
-      for _ in 0..2000 {
-        ensure(reader.lines.read_exact(block.size) == block.bytes, "the reader missed a long tick")
-      }
+      for _ in 0..2000 { reader.expect_lines(block, "the reader missed a long tick") }
     },
     () => publish_at_once(bursts, "accepted 125000\n"),
   )
@@ -104,7 +102,7 @@ fn the_largest_backlog_is_delivered() {
   ensure(kept.read_to_end() == ticks, "the backlog wasn't delivered")
 
   publish("resume END\n", "accepted 1\n")
-  ensure(dropped.next_line() == "error too far behind\n", "a reader over the limit was kept")
+  dropped.expect_lines("error too far behind\n", "a reader over the limit was kept")
 }
 
 // Its credit lines come to more than the sockets hold, so they have to be read while updates go
@@ -148,7 +146,7 @@ fn stalled_readers_cannot_exhaust_memory() {
   (received, _) = tasks.all(() => fast.read_to_end(), () => publish(ticks, "accepted 400001\n"))
   ensure(received == ticks, "the fast reader missed a tick")
   for edit reader in stalled {
-    ensure(reader.next_line() == "error too far behind\n", "a stalled reader wasn't told")
+    reader.expect_lines("error too far behind\n", "a stalled reader wasn't told")
   }
 }
 

@@ -1,7 +1,8 @@
 // Tries the built server with new days for the most symbols, and in long bursts.
 import tasks
 import ./clients {
-  Client, ensure, join, join_with, publish, publish_at_once, repeat_lines, with_server,
+  Client, ensure, join, join_as_subscriber, join_with, publish, publish_at_once, repeat_lines,
+  with_server,
 }
 
 fn main() {
@@ -11,23 +12,20 @@ fn main() {
 }
 
 fn the_most_symbols_start_a_new_day_at_once() {
-  var subscriber = join_with("unsubscribe A\ncredit 200000\n"), other = join(1)
+  var subscriber = join_as_subscriber(200_000), other = join(1)
   snapshots = repeat_lines(100_000, i => "snapshot {i.zero_pad(32)} volume=0")
-  socket = subscriber.lines.socket
-  _ = tasks.all(
-    () => ensure(subscriber.lines.read_exact(snapshots.size) == snapshots.bytes, "the first day"),
-    () => Net.write(socket, repeat_lines(100_000, i => "subscribe {i.zero_pad(32)}")),
-  )
+  requests = repeat_lines(100_000, i => "subscribe {i.zero_pad(32)}")
+  subscriber.send_and_expect(requests, snapshots, "the first day")
 
   new_days = repeat_lines(2_000_001, i => "newday {i.zero_pad(32)}")
   _ = tasks.all(
-    () => ensure(subscriber.lines.read_exact(snapshots.size) == snapshots.bytes, "the second day"),
+    () => subscriber.expect_lines(snapshots, "the second day"),
     () => publish(new_days, "error too many symbols, accepted 2000000\n"),
   )
 
   trade = "trade {7.zero_pad(32)} 1 1\n"
   publish("newday {7.zero_pad(32)}\n{trade}", "accepted 2\n")
-  ensure(other.next_line() == trade, "a reader of every symbol noticed a new day")
+  other.expect_lines(trade, "a reader of every symbol noticed a new day")
 }
 
 // The two trades would merge if the subscriber's outbox ever filled.
@@ -37,7 +35,7 @@ fn a_fast_subscriber_gets_every_line_of_a_burst() {
   trade = "trade {symbol} 1 1\n"
   publish("halt {symbol}\n", "accepted 1\n")
   var reader = join_with("subscribe {symbol}\ncredit 1000000000\n")
-  ensure(reader.lines.read_exact(opening.size) == opening.bytes, "the start of a subscription")
+  reader.expect_lines(opening, "the start of a subscription")
 
   burst = ("newday {symbol}\n".repeat(498) + trade.repeat(2)).repeat(250)
   _ = tasks.all(
@@ -74,9 +72,7 @@ fn a_burst_drops_only_stalled_subscribers() {
   var stalled = List.filled_by(80, _ => join_with("subscribe A\n"))
   publish_at_once(List.filled(20, "newday A\n".repeat(100)), "accepted 100\n")
   expected = opening.repeat(2001)
-  for edit reader in fast {
-    ensure(reader.lines.read_exact(expected.size) == expected.bytes, "a fast subscriber's lines")
-  }
+  for edit reader in fast { reader.expect_lines(expected, "a fast subscriber's lines") }
 
   var dropped = 0
   for edit reader in stalled {
@@ -85,8 +81,8 @@ fn a_burst_drops_only_stalled_subscribers() {
     if line == "error too far behind\n" {
       dropped += 1
     } else {
-      rest = reader.lines.read_exact(expected.size - line.size).utf8_lossy()
-      ensure(line + rest == expected, "a stalled subscriber's lines")
+      ensure(expected.starts_with(line), "a stalled subscriber's first line")
+      reader.expect_lines(expected.trim_prefix(line), "a stalled subscriber's lines")
     }
   }
 

@@ -31,7 +31,7 @@ fn longest_wait_as_readers_are_dropped(stalled_count: Size) -> Duration {
   )
 
   for edit reader in stalled {
-    ensure(reader.next_line() == "error too far behind\n", "a stalled reader wasn't told")
+    reader.expect_lines("error too far behind\n", "a stalled reader wasn't told")
   }
 
   expected = totals(ticks + "trade Q 1 1\n".repeat(waits.size))

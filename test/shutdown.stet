@@ -62,7 +62,7 @@ fn a_paused_reader_gets_what_was_still_in_its_socket() {
       for i, edit reader in readers {
         reader.send("credit 1\n")
         expected = ticks.repeat(8 - i) + "error shutting down\n"
-        ensure(reader.lines.read_exact(expected.size) == expected.bytes, "a paused reader's lines")
+        reader.expect_lines(expected, "a paused reader's lines")
       }
     },
     () => stop(server),

@@ -2,8 +2,8 @@
 // subscriptions.
 import tasks
 import ./clients {
-  Client, Totals, connect, ensure, join, join_with, publish, publishers_port, repeat_lines, totals,
-  with_server,
+  Client, Totals, connect, ensure, join, join_as_subscriber, join_with, publish, publishers_port,
+  repeat_lines, totals, with_server,
 }
 
 fn main() {
@@ -39,7 +39,7 @@ fn publish_trades_of_a() {
   }
 
   publisher.send("sync\n")
-  ensure(publisher.next_line() == "accepted 250000\n", "the reply to a publisher")
+  publisher.expect_lines("accepted 250000\n", "the reply to a publisher")
 }
 
 // Returns the latest snapshot of A, and the updates from there to its halt.
@@ -63,24 +63,21 @@ fn follow_a(number: Int) -> Text {
 }
 
 fn the_most_subscriptions_and_symbols_fit() {
-  var reader = join_with("unsubscribe A\ncredit 1000000\n")
+  var reader = join_as_subscriber(1_000_000)
   snapshots = repeat_lines(100_000, i => "snapshot Q{i.zero_pad(31)} volume=0")
-  socket = reader.lines.socket
-  _ = tasks.all(
-    () => ensure(reader.lines.read_exact(snapshots.size) == snapshots.bytes, "the snapshots"),
-    () => Net.write(socket, repeat_lines(100_000, i => "subscribe Q{i.zero_pad(31)}")),
-  )
+  requests = repeat_lines(100_000, i => "subscribe Q{i.zero_pad(31)}")
+  reader.send_and_expect(requests, snapshots, "the snapshots")
 
   first = "Q{0.zero_pad(31)}"
   reader.send("unsubscribe {first}\nsubscribe OTHER\n")
-  ensure(reader.next_line() == "unsubscribed {first}\n", "the end of a subscription")
-  ensure(reader.next_line() == "snapshot OTHER volume=0\n", "the snapshot in its place")
+  reader.expect_lines("unsubscribed {first}\n", "the end of a subscription")
+  reader.expect_lines("snapshot OTHER volume=0\n", "the snapshot in its place")
 
   trades = repeat_lines(2_000_001, i => "trade {i.zero_pad(32)} 1 1")
   publish(trades, "error too many symbols, accepted 2000000\n")
   publish("trade {7.zero_pad(32)} 1 1\n", "accepted 1\n")
   reader.send("subscribe MORE\n")
-  ensure(reader.next_line() == "error too many subscriptions\n", "one subscription too many")
+  reader.expect_lines("error too many subscriptions\n", "one subscription too many")
 }
 
 fn time_a_million_trades() -> Duration {
@@ -102,7 +99,7 @@ fn time_with_500_stalled_subscribers() -> Duration {
     reader.send("credit 40\n")
     expected = for_each_symbol_of(i, s => "snapshot {s} volume=0")
       + for_each_symbol_of(i, s => "summary {s} volume=200 last=1 high=1 low=1")
-    ensure(reader.lines.read_exact(expected.size) == expected.bytes, "a stalled subscriber's lines")
+    reader.expect_lines(expected, "a stalled subscriber's lines")
   }
 
   took
