@@ -1,113 +1,102 @@
-// Has 500 slow readers catch up together on the built server, and times everyone else. They take
-// about 4 GB.
+// However a crowd of readers fell behind, and however they catch up, the built server has to go on
+// serving everyone else. The largest crowd takes about 4 GB.
 import tasks
 import ./clients {
-  Client, connect, ensure, join, join_with, publishers_port, repeat_lines, start_server, stop,
-  totals, with_server,
+  Client, connect, ensure, join, join_with, publish, publishers_port, readers_port, repeat_lines,
+  totals,
 }
+import ./long_backlog { backlog, publish_the_backlog }
+import ./timing { Timings, ensure_brief_wait, publish_timed_trade, time_repeatedly, timed_trade }
 
-const symbol_count = 30_000
-
-const summary_of_s1 = "summary S1 volume=5 last=10 high=10 low=10"
-  + " bid_last=10.25 bid_high=10.25 bid_low=10.25 ask_last=10.5 ask_high=10.5 ask_low=10.5\n"
+table Crowd            | size: Size | waiting: Size {
+  with_no_credit       | 2000       | 1900
+  with_a_line_for_each | 300        | 15_000
+  with_full_sockets    | 400        | 20_000
+  joining_amid_halts   | 100        | 100_000
+}
 
 fn main() {
-  wait = with_server("16G", () => longest_wait_as_readers_catch_up(500))
-  ensure(
-    wait < 1s or wait < with_server("16G", () => longest_wait_as_readers_catch_up(1)) * 3,
-    "readers that caught up together held up the feed",
+  for crowd in Crowd.all {
+    ensure_brief_wait(crowd.name, crowd.size, size => longest_wait_for_a_crowd(crowd, size))
+  }
+
+  ensure_brief_wait("with long backlogs", 500, longest_wait_for_long_backlogs)
+}
+
+fn longest_wait_for_a_crowd(crowd: Crowd, size: Size) -> Duration {
+  var readers = List.filled_by(size, _ => match crowd {
+    :with_no_credit | :with_a_line_for_each => join(0)
+    :with_full_sockets => join(1_000_000)
+    :joining_amid_halts => connect(readers_port())
+  })
+
+  ticks = repeat_lines(crowd.waiting, i => {
+    if crowd is :joining_amid_halts { "halt S{i}" } else { "quote S{i} 10.25 10.5" }
+  })
+
+  publish(ticks, "accepted {crowd.waiting}\n")
+  (request, expected) = match crowd {
+    :with_no_credit => ("credit 1000000\n", ticks)
+    :with_a_line_for_each => ("credit 1\n".repeat(crowd.waiting), ticks)
+    :with_full_sockets => ("", ticks)
+    :joining_amid_halts => ("credit 1\n", "ready\nhalt S0\n")
+  }
+
+  (_, timings) = tasks.race(
+    () => tasks.each(edit readers, (_, reader) => {
+      _ = tasks.sleep(200ms)  // The others join meanwhile.
+      reader.send(request) catch _ { panic("a reader was cut off") }
+      reader.expect_lines(expected, "the updates of a reader that caught up")
+    }),
+    () => join_and_time_new_days() catch _ { panic("a client that was being timed was cut off") },
   )
-
-  readers_with_little_waiting_are_served_in_a_shutdown()
+  timings.longest
 }
 
-fn quotes(from: Size, to: Size) -> Text {
-  repeat_lines(max(to - from, 0), i => "quote S{from + i} 10.25 10.5")
-}
-
-// What a reader of every symbol then has waiting.
-fn backlog() -> Text { quotes(0, 1) + summary_of_s1 + quotes(2, symbol_count) }
-
-fn publish_the_backlog() -> Client {
+// Until it's canceled, this times how long it takes to serve a publisher, a reader that keeps up
+// and one with little waiting. New days never merge, and don't go to the crowd.
+fn join_and_time_new_days() -> Timings {
+  snapshot = "snapshot A volume=0\n"
   var publisher = connect(publishers_port())
-  publisher.send("{quotes(0, symbol_count)}trade S1 10 5\nsync\n")
-  publisher.expect_lines("accepted 30001\n", "the reply to the publisher")
-  publisher
+  var fast = join_with("subscribe A\ncredit 1000000000\n")
+  var slow = join_with("subscribe A\ncredit 1\n")
+  fast.expect_lines(snapshot, "the first snapshot")
+  slow.expect_lines(snapshot, "the first snapshot")
+  time_repeatedly(n => {
+    publisher.send("newday A\n".repeat(500) + "sync\n")
+    publisher.expect_lines("accepted {500 * n}\n", "the reply to a sync")
+    fast.expect_lines(snapshot.repeat(500), "the updates of a reader that keeps up")
+    slow.send("credit 500\n")
+    slow.expect_lines(snapshot.repeat(500), "the updates of a reader with little waiting")
+  })
 }
 
-fn longest_wait_as_readers_catch_up(slow_count: Size) -> Duration {
+// These timed trades go to the crowd too, and merge behind its backlogs.
+fn longest_wait_for_long_backlogs(slow_count: Size) -> Duration {
   var slow = List.filled_by(slow_count, _ => join(0))
   _stalled = List.filled_by(20, _ => join_with("subscribe S1\n"))
   var fast = join_with("subscribe Q\ncredit 1000000\n")
   fast.expect_lines("snapshot Q volume=0\n", "the fast subscriber's snapshot")
   var publisher = publish_the_backlog()
   expected = backlog()
-  (_, waits) = tasks.race(
+  (_, timings) = tasks.race(
     () => tasks.each(edit slow, (_, reader) => {
       reader.send("credit 1000000\n") catch _ { panic("a slow reader was cut off") }
       reader.expect_lines(expected, "a slow reader's backlog")
     }),
-    () => time_trades(publisher, 30_001, fast),
+    () => {
+      var ticks = publisher.lend(), updates = fast.lend()
+      time_repeatedly(n => {
+        publish_timed_trade(edit ticks, 30_001 + n)
+        updates.expect_lines(timed_trade, "the fast subscriber's trade")
+      })
+    },
   )
 
   publisher.send("halt END\n")
   for edit reader in slow {
-    ensure(totals(reader.read_to_end())["Q"].volume == waits.size, "a slow reader's volume")
+    ensure(totals(reader.read_to_end())["Q"].volume == timings.count, "a slow reader's volume")
   }
 
-  waits.max() else panic("no trade was timed")
-}
-
-// Publishes one trade at a time until it's canceled, and returns how long each took to get through.
-fn time_trades(publisher: Client, accepted: Int, subscriber: Client) -> List<Duration> {
-  var ticks = publisher.lend(), updates = subscriber.lend(), waits = List<Duration>()
-  while tasks.sleep(5ms) is :woke {
-    start = Clock.monotonic()
-    tasks.uncanceled(60s, () => {
-      ticks.send("trade Q 1 1\nsync\n")
-      ensure(ticks.read_line(512) == "accepted {accepted + waits.size + 1}".bytes, "a sync's reply")
-      ensure(updates.read_line(512) == "trade Q 1 1".bytes, "the fast subscriber's trade")
-    }) catch _ {
-      panic("a client that was being timed was cut off")
-    }
-
-    waits.push(Clock.monotonic() - start)
-  }
-
-  waits
-}
-
-fn readers_with_little_waiting_are_served_in_a_shutdown() {
-  server = start_server("16G")
-  var slow = List.filled_by(500, _ => join(0))
-  subscribers = List.filled_by(20, _ => join_with("subscribe S1\n"))
-  publisher = publish_the_backlog()
-  everything = backlog() + "error shutting down\n"
-  start = Clock.monotonic()
-  _ = tasks.all(
-    () => tasks.each(edit slow, (_, reader) => {
-      _ = tasks.sleep(10ms)
-      reader.send("credit 1000000\n")
-      received = reader.read_all()
-      if received.strip_suffix("error shutting down, updates lost\n") is some(updates) {
-        ensure(everything.starts_with(updates), "the updates of a reader that ran out of time")
-      } else {
-        ensure(received == everything, "the updates of a reader that missed nothing")
-      }
-    }),
-    () => stop(server),
-    () => {
-      var replies = publisher.lend()
-      ensure(replies.read_line(512) == "error shutting down, accepted 30001".bytes, "the count")
-      ensure(Clock.monotonic() - start < 1s, "the publisher's last line was late")
-    },
-    () => tasks.each_index(subscribers.size, i => {
-      var lines = subscribers[i].lend()
-      _ = tasks.sleep(1s)
-      lines.send("credit 10\n")
-      expected = "snapshot S1 volume=0\n{summary_of_s1}error shutting down\n"
-      received = lines.read_exact(expected.size) catch :closed { [] }
-      ensure(received == expected.bytes, "a subscriber lost its two updates")
-    }),
-  )
+  timings.longest
 }

@@ -6,8 +6,8 @@ import settings
 import tasks
 import server/listener
 
-// The socket is kept so that it stays open.
-pub type Client { socket: net.Conn, pub lines: listener.Connection }
+// The socket is kept so that it stays open. A client that was lent doesn't have it.
+pub type Client { socket: net.Conn?, pub lines: listener.Connection }
 
 pub data Totals { volume: Int, high: Int, low: Int, last: Int }
 
@@ -187,7 +187,9 @@ pub fn Client.send_and_expect(edit self, requests: Str, replies: Str, problem: L
 }
 
 // For a task that can't edit the client. Nothing may be buffered in it.
-pub fn Client.lend(self) -> listener.Connection { listener.wrap_outgoing(@lines.socket, 60s) }
+pub fn Client.lend(self) -> Client {
+  Client { lines: listener.wrap_outgoing(@lines.socket, 60s), socket: none }
+}
 
 // Reads until the server closes the connection.
 pub fn Client.read_all(edit self) -> Text {
