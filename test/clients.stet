@@ -128,43 +128,6 @@ pub fn join_with(lines: Str) -> Client {
   reader
 }
 
-// Returns none if the server is full.
-pub fn try_to_join(credit: Int = 0) -> Client? {
-  var reader = connect(readers_port())
-  reader.send("credit {credit}\n")
-  reply = reader.next_line()
-  if reply == "error server full\n" { return none }
-  ensure(reply == "ready\n", "the reply to a new reader")
-  reader
-}
-
-pub fn try_to_join_and_read(count: Size) -> Client? {
-  var reader = try try_to_join()
-  reader.send("credit {count}\n")
-  for _ in 0..count { _ = reader.next_line() }
-  reader
-}
-
-pub const symbols_each = 5000
-
-// Adds subscribers with symbols of their own until one is refused, and returns the others. They
-// have caught up, and have no credit left.
-pub fn fill_with_subscribers(prefix: Str) -> List<Client> {
-  var readers = List<Client>()
-  loop {
-    lines = repeat_lines(symbols_each, i => "subscribe {prefix}{readers.size}.{i}")
-    var reader = join_as_subscriber(symbols_each)
-    reader.send(lines)
-    for _ in 0..symbols_each {
-      line = reader.next_line()
-      if line == "error server full\n" { return readers }
-      ensure(line.starts_with("snapshot "), "the reply to a subscription")
-    }
-
-    readers.push(reader)
-  }
-}
-
 pub fn Client.send(edit self, text: Str) {
   @lines.send(text)
   @lines.flush()

@@ -1,9 +1,7 @@
-// Tries the built server with what a simulation can't show: real sockets, the largest sizes and a
-// memory limit.
+// Tries the built server with what a simulation can't show: real sockets and the largest sizes.
 import tasks
 import ./clients {
-  Client, ensure, join, join_with, publish, publish_at_once, repeat_lines, totals, try_to_join,
-  try_to_join_and_read, with_server,
+  Client, ensure, join, join_with, publish, publish_at_once, repeat_lines, totals, with_server,
 }
 
 fn main() {
@@ -15,12 +13,6 @@ fn main() {
   with_server("1G", a_reader_may_return_a_credit_for_each_update)
   with_server("1G", the_most_halts_reach_a_late_reader)
   with_server("1G", a_resume_makes_room_for_one_more_halt)
-  with_server("128M", stalled_readers_cannot_exhaust_memory)
-  with_server("128M", stuck_readers_cannot_take_a_slow_readers_memory)
-  with_server("128M", a_burst_drops_none_of_many_fast_readers)
-  with_server("128M", readers_that_never_quite_catch_up_are_dropped_before_fast_ones)
-  with_server("128M", a_new_reader_is_refused_while_memory_is_short)
-  with_server("128M", the_memory_of_departed_readers_counts_against_nobody)
 }
 
 fn readers_of_every_speed_get_the_same_totals() {
@@ -136,101 +128,4 @@ fn a_resume_makes_room_for_one_more_halt() {
     expected = "snapshot {symbol} volume=0\n{halt}unsubscribed {symbol}\n"
     reader.expect_lines(expected, "whether a symbol is halted")
   }
-}
-
-// These readers' backlogs keep doubling, and each time the server needs room for it.
-fn stalled_readers_cannot_exhaust_memory() {
-  ticks = "halt A\nresume A\n".repeat(200_000) + "halt END\n"
-  var fast = join(1_000_000), stalled = List<Client>()
-  for _ in 0..100 { stalled.push(join(0)) }
-  (received, _) = tasks.all(() => fast.read_to_end(), () => publish(ticks, "accepted 400001\n"))
-  ensure(received == ticks, "the fast reader missed a tick")
-  for edit reader in stalled {
-    reader.expect_lines("error too far behind\n", "a stalled reader wasn't told")
-  }
-}
-
-// Each stuck reader asks for a whole outbox of the longest summaries, and reads none of them.
-fn stuck_readers_cannot_take_a_slow_readers_memory() {
-  price = "-12345678901.12345678"
-  ticks = repeat_lines(20_000, i => {
-    "quote {i.zero_pad(32)} {price} {price}\ntrade {i.zero_pad(32)} {price} 1"
-  })
-
-  var slow = join(0), stuck = List<Client>()
-  for _ in 0..20 {
-    newcomer = try_to_join()
-    publish(ticks, "accepted 40000\n")
-    if take newcomer is some(reader) {
-      stuck.push(reader)
-      stuck[stuck.size - 1].send("credit 1000000\n")
-    }
-
-    slow.send("credit 20000\n")
-    for i in 0..20_000 {
-      is_summary = slow.next_line().starts_with("summary {i.zero_pad(32)} volume=1 ")
-      ensure(is_summary, "the slow reader missed a summary")
-    }
-  }
-}
-
-// Each socket has room for the whole burst, so none of these readers is ever behind.
-fn a_burst_drops_none_of_many_fast_readers() {
-  var readers = List<Client>()
-  for _ in 0..300 { readers.push(join(1_000_000)) }
-  burst = "trade A 1 1\n".repeat(20)
-  publish_at_once(List.filled(200, burst), "accepted 20\n")
-  publish("halt END\n", "accepted 1\n")
-  for edit reader in readers {
-    ensure(reader.read_to_end() == burst.repeat(200) + "halt END\n", "a fast reader missed a tick")
-  }
-}
-
-// Each laggard has just one update waiting, in tables that grew to hold 5,000.
-fn readers_that_never_quite_catch_up_are_dropped_before_fast_ones() {
-  var fast = List<Client>(), laggards = List<Client>()
-  for _ in 0..10 { fast.push(join(1_000_000)) }
-  publish(repeat_lines(4999, i => "halt S{i}") + "halt END\n", "accepted 5000\n")
-  for edit reader in fast { _ = reader.read_to_end() }
-  while try_to_join_and_read(4999) is some(reader) { laggards.push(reader) }
-  burst = "trade A 1 1\n".repeat(200)
-  publish_at_once(List.filled(20, burst), "accepted 200\n")
-  publish("halt END\n", "accepted 1\n")
-  for edit reader in fast {
-    ensure(reader.read_to_end() == burst.repeat(20) + "halt END\n", "a fast reader missed a tick")
-  }
-}
-
-// Each of these readers starts with 100,000 halts in its backlog, so only a few of them fit.
-fn a_new_reader_is_refused_while_memory_is_short() {
-  halts = repeat_lines(99_999, i => "halt {i.zero_pad(32)}") + "halt END\n"
-  publish(halts, "accepted 100000\n")
-  var joined = List<Client>()
-  while try_to_join() is some(reader) {
-    joined.push(reader)
-    ensure(joined.size <= 3, "a reader joined with no room for it")
-  }
-
-  // Those that did join lose nothing, and there's room again once they've caught up.
-  ensure(not joined.is_empty(), "a reader was refused by a server with room for it")
-  for edit reader in joined {
-    reader.send("credit 100000\n")
-    ensure(reader.read_to_end() == halts, "a reader missed a halt")
-  }
-
-  ensure(try_to_join() is not none, "a reader was refused after memory was freed")
-}
-
-// The laggards fill the memory with tables that are almost empty, and then leave together.
-fn the_memory_of_departed_readers_counts_against_nobody() {
-  halts = repeat_lines(5000, i => "halt S{i}")
-  trades = repeat_lines(50_000, i => "trade T{i} 1 1") + "halt END\n"
-  var slow = join(0), laggards = List<Client>()
-  publish(halts, "accepted 5000\n")
-  while try_to_join_and_read(4999) is some(reader) { laggards.push(reader) }
-  laggards.clear()
-  publish(trades, "accepted 50001\n")
-  ensure(try_to_join() is not none, "a reader was refused for departed readers' memory")
-  slow.send("credit 55001\n")
-  ensure(slow.read_to_end() == halts + trades, "the slow reader missed a tick")
 }

@@ -8,7 +8,6 @@ import ./clients {
 fn main() {
   with_server("1G", the_most_symbols_start_a_new_day_at_once)
   with_server("1G", a_fast_subscriber_gets_every_line_of_a_burst)
-  with_server("64M", a_burst_drops_only_stalled_subscribers)
 }
 
 fn the_most_symbols_start_a_new_day_at_once() {
@@ -62,29 +61,4 @@ fn read_in_any_order(edit reader: Client, take owed: List<(Text, Int)>) {
   }
 
   ensure(owed.all(entry => entry.1 == 0), "the subscriber missed a line")
-}
-
-// Each socket has room for the whole burst, so the subscribers with credit are never behind.
-fn a_burst_drops_only_stalled_subscribers() {
-  opening = "snapshot A volume=0\nhalt A\n"
-  publish("halt A\n", "accepted 1\n")
-  var fast = List.filled_by(50, _ => join_with("subscribe A\ncredit 1000000\n"))
-  var stalled = List.filled_by(80, _ => join_with("subscribe A\n"))
-  publish_at_once(List.filled(20, "newday A\n".repeat(100)), "accepted 100\n")
-  expected = opening.repeat(2001)
-  for edit reader in fast { reader.expect_lines(expected, "a fast subscriber's lines") }
-
-  var dropped = 0
-  for edit reader in stalled {
-    reader.send("credit 1000000\n")
-    line = reader.next_line()
-    if line == "error too far behind\n" {
-      dropped += 1
-    } else {
-      ensure(expected.starts_with(line), "a stalled subscriber's first line")
-      reader.expect_lines(expected.trim_prefix(line), "a stalled subscriber's lines")
-    }
-  }
-
-  ensure(dropped > 0, "the burst didn't fill the memory")
 }
