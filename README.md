@@ -1,15 +1,19 @@
 # Conflating price ticker
 
-A TCP price feed that gives fast readers every tick, and slow readers merged updates that keep the high, the low and the traded volume. Each reader grants credit for as many updates as it can take. When that runs out, each symbol's waiting ticks merge, and when it returns, the symbols take turns. A reader gets either every symbol, or just those that it subscribes to, each starting with a snapshot. Nothing is saved to disk.
+This is a TCP price feed for trading screens that read at very different speeds. A fast screen gets every tick. A slow one gets summaries that keep the high, the low and the traded volume, and it never holds up the others.
+
+*Publishers* send quotes, trades and halts to one port, and *readers* connect to another. Each reader grants *credit* for as many updates as it can take. When its credit runs out, each symbol's waiting ticks merge, and when it grants more, the symbols take turns.
 
 ## Running it
+
+Build the server and start it. It runs until you stop it with SIGTERM.
 
     stet build
     tmp/main --publishers 127.0.0.1:7000 --readers 127.0.0.1:7001
 
-There's no sign-in or quota on either port. Both belong on a trusted network, since anyone who reaches them can publish, and one hostile reader can slow the feed.
+It exits with 2 if an option is missing or wrong, and with 1 if it can't listen on a port. To limit its memory, set `STET_MEMORY` to a size such as `1G`.
 
-To play both sides from bash:
+In a second terminal, you can play both sides from bash. Here a reader grants one credit, a publisher sends five ticks, and the reader then grants three more:
 
     exec 3<>/dev/tcp/127.0.0.1/7001 4<>/dev/tcp/127.0.0.1/7000
     echo 'credit 1' >&3; head -n 1 <&3
@@ -26,7 +30,9 @@ That prints:
     quote TINY 0.01 0.02
     halt ACME
 
-A subscriber that connects now can choose ACME alone:
+The first trade spent the reader's only credit, so the next two waited and merged into a summary. The halt stayed apart from them, and TINY had its turn before ACME's second.
+
+A reader can also choose its symbols. In the same terminal, this one subscribes to ACME alone, and starts with a snapshot of its day so far:
 
     exec 5<>/dev/tcp/127.0.0.1/7001
     printf '%s\n' 'subscribe ACME' 'credit 10' >&5; head -n 3 <&5
@@ -42,6 +48,14 @@ That prints:
     resume ACME
     trade ACME 11 5
     unsubscribed ACME
+
+## Before you rely on it
+
+- **A slow screen should grant little credit at a time.** With ample credit, ticks queue up for it unmerged. Its prices go stale, a halt waits behind them, and it can be reset while it's still reading, because its socket has stayed full for 60 s.
+- **A halted symbol can look as if it's trading.** The `halt` after a snapshot needs a credit of its own, so if the snapshot spends the last one, the `halt` waits for the next grant.
+- **Both ports belong on a trusted network,** since neither has a sign-in or a quota. Anyone who reaches the publishers' port can publish. A stranger on the readers' port can slow the feed or fill the memory, and so get slow readers dropped and new symbols refused.
+- **A restart forgets all totals and halts,** because nothing is saved to disk.
+- **Symbols are never forgotten until a restart,** even those that have expired. Once the server has 2,000,000 of them, or its memory is full, a tick for a new symbol ends its publisher's connection.
 
 ## The protocol
 
@@ -97,67 +111,49 @@ At SIGTERM, no more ticks are accepted and no more readers join. Readers that ha
 
 A client whose socket is still full after about 7.5 s is cut off with a reset and no last line, which can happen to one that reads as slowly as 100 KB a second. If a write fails during a shutdown, read on, since the last line may already have arrived. The server exits with 0 once no client is left, and within 10 s of the signal.
 
-## What's proved, and what's tested
+## What's proved, and what's only tested
 
-Proved, of the updates that are handed to a reader's connection. They reach it through the reader's *outbox*, which holds those that have spent their credit. For a subscriber, "published" means published during its subscriptions.
+The compiler proves these promises for any ticks and any pattern of credit. They're about the updates that are handed to your connection, for as long as you stay connected. If you subscribe, they cover what's published during your subscriptions.
 
-- Once a reader has caught up, the volumes in a symbol's trades and summaries add up exactly to what was published since it joined.
-- By then it has had each symbol's halts, resumes, snapshots and `unsubscribed` lines in order, as messages of their own. Between any two, it got the same volume as was published there, and the same high, low and last trade, bid and ask.
-- A reader never gets more updates than it gave credit for. While it has credit and room in its outbox, nothing is held back, and ticks go out unmerged and in order.
-- While a symbol waits, no other symbol is sent twice. Its turn comes within one credit for each symbol that's waiting. Updates that were already in the outbox still arrive first.
-- An accepted tick goes once to every reader that wants it. The tick itself only drops a reader that it could take over the limit on waiting updates.
-- A new reader of every symbol starts with one halt for each halted symbol, and nothing else. A subscriber starts with nothing.
-- A snapshot covers exactly the quotes and trades of its symbol's trading day up to when it was taken, and nothing from an earlier day.
-- While a subscriber is subscribed and caught up, its latest snapshot and the updates after it give exactly the symbol's volume, highs, lows and last prices for its trading day, and whether it's halted.
-- A `newday` changes no other symbol's totals, halts or resumes nothing, and gives a reader of every symbol nothing. It gives each of its symbol's subscribers just one empty snapshot, and a halt if the symbol is halted.
-- A subscriber gets nothing for a tick of a symbol that it isn't subscribed to. Subscribing adds only a snapshot and any halt, and unsubscribing only `unsubscribed`. Repeating either, or doing it in a shutdown, changes nothing.
-- A reader that joins, grants credit, subscribes, unsubscribes, reads, leaves or is dropped changes no other reader's updates or credit.
-- Once the feed has closed for a shutdown, it accepts no tick. A reader is only counted as having missed nothing if its connection has then taken all of its volumes, highs, lows and halts.
+- **No volume is lost.** Once you've caught up, the volumes in a symbol's trades and summaries add up exactly to what was published since you joined.
+- **No high or low is lost.** By then you've had the true high, low and last of its trades, bids and asks.
+- **Nothing merges across a halt.** By then you've also had each of its halts, resumes, snapshots and `unsubscribed` lines, in order and as messages of their own. The volumes and prices are right between any two of them.
+- **A busy symbol can't starve a quiet one.** While a symbol waits, no other is sent twice, apart from updates that had already spent their credit. Its turn comes within one credit for each symbol that's waiting.
+- **You never get more updates than you gave credit for.** While you have credit, and fewer than 20,000 updates are on their way to you, ticks go out unmerged and in order.
+- **A subscriber has the true picture of the day.** Once you've caught up, your latest snapshot and the updates after it give exactly the symbol's volume, highs, lows and last prices for its trading day, and whether it's halted. You get no ticks of other symbols, and one symbol's `newday` changes no other's totals.
+- **A shutdown hides no loss.** Once the feed has closed, it accepts no tick. You're only counted as having missed nothing if your connection has taken all of your volumes, highs, lows and halts.
+- **A publisher knows where to start again.** Each tick is published at most once, as it was parsed, and none is published after a refused line. When a line is refused, or a timeout or a shutdown stops a publisher that has had ticks accepted, it's given their exact number.
 
-**Those rules don't keep a reader that's behind from being dropped when memory is short.** Any tick, `subscribe` or `unsubscribe` may first drop such readers to make room, even ones that have nothing to do with it. Of memory, only this is proved:
+**A reader that's behind can still be dropped,** if too many updates wait for it or memory is short. It's proved that one that doesn't count as behind is never dropped for memory. It's also proved that nobody is dropped for memory until a check of memory has failed and departed readers have nothing left to free, and that no symbol or subscription is refused for memory while a reader still counts as behind.
 
-- A reader is dropped for memory only after a check of memory has failed, and departed readers were found to have nothing left to free.
-- A reader that doesn't count as behind is never dropped for memory, whatever took it. Of those that do, the first to go is the one that has had the most updates waiting since it last caught up.
-- A new symbol or subscription is refused for memory only once no reader counts as behind, and departed readers were found to have nothing left to free.
-- However many readers leave or are dropped, their updates and subscriptions are freed at most 4,000 at a time.
+Finally, it's proved that no index, lookup or sum in this code fails, apart from counters that would take centuries to overflow and a few values that are checked at run time, such as a symbol's total volume. `stet prove --list-claims` prints every claim.
 
-Proved, of the connections:
+The rest is only tested:
 
-- A reader joins only after a check of memory has passed, which leaves some spare for a burst, and the feed was found open, and leaves the feed when its connection ends. Its connection takes only its own updates, and only grants, subscribes and unsubscribes as its lines asked.
-- A tick is published at most once, as it was parsed, and none is published after a refused line. When a line is refused, or a timeout or a shutdown stops a publisher that was being served, the count is that of its ticks that were accepted. One that has had any accepted is never left to a last line with no count.
+- The proofs stop short of the sockets. Tests cover reading and writing the lines, acting on each good one, the count in the reply to `sync`, and getting each update onto the wire.
+- Nothing about time is proved. Tests show that a reader that keeps up gets every tick while up to 200 publishers burst at once, and that stuck readers, or up to 2,000 that catch up together, only briefly delay anyone else.
+- Tests cover which readers count as behind, that the checks of memory leave enough room without refusing too soon, and that departed readers and ended subscriptions give their memory back.
+- They also cover the sizes of the limits, the timeouts, how a connection ends, and a shutdown's timing. That the exit is within 10 s even with gigabytes waiting was only tried by hand.
 
-It's also proved that no index, lookup or sum in this code fails, apart from counters that would take centuries to overflow. A few numbers are checked at run time instead: the total of waiting updates, a symbol's total volume and its position, a table's size in bytes and the sums that schedule readers' turns.
+## Speed and memory
 
-The proofs stop at the parser on the way in, and at the outbox on the way out. These are only tested:
+The server runs on one core, and each reader that wants a tick, fast or slow, adds 0.1 to 0.3 µs to it. With 5,000 symbols, that came to about 2.5 million ticks a second for one reader of every symbol, 45,000 for a hundred, and 1.6 million for 500 stalled subscribers with 20 symbols each. A reader that takes lines more slowly than a long burst brings them gets summaries, whatever its credit.
 
-- Reading and writing lines, that each good line is acted on, that credit counts as soon as it arrives or has its turn, the count in the reply to `sync`, and that what's taken from an outbox reaches the socket.
-- That an outbox is emptied in time, so that a reader that keeps up gets every tick. It depends on waking the connection and on the order in which tasks run, and is tested with up to 200 publishers that burst at once. A reader that takes lines more slowly than a long burst brings them does get summaries, whatever its credit.
-- That busy publishers take turns, and that a stuck reader holds nobody up. The feed does pause as a slow reader's tables grow, for up to about 0.2 s near the limit on waiting updates.
-- That readers who catch up together take turns, and only briefly delay a publisher, a reader that keeps up or one with little waiting. It's tested with up to 2,000 of them, and in a shutdown with 500.
-- That departed readers' updates and subscriptions do get freed, and that everyone is served between the steps. The table of all subscribed symbols grows and shrinks in one step, which took up to 0.2 s with 4 million of them.
-- That readers that don't want a tick don't slow it down.
-- That a reader over the limit on waiting updates is dropped.
-- Which readers count as behind, and so that one that keeps up isn't among them.
-- That a known symbol's tick, even a halt, takes no memory beyond its updates.
-- That the checks of memory leave enough room, fail only when it's really short, and notice all that departed readers still hold.
-- That ended subscriptions give their memory back, even if their reader stays. Tables shrink by halves, so what's left can take up to twice what a new list would.
-- The sizes of the limits, the timeouts, and how a connection ends.
-- That a signal closes the feed, a shutdown's timing, the words of its last lines, and that a reader that has caught up isn't told that it lost updates. That the exit is within 10 s even with gigabytes waiting was only tried by hand.
-
-It runs on one core, and each reader that wants a tick, fast or slow, adds 0.1 to 0.3 µs to it. With 5,000 symbols, that came to about 2.5 million ticks a second for one reader of every symbol, 45,000 for a hundred, and 1.6 million for 500 stalled subscribers with 20 symbols each.
-
-A known symbol takes about 200 bytes for good, and a subscription up to about 350. Only 70% of the memory limit is used for data, so allow about 600 MB for 2,000,000 symbols, besides what the readers need. A reader that keeps up takes about 10 KB.
+The feed pauses while a large table grows or shrinks. That took up to about 0.2 s for a reader with nearly a million updates waiting, or with 4 million subscribed symbols.
 
 Serving many readers at once takes time. When 500 readers, each with 30,000 symbols waiting, all granted ample credit together, they took about 12 s to catch up, and a publisher or a fast reader waited about 0.1 s at most. One that sent them 2,000 ticks a second meanwhile stayed within 0.3 s. In a shutdown, such a crowd can run out of time.
 
+A known symbol takes about 200 bytes for good, and a subscription up to about 350. Only 70% of the memory limit is used for data, so allow about 600 MB for 2,000,000 symbols, besides what the readers need. A reader that keeps up takes about 10 KB.
+
 ## The files
 
-- src/tick.stet and src/update.stet have the ticks, and how they merge.
-- src/backlog.stet has a reader's waiting updates, and src/reader.stet its credit. src/doubling.stet says when tables grow and shrink.
-- src/market.stet has each symbol's totals and halt, and src/subscriptions.stet who wants which symbol.
-- src/feed.stet hands ticks to the readers that want them, and src/memory.stet decides when the slowest must go. src/leftovers.stet holds departed readers' updates until they're freed.
-- src/time_sharing.stet says how everyone shares the core. src/pacing.stet has the publishers' rounds, and src/catching_up.stet the batches of readers that catch up.
+- src/main.stet starts both listeners, and src/wire.stet has the words of every line.
+- src/publishing.stet handles a publisher's connection, and src/reading.stet a reader's, whose updates src/sending.stet sends.
+- src/feed.stet hands ticks to the readers that want them. src/market.stet has each symbol's totals and halt, and src/subscriptions.stet has who wants which symbol.
+- src/reader.stet has a reader's credit and its *outbox*, which holds the updates that have spent theirs. src/backlog.stet has those that still wait.
+- src/tick.stet and src/update.stet have the ticks, and how they merge. src/digest.stet says what updates mean, for the claims.
+- src/time_sharing.stet says how everyone shares the core. src/pacing.stet has the publishers' rounds, and src/catching_up.stet has the batches of readers that catch up.
+- src/memory.stet decides who is dropped or refused. src/leftovers.stet holds departed readers' updates until they're freed, and src/doubling.stet says when tables grow and shrink.
 - src/shutdown.stet closes the feed at a signal, and has a shutdown's time limits.
-- src/digest.stet says what updates mean, for the claims.
-- src/wire.stet has the lines, and src/publishing.stet and src/reading.stet the connections. src/sending.stet sends a reader's updates.
-- The tests in src/scenes/ run the server on a simulated network, src/reading.tests looks inside its feed, and the scripts in test/ run the real build at its limits. They need about 13 GB of memory. The one in slow/ is run by hand.
+
+`stet test` runs each module's tests, and those in src/scenes/, which run the whole server on a simulated network. With `--scripts` it also runs the scripts in test/, which try the real build at its limits and need up to about 15 GB of memory. The one in slow/ is run by hand.
