@@ -122,9 +122,9 @@ The compiler proves these promises for any ticks and any pattern of credit. They
 - **You never get more updates than you gave credit for.** While you have credit, and fewer than 20,000 updates are on their way to you, ticks go out unmerged and in order.
 - **A subscriber has the true picture of the day.** Once you've caught up, your latest snapshot and the updates after it give exactly the symbol's volume, highs, lows and last prices for its trading day, and whether it's halted. You get no ticks of other symbols, and one symbol's `newday` changes no other's totals.
 - **A shutdown hides no loss.** Once the feed has closed, it accepts no tick. You're only counted as having missed nothing if your connection has taken all of your volumes, highs, lows and halts.
-- **A publisher knows where to start again.** Each tick is published at most once, as it was parsed, and none is published after a refused line. When a line is refused, or a timeout or a shutdown stops a publisher that has had ticks accepted, it's given their exact number.
+- **A publisher knows where to start again.** Each tick is published at most once, as it was parsed, and none is published after a refused line. When a line is refused, or a timeout or a shutdown stops a publisher that has had ticks accepted, the count for its last line is exactly their number.
 
-**A reader that's behind can still be dropped,** if too many updates wait for it or memory is short. It's proved that one that doesn't count as behind is never dropped for memory. It's also proved that nobody is dropped for memory until a check of memory has failed and departed readers have nothing left to free, and that no symbol or subscription is refused for memory while a reader still counts as behind.
+**A reader that's behind can still be dropped,** if too many updates wait for it or memory is short. It's proved that one that doesn't count as behind is never dropped for memory. It's also proved that nobody is dropped for memory until a check of memory has failed and departed readers have nothing left to free, and that a new symbol, or the subscription of a reader that has joined, is only refused for memory once no reader counts as behind.
 
 Finally, it's proved that no index, lookup or sum in this code fails, apart from counters that would take centuries to overflow and a few values that are checked at run time, such as a symbol's total volume. `stet prove --list-claims` prints every claim.
 
