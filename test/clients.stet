@@ -54,19 +54,17 @@ pub fn with_server<R, E>(memory: Setting, scenario: fn() -> R fails E) -> R {
   outcome
 }
 
-pub fn program() -> Setting { Env.get("PROGRAM") else panic("PROGRAM isn't set") }
+pub fn server_command(options: [Text]) -> exec.Command {
+  program = Env.get("PROGRAM") else panic("PROGRAM isn't set")
+  exec.any_program(program, options)
+}
 
-pub fn server_command(publishers: net.Port, readers: net.Port) -> exec.Command {
-  exec.any_program(program(), [
-    "--publishers",
-    "127.0.0.1:{publishers}",
-    "--readers",
-    "127.0.0.1:{readers}",
-  ])
+pub fn options_for(publishers: net.Port, readers: net.Port) -> List<Text> {
+  ["--publishers", "127.0.0.1:{publishers}", "--readers", "127.0.0.1:{readers}"]
 }
 
 pub fn start_server(memory: Setting) -> exec.Child {
-  command = server_command(publishers_port(), readers_port())
+  command = server_command(options_for(publishers_port(), readers_port()))
   limit = exec.EnvVar { name: "STET_MEMORY", value: memory }
   start = exec.Start { output: :pipe, error: :inherit, settings: [limit] }
   :started(server) = exec.start(command, start) else panic("the server didn't start")

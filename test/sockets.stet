@@ -2,7 +2,7 @@
 import exec
 import net
 import ./clients {
-  connect, ensure, join_with, program, publish, publishers_port, readers_port, server_command,
+  connect, ensure, join_with, options_for, publish, publishers_port, readers_port, server_command,
   with_server,
 }
 
@@ -30,7 +30,7 @@ fn a_client_that_closes_its_sending_side_is_just_closed() {
 
 fn a_second_server_that_cannot_start_leaves_the_first_alone() {
   free = readers_port() + 1
-  alone = exec.any_program(program(), ["--publishers", "127.0.0.1:{free}"])
+  alone = server_command(["--publishers", "127.0.0.1:{free}"])
   ensure(exec.run(alone, timeout: 10s).code() == 2, "the exit code for a missing option")
   for taken in [publishers_port(), readers_port()] {
     ensure(exit_code_on(taken, free) == 1, "the exit code when the publishers' port is taken")
@@ -41,5 +41,5 @@ fn a_second_server_that_cannot_start_leaves_the_first_alone() {
 }
 
 fn exit_code_on(publishers: net.Port, readers: net.Port) -> Int {
-  exec.run(server_command(publishers, readers), timeout: 10s).code()
+  exec.run(server_command(options_for(publishers, readers)), timeout: 10s).code()
 }
